@@ -1,0 +1,66 @@
+import tasks
+import time
+import server/scenarios { anonymous, checkpoint, move_clock, power_loss, start }
+import ./scenes { ask, client, home, is_allowed, question, shop, with_server }
+
+with scenarios
+
+test "five attempts close the account to that source alone" {
+  with_server(() => {
+    for _ in 0..5 { expect is_allowed(ask("ann", home)) }
+    expect not is_allowed(ask("ann", home))
+    expect not is_allowed(ask(" ANN ", "::ffff:{home}"))
+    expect is_allowed(ask("ann", "192.0.2.2"))
+    expect is_allowed(ask("bo", home))
+  })
+}
+
+test "the stated wait is exact, and asking during it doesn't lengthen it" {
+  with_server(() => {
+    for _ in 0..5 { _ = ask("ann", home) }
+    refusal = ask("ann", home)
+    expect 719_000 < refusal.int_at("wait_ms") <= 720_000
+    retry_at = time.parse(refusal.text_at("retry_at")) else panic("not a time")
+
+    move_clock(retry_at - Moment.from_ms(checkpoint().at) - 1ms)
+    again = ask("ann", home)
+    expect again.text_at("retry_at") == refusal.text_at("retry_at") and again.int_at("wait_ms") == 1
+    move_clock(1ms)
+    expect is_allowed(ask("ann", home))
+    expect not is_allowed(ask("ann", home))
+  })
+}
+
+test "parallel tries gain nothing, even under one idempotency key" {
+  with_server(() => {
+    app = shop().with_header("idempotency-key", "same")
+    replies = simulate(only: [], () => {
+      tasks.map_index(8, _ => app.post("/attempts", question("ann", home)))
+    })
+
+    expect replies.count(is_allowed) == 5
+  })
+}
+
+test "whatever fails, nobody gets more tries" {
+  with_server(() => {
+    for _ in 0..4 { _ = ask("ann", home) }
+    fifth = simulate(() => ask("ann", home))
+    sixth = ask("ann", home)
+    expect not (fifth.end is :status(200) and is_allowed(sixth))
+    power_loss()
+    start([])
+    expect not is_allowed(ask("ann", home))
+  })
+}
+
+test "a question needs a token, an account and an address" {
+  with_server(() => {
+    expect anonymous().post("/attempts", question("ann", home)).status() == 401
+    expect client("stranger").post("/attempts", question("ann", home)).status() == 401
+    expect ask("", home).status() == 400
+    expect ask(" \u{a0}", home).status() == 400
+    expect ask("a".repeat(257), home).status() == 400
+    expect ask("ann", "192.0.2").status() == 400
+  })
+}
