@@ -1,18 +1,25 @@
 // The routes that applications call around each sign-in.
 import addr
+import error
 import json { Json }
 import server/http { Request, Response, SignedIn }
 import server/rules
 import server/verbs { Verbs }
-import ./lockout
+import ./attempt { Outcome, report_window }
+import ./lockout { BadReport }
 import ./scope { Account, SignIn }
 import ./state { database }
 
-pub fn add_routes(edit router: http.Router<Text>) { router.write("POST /attempts", answer) }
+pub fn add_routes(edit router: http.Router<Text>) {
+  router.write("POST /attempts", answer)
+  router.write("PUT /attempts/:id/result", record_result)
+}
 
 data Question is Json { account: Account, source: addr.Addr }
-data Allowed is Json { allowed: Bool = true, attempt: Text }
-data Refused is Json { allowed: Bool = false, retry_at: Moment, wait_ms: Int }
+data Allowed is Json { allowed: Bool = true, attempt: Text, report_by: Moment }
+
+// If it isn't `exact`, attempts in flight may succeed and end the wait sooner.
+data Refused is Json { allowed: Bool = false, retry_at: Moment, wait_ms: Int, exact: Bool }
 
 fn answer(app: SignedIn<Text>, request: Request, question: Question) -> Response {
   sign_in = SignIn(question.account, question.source)
@@ -20,11 +27,30 @@ fn answer(app: SignedIn<Text>, request: Request, question: Question) -> Response
   // A stored "allowed" would be a try that isn't counted, so every request is decided afresh.
   database.write(request, rules.caller(app).ignore_idempotency_key(), (state, tx) => {
     id = tx.new_id()
-    if lockout.ask(edit state, id, sign_in, tx.now) {
-      return http.json_of(200, Allowed { attempt: id })
+    if lockout.ask(edit state, tx.user_id, id, sign_in, tx.now) {
+      return http.json_of(200, Allowed { attempt: id, report_by: tx.now + report_window })
     }
 
     retry_at = lockout.opens_at(state, sign_in, tx.now)
-    http.json_of(200, Refused { retry_at, wait_ms: (retry_at - tx.now).ms() })
+    exact = lockout.soonest_opens_at(state, sign_in, tx.now) == retry_at
+    http.json_of(200, Refused { retry_at, wait_ms: (retry_at - tx.now).ms(), exact })
+  })
+}
+
+data Report is Json { result: Outcome }
+
+fn record_result(app: SignedIn<Text>, request: Request, id: Str, report: Report) -> Response {
+  // A report is safe to repeat as it is, so there's no need to store a response for it.
+  database.write(request, rules.caller(app).ignore_idempotency_key(), (state, tx) => {
+    tx.allow_when_full()  // A success that can't be saved would stay a failure.
+    lockout.report(edit state, tx.user_id, id, report.result, tx.now) catch BadReport(problem) {
+      fail match problem {
+        :unknown_attempt => error.not_found()
+        :already_reported => error.conflict("It has another result.", code: "already_reported")
+        :too_late => error.conflict("The time to report it has passed.", code: "too_late")
+      }
+    }
+
+    http.empty(204)
   })
 }

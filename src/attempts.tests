@@ -1,7 +1,7 @@
 import tasks
 import time
 import server/scenarios { anonymous, checkpoint, move_clock, power_loss, start }
-import ./scenes { ask, client, home, is_allowed, question, shop, with_server }
+import ./scenes { ask, client, fail_times, home, is_allowed, question, report, shop, with_server }
 
 with scenarios
 
@@ -62,5 +62,57 @@ test "a question needs a token, an account and an address" {
     expect ask(" \u{a0}", home).status() == 400
     expect ask("a".repeat(257), home).status() == 400
     expect ask("ann", "192.0.2").status() == 400
+  })
+}
+
+test "a success gives back its own try, and no other" {
+  with_server(() => {
+    fail_times(4, "ann", home)
+    for _ in 0..3 { expect report(ask("ann", home), "success").status() == 204 }
+    fail_times(1, "ann", home)
+    expect not is_allowed(ask("ann", home))
+  })
+}
+
+test "a wait is called exact once no report can shorten it" {
+  with_server(() => {
+    fail_times(4, "ann", home)
+    fifth = ask("ann", home)
+    first = ask("ann", home)
+    expect first.json_at("exact") == "false"
+
+    if each(true, false) { expect report(fifth, "failure").status() == 204 } else { move_clock(6m) }
+    second = ask("ann", home)
+    expect second.json_at("exact") == "true"
+    expect second.text_at("retry_at") == first.text_at("retry_at")
+  })
+}
+
+test "a report can be repeated, but not changed, made late or made by another application" {
+  with_server(() => {
+    first = ask("ann", home)
+    second = ask("ann", home)
+    expect report(first, "success", app: "mail").status() == 404
+    expect report(first, "maybe").status() == 400
+    expect shop().put("/attempts/nothing/result", `{"result":"success"}`).status() == 404
+
+    for _ in 0..2 { expect report(first, "failure").status() == 204 }
+    expect report(first, "success").text_at("error") == "already_reported"
+    move_clock(5m + 1s)
+    expect report(first, "failure").status() == 204
+    expect report(second, "success").text_at("error") == "too_late"
+  })
+}
+
+test "of two reports that disagree, one is taken, and the score follows it" {
+  with_server(() => {
+    fail_times(4, "ann", home)
+    fifth = ask("ann", home)
+    statuses = simulate(only: [], () => {
+      tasks.map_index(2, i => report(fifth, ["success", "failure"][i]).status())
+    })
+
+    expect statuses.sorted() == [204, 409]
+    expect is_allowed(ask("ann", home)) == (statuses[0] == 204)
   })
 }

@@ -6,7 +6,8 @@ import ./main
 pub const home = "192.0.2.1"
 
 pub fn with_server(scene: fn()) {
-  scenarios.run(main.main, settings: ["APP_TOKENS=shop:shop-token-0123456789"], scene)
+  apps = "APP_TOKENS=shop:shop-token-0123456789,mail:mail-token-0123456789"
+  scenarios.run(main.main, settings: [apps], scene)
 }
 
 pub fn client(name: Str) -> TestClient {
@@ -24,3 +25,15 @@ pub fn ask(account: Str, source: Str) -> Reply {
 }
 
 pub fn is_allowed(reply: Reply) -> Bool { reply.json_at("allowed") == "true" }
+
+// Reports the result of the attempt that a reply allowed.
+pub fn report(allowed: Reply, outcome: Str, app: Str = "shop") -> Reply {
+  body = json.object().put("result", outcome).finish()
+  client(app).put("/attempts/{allowed.text_at("attempt")}/result", body)
+}
+
+pub fn fail_times(times: Int, account: Str, source: Str) {
+  for _ in 0..times {
+    expect report(ask(account, source), "failure").status() == 204
+  }
+}

@@ -1,10 +1,14 @@
 // The stored data, and the rules that every change to it has to pass.
 import server/saved_state { Tx }
 import server/store
+import ./attempt { Attempt }
 import ./scope { Scope, limit }
-import ./score { Score, full_weight }
+import ./score { Mark, Score, full_weight }
 
-pub type State { pub scores: store.Table<Scope, Score> = store.Table() }
+pub type State {
+  pub scores: store.Table<Scope, Score> = store.Table(),
+  pub attempts: store.Table<Text, Attempt> = store.Table(),  // by id
+}
 
 pub State is store.Tables
 
@@ -13,9 +17,22 @@ pub const database = saved_state.Database<State>.new()
 // A scope with nothing against it has no row.
 pub fn State.score(self, scope: Scope) -> Score { @scores.get(scope) else Score {} }
 
+pub fn State.set_score(edit self, scope: Scope, take score: Score) {
+  if score.marks.is_empty() { @scores.remove(scope) } else { @scores.put(scope, score) }
+}
+
+pub fn State.attempt_of(self, mark: Mark) -> Attempt {
+  @attempts.get(mark.attempt) else panic("an attempt is kept for as long as its marks")
+}
+
+// Returns the part of a score that no report can take back.
+pub fn State.settled_score(self, scope: Scope, now: Moment) -> Score {
+  Score { marks: @score(scope).marks.filter(mark => not @attempt_of(mark).is_awaited(now)) }
+}
+
 pub State is saved_state.Stored {
   fn rules(before: State, after: State, edit tx: Tx) {
-    State { scores } = after
+    State { scores, attempts } = after
 
     within_limits = scores.all_changes(before.scores, (_, _, new_score) => {
       score = new_score else return true
@@ -23,5 +40,13 @@ pub State is saved_state.Stored {
     })
 
     tx.guard_rule("no score goes over its limit", within_limits)
+
+    reports_are_final = attempts.all_changes(before.attempts, (_, old_attempt, new_attempt) => {
+      was = old_attempt else return true
+      attempt = new_attempt else return true
+      attempt.outcome == was.outcome or was.is_awaited(tx.now)
+    })
+
+    tx.guard_rule("an attempt is reported once, and in time", reports_are_final)
   }
 }
