@@ -116,3 +116,34 @@ test "of two reports that disagree, one is taken, and the score follows it" {
     expect is_allowed(ask("ann", home)) == (statuses[0] == 204)
   })
 }
+
+test "failures from many sources close the account, and no other" {
+  with_server(() => {
+    for i in 0..20 { fail_times(1, "ann", "198.51.100.{i}") }
+    expect 179_000 < ask("ann", home).int_at("wait_ms") <= 180_000
+    expect is_allowed(ask("bo", "198.51.100.1"))
+  })
+}
+
+test "failures on many accounts close the source, and no other" {
+  with_server(() => {
+    for i in 0..50 { fail_times(1, "user{i}", "2001:db8::{i}") }
+    expect 71_000 < ask("ann", "2001:db8::ffff").int_at("wait_ms") <= 72_000
+    expect is_allowed(ask("user1", home))
+  })
+}
+
+test "under two restrictions, the wait is for the later one" {
+  with_server(() => {
+    for i in 0..4 { fail_times(5, "ann", "198.51.100.{i}") }
+    expect 719_000 < ask("ann", "198.51.100.3").int_at("wait_ms") <= 720_000
+  })
+}
+
+test "parallel tries from several sources stop at the account's limit" {
+  with_server(() => {
+    for i in 0..17 { _ = ask("ann", "198.51.100.{i}") }
+    replies = simulate(only: [], () => tasks.map_index(5, i => ask("ann", "203.0.113.{i}")))
+    expect replies.count(is_allowed) == 3
+  })
+}

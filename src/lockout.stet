@@ -1,26 +1,43 @@
 // Decides sign-in attempts. These functions take a plain State and the time, and use no ports.
 import ./attempt { Attempt, Outcome }
-import ./scope { SignIn, limit }
+import ./scope { SignIn }
 import ./score { Mark }
 import ./state { State }
 
+pub fn allows(state: State, sign_in: SignIn, now: Moment) -> Bool {
+  sign_in.scopes().all(scope => state.score(scope).has_room(scope.limit(), now))
+}
+
 // Returns the first time from `now` on at which this sign-in is allowed, if nothing else happens.
 pub fn opens_at(state: State, sign_in: SignIn, now: Moment) -> Moment {
-  state.score(sign_in.scope()).opens_at(limit, now)
+  var opens = now
+  for scope in sign_in.scopes() {
+    opens = max(opens, state.score(scope).opens_at(scope.limit(), now))
+  }
+
+  opens
 }
 
 // Returns what `opens_at` would, if every attempt that's awaited were reported as a success.
 pub fn soonest_opens_at(state: State, sign_in: SignIn, now: Moment) -> Moment {
-  state.settled_score(sign_in.scope(), now).opens_at(limit, now)
+  var opens = now
+  for scope in sign_in.scopes() {
+    opens = max(opens, state.settled_score(scope, now).opens_at(scope.limit(), now))
+  }
+
+  opens
 }
 
 // Returns whether the attempt is allowed. If so, it counts as a failure from now on, so parallel
 // tries can't get ahead of their reports.
 pub fn ask(edit state: State, app: Str, id: Str, sign_in: SignIn, now: Moment) -> Bool {
-  var score = state.score(sign_in.scope())
-  if not score.has_room(limit, now) { return false }
-  score.marks.push(Mark { attempt: id, at: now })
-  state.set_score(sign_in.scope(), score)
+  if not allows(state, sign_in, now) { return false }
+  for scope in sign_in.scopes() {
+    var score = state.score(scope)
+    score.marks.push(Mark { attempt: id, at: now })
+    state.set_score(scope, score)
+  }
+
   state.attempts.insert(id, Attempt { app, sign_in, allowed_at: now })
   true
 }
@@ -43,8 +60,9 @@ pub fn report(edit state: State, app: Str, id: Str, outcome: Outcome, now: Momen
 }
 
 fn remove_marks(edit state: State, id: Str, attempt: Attempt) {
-  scope = attempt.sign_in.scope()
-  var score = state.score(scope)
-  score.marks.retain(mark => mark.attempt != id)
-  state.set_score(scope, score)
+  for scope in attempt.sign_in.scopes() {
+    var score = state.score(scope)
+    score.marks.retain(mark => mark.attempt != id)
+    state.set_score(scope, score)
+  }
 }

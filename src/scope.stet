@@ -10,11 +10,23 @@ pub type Account = Text
 pub type Name = Text where it.size > 0
 pub type Source = Text where it.size > 0
 
-// The sign-ins that share a score.
-pub data Scope { name: Name, source: Source }
+// The wider limits are several times a pair's, so it takes several
+// sources to fill an account's score, and several accounts to fill a source's.
+pub table Kind       | limit: Limit {
+  account_and_source | 5
+  account            | 20
+  source             | 50
+}
+
+// The sign-ins that share a score. A part that's empty stands for any.
+pub data Scope { name: Text = "", source: Text = "" }
 pub Scope is Ordered
 
-pub const limit: Limit = 5
+pub fn Scope.kind(self) -> Kind {
+  if @name == "" { :source } else if @source == "" { :account } else { :account_and_source }
+}
+
+pub fn Scope.limit(self) -> Limit { @kind().limit }
 
 // Returns the network source that an address belongs to. One IPv6 subscriber has a whole /64, and
 // an IPv4 address is the same source however it's wrapped.
@@ -34,4 +46,7 @@ pub fn SignIn.new(account: Account, address: addr.Addr) -> SignIn {
   SignIn { account, name: name_of(account), source: source_of(address) }
 }
 
-pub fn SignIn.scope(self) -> Scope { Scope { name: @name, source: @source } }
+// Returns the scopes that this sign-in counts toward, with the narrowest first.
+pub fn SignIn.scopes(self) -> List<Scope> {
+  [Scope { name: @name, source: @source }, Scope { name: @name }, Scope { source: @source }]
+}

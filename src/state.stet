@@ -2,7 +2,7 @@
 import server/saved_state { Tx }
 import server/store
 import ./attempt { Attempt }
-import ./scope { Scope, limit }
+import ./scope { Scope }
 import ./score { Mark, Score, full_weight }
 
 pub type State {
@@ -34,9 +34,9 @@ pub State is saved_state.Stored {
   fn rules(before: State, after: State, edit tx: Tx) {
     State { scores, attempts } = after
 
-    within_limits = scores.all_changes(before.scores, (_, _, new_score) => {
+    within_limits = scores.all_changes(before.scores, (scope, _, new_score) => {
       score = new_score else return true
-      score.level(tx.now) <= limit * full_weight
+      score.level(tx.now) <= scope.limit() * full_weight
     })
 
     tx.guard_rule("no score goes over its limit", within_limits)
