@@ -1,12 +1,21 @@
 // An attempt that was allowed, and what became of it.
-import ./scope { SignIn }
+import ./scope { Scope, SignIn }
 
 // An attempt that isn't reported in this time stays a failure.
 pub const report_window = 5m
 
 pub type Outcome = success | failure
 
-pub data Attempt { app: Text, sign_in: SignIn, allowed_at: Moment, outcome: Outcome? = none }
+pub data Attempt {
+  app: Text,
+  sign_in: SignIn,
+  was_recognized: Bool,  // when it was allowed
+  allowed_at: Moment,
+  outcome: Outcome? = none,
+}
+
+// Returns the scopes that it was counted toward.
+pub fn Attempt.scopes(self) -> List<Scope> { @sign_in.scopes(@was_recognized) }
 
 pub fn Attempt.report_by(self) -> Moment { @allowed_at + report_window }
 

@@ -7,7 +7,7 @@ import server/rules
 import server/verbs { Verbs }
 import ./attempt { Outcome, report_window }
 import ./lockout { BadReport }
-import ./scope { Account, SignIn }
+import ./scope { Account, DeviceSecret, SignIn }
 import ./state { database }
 
 pub fn add_routes(edit router: http.Router<Text>) {
@@ -15,25 +15,38 @@ pub fn add_routes(edit router: http.Router<Text>) {
   router.write("PUT /attempts/:id/result", record_result)
 }
 
-data Question is Json { account: Account, source: addr.Addr }
-data Allowed is Json { allowed: Bool = true, attempt: Text, report_by: Moment }
+data Question is Json { account: Account, source: addr.Addr, device: DeviceSecret? }
+data Allowed is Json { allowed: Bool = true, recognized: Bool, attempt: Text, report_by: Moment }
 
 // If it isn't `exact`, attempts in flight may succeed and end the wait sooner.
-data Refused is Json { allowed: Bool = false, retry_at: Moment, wait_ms: Int, exact: Bool }
+data Refused is Json {
+  allowed: Bool = false,
+  recognized: Bool,
+  retry_at: Moment,
+  wait_ms: Int,
+  exact: Bool,
+}
 
 fn answer(app: SignedIn<Text>, request: Request, question: Question) -> Response {
-  sign_in = SignIn(question.account, question.source)
+  sign_in = SignIn(question.account, question.source, question.device)
 
   // A stored "allowed" would be a try that isn't counted, so every request is decided afresh.
   database.write(request, rules.caller(app).ignore_idempotency_key(), (state, tx) => {
+    recognized = state.recognizes(sign_in)
+    if recognized { tx.allow_when_full() }  // It may be strangers who filled the store.
+
     id = tx.new_id()
     if lockout.ask(edit state, tx.user_id, id, sign_in, tx.now) {
-      return http.json_of(200, Allowed { attempt: id, report_by: tx.now + report_window })
+      return http.json_of(200, Allowed {
+        recognized,
+        attempt: id,
+        report_by: tx.now + report_window,
+      })
     }
 
     retry_at = lockout.opens_at(state, sign_in, tx.now)
     exact = lockout.soonest_opens_at(state, sign_in, tx.now) == retry_at
-    http.json_of(200, Refused { retry_at, wait_ms: (retry_at - tx.now).ms(), exact })
+    http.json_of(200, Refused { recognized, retry_at, wait_ms: (retry_at - tx.now).ms(), exact })
   })
 }
 

@@ -1,17 +1,18 @@
 // Decides sign-in attempts. These functions take a plain State and the time, and use no ports.
 import ./attempt { Attempt, Outcome }
+import ./devices
 import ./scope { SignIn }
 import ./score { Mark }
 import ./state { State }
 
 pub fn allows(state: State, sign_in: SignIn, now: Moment) -> Bool {
-  sign_in.scopes().all(scope => state.score(scope).has_room(scope.limit(), now))
+  state.scopes_for(sign_in).all(scope => state.score(scope).has_room(scope.limit(), now))
 }
 
 // Returns the first time from `now` on at which this sign-in is allowed, if nothing else happens.
 pub fn opens_at(state: State, sign_in: SignIn, now: Moment) -> Moment {
   var opens = now
-  for scope in sign_in.scopes() {
+  for scope in state.scopes_for(sign_in) {
     opens = max(opens, state.score(scope).opens_at(scope.limit(), now))
   }
 
@@ -21,7 +22,7 @@ pub fn opens_at(state: State, sign_in: SignIn, now: Moment) -> Moment {
 // Returns what `opens_at` would, if every attempt that's awaited were reported as a success.
 pub fn soonest_opens_at(state: State, sign_in: SignIn, now: Moment) -> Moment {
   var opens = now
-  for scope in sign_in.scopes() {
+  for scope in state.scopes_for(sign_in) {
     opens = max(opens, state.settled_score(scope, now).opens_at(scope.limit(), now))
   }
 
@@ -32,13 +33,14 @@ pub fn soonest_opens_at(state: State, sign_in: SignIn, now: Moment) -> Moment {
 // tries can't get ahead of their reports.
 pub fn ask(edit state: State, app: Str, id: Str, sign_in: SignIn, now: Moment) -> Bool {
   if not allows(state, sign_in, now) { return false }
-  for scope in sign_in.scopes() {
+  attempt = Attempt { app, sign_in, was_recognized: state.recognizes(sign_in), allowed_at: now }
+  for scope in attempt.scopes() {
     var score = state.score(scope)
     score.marks.push(Mark { attempt: id, at: now })
     state.set_score(scope, score)
   }
 
-  state.attempts.insert(id, Attempt { app, sign_in, allowed_at: now })
+  state.attempts.insert(id, attempt)
   true
 }
 
@@ -54,13 +56,19 @@ pub fn report(edit state: State, app: Str, id: Str, outcome: Outcome, now: Momen
   if attempt.outcome is not none { fail BadReport.already_reported }
   if not attempt.is_awaited(now) { fail BadReport.too_late }
 
-  if outcome is :success { remove_marks(edit state, id, attempt) }
+  if outcome is :success {
+    remove_marks(edit state, id, attempt)
+    if attempt.sign_in.device is some(device) {
+      devices.recognize(edit state, attempt.sign_in.account, device, now)
+    }
+  }
+
   attempt.outcome = outcome
   state.attempts.put(id, attempt)
 }
 
 fn remove_marks(edit state: State, id: Str, attempt: Attempt) {
-  for scope in attempt.sign_in.scopes() {
+  for scope in attempt.scopes() {
     var score = state.score(scope)
     score.marks.retain(mark => mark.attempt != id)
     state.set_score(scope, score)

@@ -37,3 +37,17 @@ pub fn fail_times(times: Int, account: Str, source: Str) {
     expect report(ask(account, source), "failure").status() == 204
   }
 }
+
+pub const laptop = "laptop-secret-0123456789"
+pub const phone = "phone-secret-0123456789"
+
+pub fn ask_from(device: Str, account: Str, source: Str) -> Reply {
+  body = json.object().put("account", account).put("source", source).put("device", device)
+  shop().post("/attempts", body.finish())
+}
+
+pub fn sign_in_from(device: Str, account: Str) {
+  expect report(ask_from(device, account, home), "success").status() == 204
+}
+
+pub fn is_recognized(reply: Reply) -> Bool { reply.json_at("recognized") == "true" }

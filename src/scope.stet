@@ -1,5 +1,7 @@
 // Who is signing in, and which scores that attempt counts toward.
 import addr
+import codec
+import sha256
 import unicode
 import ./score { Limit }
 
@@ -10,19 +12,27 @@ pub type Account = Text
 pub type Name = Text where it.size > 0
 pub type Source = Text where it.size > 0
 
+// What an application keeps on a device, as in a cookie. Whoever knows it can pass for that device,
+// so only its hash is stored.
+pub type DeviceSecret = Text where 16 <= it.size <= 256, "must be 16 to 256 bytes"
+pub type DeviceId = Text where it.size > 0
+
 // The wider limits are several times a pair's, so it takes several
 // sources to fill an account's score, and several accounts to fill a source's.
 pub table Kind       | limit: Limit {
+  device             | 5
   account_and_source | 5
   account            | 20
   source             | 50
 }
 
-// The sign-ins that share a score. A part that's empty stands for any.
-pub data Scope { name: Text = "", source: Text = "" }
+// The sign-ins that share a score. An empty name or source stands for any, and an empty device
+// for all the devices that aren't recognized.
+pub data Scope { name: Text = "", source: Text = "", device: Text = "" }
 pub Scope is Ordered
 
 pub fn Scope.kind(self) -> Kind {
+  if @device != "" { return :device }
   if @name == "" { :source } else if @source == "" { :account } else { :account_and_source }
 }
 
@@ -40,13 +50,22 @@ pub fn source_of(address: addr.Addr) -> Source {
 // Spellings of an account share a name, so that a guesser gains nothing by typing it differently.
 pub fn name_of(account: Account) -> Name { unicode.name_key(account) }
 
-pub data SignIn { account: Account, name: Name, source: Source }
+pub data SignIn { account: Account, name: Name, source: Source, device: DeviceId? }
 
-pub fn SignIn.new(account: Account, address: addr.Addr) -> SignIn {
-  SignIn { account, name: name_of(account), source: source_of(address) }
+pub fn SignIn.new(account: Account, address: addr.Addr, secret: DeviceSecret? = none) -> SignIn {
+  device = secret.map(text => device_id(account, text))
+  SignIn { account, name: name_of(account), source: source_of(address), device }
 }
 
-// Returns the scopes that this sign-in counts toward, with the narrowest first.
-pub fn SignIn.scopes(self) -> List<Scope> {
+// This takes the account as it's spelled. If an application tells "Ann" from "ann", signing in as
+// one mustn't make a device recognized for the other.
+fn device_id(account: Account, secret: DeviceSecret) -> DeviceId {
+  codec.hex(sha256.sha256("{account.size} {account}{secret}")[..16])
+}
+
+// Returns the scopes that this sign-in counts toward, with the narrowest first. A recognized device
+// shares none with anyone, which is what keeps strangers from locking it out.
+pub fn SignIn.scopes(self, is_recognized: Bool) -> List<Scope> {
+  if is_recognized and @device is some(device) { return [Scope { name: @name, device }] }
   [Scope { name: @name, source: @source }, Scope { name: @name }, Scope { source: @source }]
 }

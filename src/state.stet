@@ -2,17 +2,29 @@
 import server/saved_state { Tx }
 import server/store
 import ./attempt { Attempt }
-import ./scope { Scope }
+import ./scope { Scope, SignIn }
 import ./score { Mark, Score, full_weight }
+
+// A device from which someone has signed in to an account.
+pub data Device { recognized_at: Moment, last_success_at: Moment }
 
 pub type State {
   pub scores: store.Table<Scope, Score> = store.Table(),
-  pub attempts: store.Table<Text, Attempt> = store.Table(),  // by id
+  pub attempts: store.Table<Text, Attempt> = store.Table(),        // by id
+  pub devices: store.Table<(Text, Text), Device> = store.Table(),  // by account and id
 }
 
 pub State is store.Tables
 
 pub const database = saved_state.Database<State>.new()
+
+pub fn State.recognizes(self, sign_in: SignIn) -> Bool {
+  sign_in.device is some(device) and @devices.has((sign_in.account, device))
+}
+
+pub fn State.scopes_for(self, sign_in: SignIn) -> List<Scope> {
+  sign_in.scopes(@recognizes(sign_in))
+}
 
 // A scope with nothing against it has no row.
 pub fn State.score(self, scope: Scope) -> Score { @scores.get(scope) else Score {} }
@@ -32,7 +44,7 @@ pub fn State.settled_score(self, scope: Scope, now: Moment) -> Score {
 
 pub State is saved_state.Stored {
   fn rules(before: State, after: State, edit tx: Tx) {
-    State { scores, attempts } = after
+    State { scores, attempts, devices: _ } = after
 
     within_limits = scores.all_changes(before.scores, (scope, _, new_score) => {
       score = new_score else return true

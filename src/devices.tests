@@ -1,0 +1,82 @@
+import tasks
+import server/scenarios { checkpoint, count_writes_containing, power_loss, start }
+import ./scenes {
+  ask, ask_from, fail_times, home, is_allowed, is_recognized, laptop, phone, report, sign_in_from,
+  with_server,
+}
+
+test "a recognized device gets in when its account and its source are closed" with scenarios {
+  with_server(() => {
+    sign_in_from(laptop, "ann")
+    fail_times(5, "ann", home)
+    for i in 0..15 { fail_times(1, "ann", "198.51.100.{i}") }
+    for i in 0..45 { fail_times(1, "user{i}", home) }
+    power_loss()
+    start([])
+
+    expect not is_allowed(ask("ann", "203.0.113.1")) and not is_allowed(ask("bo", home))
+    expect not is_allowed(ask_from(phone, "ann", home))
+    for _ in 0..5 { expect is_allowed(ask_from(laptop, "ann", home)) }
+  })
+}
+
+test "a recognized device's failures close that device alone, wherever it goes" with scenarios {
+  with_server(() => {
+    sign_in_from(laptop, "ann")
+    sign_in_from(phone, "ann")
+    sign_in_from(laptop, "bo")
+    for _ in 0..5 { _ = report(ask_from(laptop, "ann", home), "failure") }
+
+    expect 719_000 < ask_from(laptop, "ann", "203.0.113.1").int_at("wait_ms") <= 720_000
+    expect is_allowed(ask_from(phone, "ann", home)) and is_allowed(ask_from(laptop, "bo", home))
+    fail_times(5, "ann", home)
+  })
+}
+
+test "only a success on that very account makes a device recognized" with scenarios {
+  with_server(() => {
+    _ = report(ask_from(laptop, "ann", home), "failure")
+    _ = ask_from(laptop, "ann", home)
+    sign_in_from(laptop, "bo")
+    sign_in_from(laptop, "ANN")
+    expect not is_recognized(ask_from(laptop, "ann", home))
+    sign_in_from(laptop, "ann")
+    expect is_recognized(ask_from(laptop, "ann", home))
+  })
+}
+
+test "the owner gets in while strangers race for the last tries" with scenarios {
+  with_server(() => {
+    sign_in_from(laptop, "ann")
+    fail_times(3, "ann", home)
+    allowed = simulate(only: [], () => {
+      tasks.map_index(
+        5,
+        i => is_allowed(ask_from(if i == 4 { laptop } else { phone }, "ann", home)),
+      )
+    })
+
+    expect allowed[4] and allowed[..4].count(it => it) == 2
+  })
+}
+
+test "a device's secret has to be long, and is neither stored nor logged" with scenarios {
+  with_server(() => {
+    since = checkpoint()
+    expect ask_from("short", "ann", home).status() == 400
+    sign_in_from(laptop, "ann@example.com")
+    expect count_writes_containing("ann@example.com") > 0
+    expect count_writes_containing(laptop) == 0 and since.places_reached(laptop).is_empty()
+  })
+}
+
+test "a device over the quota replaces the one that has gone unused longest" {
+  var state = State {}
+  for i in 0..100 { recognize(edit state, "ann", "d{i}", Moment.from_seconds(i)) }
+  recognize(edit state, "ann", "d0", Moment.from_seconds(100))
+  recognize(edit state, "bo", "d1", Moment.from_seconds(101))
+  recognize(edit state, "ann", "new", Moment.from_seconds(102))
+
+  expect state.devices.count_under("ann") == 100 and not state.devices.has(("ann", "d1"))
+  expect state.devices.has(("ann", "d0")) and state.devices.has(("bo", "d1"))
+}
