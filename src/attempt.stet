@@ -1,5 +1,6 @@
 // An attempt that was allowed, and what became of it.
 import ./scope { Scope, SignIn }
+import ./score { fade_time }
 
 // An attempt that isn't reported in this time stays a failure.
 pub const report_window = 5m
@@ -21,3 +22,8 @@ pub fn Attempt.report_by(self) -> Moment { @allowed_at + report_window }
 
 // Returns whether it may still turn out to be a success.
 pub fn Attempt.is_awaited(self, now: Moment) -> Bool { @outcome is none and now <= @report_by() }
+
+// A success has no marks, so it's only kept in case its report is repeated.
+pub fn Attempt.kept_until(self) -> Moment {
+  if @outcome is some(:success) { @report_by() } else { @allowed_at + fade_time }
+}

@@ -3,6 +3,7 @@ import addr
 import error
 import json { Json }
 import server/http { Request, Response, SignedIn }
+import server/jobs
 import server/rules
 import server/verbs { Verbs }
 import ./attempt { Outcome, report_window }
@@ -13,6 +14,13 @@ import ./state { database }
 pub fn add_routes(edit router: http.Router<Text>) {
   router.write("POST /attempts", answer)
   router.write("PUT /attempts/:id/result", record_result)
+  router.background(() => {
+    jobs.when_due(
+      database,
+      state => state.attempts.times(it => it.expires),
+      (state, _, id) => { lockout.expire(edit state, id) },
+    )
+  })
 }
 
 data Question is Json { account: Account, source: addr.Addr, device: DeviceSecret? }

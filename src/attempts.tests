@@ -1,6 +1,6 @@
 import tasks
 import time
-import server/scenarios { anonymous, checkpoint, move_clock, power_loss, start }
+import server/scenarios { anonymous, checkpoint, move_clock, power_loss, start, stored_rows, wait }
 import ./scenes { ask, client, fail_times, home, is_allowed, question, report, shop, with_server }
 
 with scenarios
@@ -145,5 +145,19 @@ test "parallel tries from several sources stop at the account's limit" {
     for i in 0..17 { _ = ask("ann", "198.51.100.{i}") }
     replies = simulate(only: [], () => tasks.map_index(5, i => ask("ann", "203.0.113.{i}")))
     expect replies.count(is_allowed) == 3
+  })
+}
+
+test "attempts and scores are removed once they've faded, and no sooner" {
+  with_server(() => {
+    fail_times(2, "ann", home)
+    _ = ask("ann", home)
+    _ = report(ask("bo", home), "success")
+    expect stored_rows("attempts").size == 4
+
+    wait(59m)
+    expect stored_rows("attempts").size == 3 and stored_rows("scores").size == 3
+    wait(2m)
+    expect stored_rows("attempts").is_empty() and stored_rows("scores").is_empty()
   })
 }

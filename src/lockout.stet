@@ -67,6 +67,14 @@ pub fn report(edit state: State, app: Str, id: Str, outcome: Outcome, now: Momen
   state.attempts.put(id, attempt)
 }
 
+// Removes an attempt whose time is up. Its marks weigh nothing by then, so no answer depends on how
+// soon this runs.
+pub fn expire(edit state: State, id: Str) {
+  attempt = state.attempts.get(id) else panic("an attempt that's due is there")
+  remove_marks(edit state, id, attempt)
+  state.attempts.remove(id)
+}
+
 fn remove_marks(edit state: State, id: Str, attempt: Attempt) {
   for scope in attempt.scopes() {
     var score = state.score(scope)

@@ -10,11 +10,18 @@ pub data Device { recognized_at: Moment, last_success_at: Moment }
 
 pub type State {
   pub scores: store.Table<Scope, Score> = store.Table(),
-  pub attempts: store.Table<Text, Attempt> = store.Table(),        // by id
+  // by id
+  pub attempts: store.Table<Text, Attempt, store.InMemory, AttemptIndexes> = store.Table(),
   pub devices: store.Table<(Text, Text), Device> = store.Table(),  // by account and id
 }
 
 pub State is store.Tables
+
+pub data AttemptIndexes { expires: store.Due }
+
+pub AttemptIndexes is store.Indexes<Text, Attempt> {
+  fn add_keys(edit self, _id: Text, attempt: Attempt) { @expires.add(attempt.kept_until()) }
+}
 
 pub const database = saved_state.Database<State>.new()
 
