@@ -2,12 +2,14 @@
 import addr
 import error
 import json { Json }
-import server/http { Request, Response, SignedIn }
+import server/http { Request, Response }
 import server/jobs
 import server/rules
 import server/verbs { Verbs }
 import ./attempt { Outcome, report_window }
+import ./callers { Application }
 import ./lockout { BadReport }
+import ./restriction { Restriction }
 import ./scope { Account, DeviceSecret, SignIn }
 import ./state { database }
 
@@ -33,13 +35,14 @@ data Refused is Json {
   retry_at: Moment,
   wait_ms: Int,
   exact: Bool,
+  restrictions: List<Restriction>,
 }
 
-fn answer(app: SignedIn<Text>, request: Request, question: Question) -> Response {
+fn answer(app: Application, request: Request, question: Question) -> Response {
   sign_in = SignIn(question.account, question.source, question.device)
 
   // A stored "allowed" would be a try that isn't counted, so every request is decided afresh.
-  database.write(request, rules.caller(app).ignore_idempotency_key(), (state, tx) => {
+  database.write(request, rules.caller(app.caller).ignore_idempotency_key(), (state, tx) => {
     recognized = state.recognizes(sign_in)
     if recognized { tx.allow_when_full() }  // It may be strangers who filled the store.
 
@@ -54,15 +57,17 @@ fn answer(app: SignedIn<Text>, request: Request, question: Question) -> Response
 
     retry_at = lockout.opens_at(state, sign_in, tx.now)
     exact = lockout.soonest_opens_at(state, sign_in, tx.now) == retry_at
-    http.json_of(200, Refused { recognized, retry_at, wait_ms: (retry_at - tx.now).ms(), exact })
+    wait_ms = (retry_at - tx.now).ms()
+    restrictions = restriction.against(state, sign_in, tx.now)
+    http.json_of(200, Refused { recognized, retry_at, wait_ms, exact, restrictions })
   })
 }
 
 data Report is Json { result: Outcome }
 
-fn record_result(app: SignedIn<Text>, request: Request, id: Str, report: Report) -> Response {
+fn record_result(app: Application, request: Request, id: Str, report: Report) -> Response {
   // A report is safe to repeat as it is, so there's no need to store a response for it.
-  database.write(request, rules.caller(app).ignore_idempotency_key(), (state, tx) => {
+  database.write(request, rules.caller(app.caller).ignore_idempotency_key(), (state, tx) => {
     tx.allow_when_full()  // A success that can't be saved would stay a failure.
     lockout.report(edit state, tx.user_id, id, report.result, tx.now) catch BadReport(problem) {
       fail match problem {

@@ -4,15 +4,17 @@
 import cores
 import settings
 import system
-import server/auth
 import server/config
 import server/http
 import server/saved_state
 import ./attempts
+import ./callers
 import ./state { database }
+import ./support
 
 fn add_routes(edit router: http.Router<Text>) {
   attempts.add_routes(edit router)
+  support.add_routes(edit router)
   router.health("/healthz", () => true)
 }
 
@@ -20,8 +22,8 @@ fn main() {
   system.private_file_modes()  // so that this machine's other users can't read what it saves
   host = settings.host("HOST") else "127.0.0.1"
   port = settings.port("PORT") else 8080
-  apps = config.tokens_from_env("APP_TOKENS")
-  http_config = http.Config { max_body: 65_536 }
+  tokens = callers.read_tokens()
+  http_config = http.Config { max_body: 65_536, staff_role: callers.staff_role }
 
   // Check the settings first, since opening the data may upgrade it, and that can't be undone.
   http_config.validate(host)
@@ -31,7 +33,7 @@ fn main() {
         host,
         port,
         http_config,
-        request => auth.by_token(request.bearer(), apps),
+        request => callers.identify(tokens, request),
         http.coded_errors,
         add_routes,
         store: database.upkeep(),

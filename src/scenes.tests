@@ -7,7 +7,7 @@ pub const home = "192.0.2.1"
 
 pub fn with_server(scene: fn()) {
   apps = "APP_TOKENS=shop:shop-token-0123456789,mail:mail-token-0123456789"
-  scenarios.run(main.main, settings: [apps], scene)
+  scenarios.run(main.main, settings: [apps, "STAFF_TOKENS=sam:sam-token-0123456789"], scene)
 }
 
 pub fn client(name: Str) -> TestClient {
@@ -15,6 +15,8 @@ pub fn client(name: Str) -> TestClient {
 }
 
 pub fn shop() -> TestClient { client("shop") }
+
+pub fn sam() -> TestClient { client("sam") }
 
 pub fn question(account: Str, source: Str) -> Text {
   json.object().put("account", account).put("source", source).finish()

@@ -38,6 +38,14 @@ pub fn Scope.kind(self) -> Kind {
 
 pub fn Scope.limit(self) -> Limit { @kind().limit }
 
+// A restriction on a scope always has the same id, so staff can follow one that comes and goes.
+pub fn Scope.id(self) -> Text { digest([@name, @source, @device]) }
+
+fn digest(parts: [Str]) -> Text {
+  joined = parts.map(part => "{part.size}:{part}").join("")
+  codec.hex(sha256.sha256(joined)[..16])
+}
+
 // Returns the network source that an address belongs to. One IPv6 subscriber has a whole /64, and
 // an IPv4 address is the same source however it's wrapped.
 pub fn source_of(address: addr.Addr) -> Source {
@@ -59,9 +67,7 @@ pub fn SignIn.new(account: Account, address: addr.Addr, secret: DeviceSecret? = 
 
 // This takes the account as it's spelled. If an application tells "Ann" from "ann", signing in as
 // one mustn't make a device recognized for the other.
-fn device_id(account: Account, secret: DeviceSecret) -> DeviceId {
-  codec.hex(sha256.sha256("{account.size} {account}{secret}")[..16])
-}
+fn device_id(account: Account, secret: DeviceSecret) -> DeviceId { digest([account, secret]) }
 
 // Returns the scopes that this sign-in counts toward, with the narrowest first. A recognized device
 // shares none with anyone, which is what keeps strangers from locking it out.

@@ -9,13 +9,26 @@ import ./score { Mark, Score, full_weight }
 pub data Device { recognized_at: Moment, last_success_at: Moment }
 
 pub type State {
-  pub scores: store.Table<Scope, Score> = store.Table(),
+  pub scores: store.Table<Scope, Score, store.InMemory, ScoreIndexes> = store.Table(),
   // by id
   pub attempts: store.Table<Text, Attempt, store.InMemory, AttemptIndexes> = store.Table(),
   pub devices: store.Table<(Text, Text), Device> = store.Table(),  // by account and id
 }
 
 pub State is store.Tables
+
+// How staff find restrictions: by id, or by a filter that has an account, a source or neither.
+pub data ScoreIndexes { id: store.Index<Text>, found_by: store.Index<Scope> }
+
+pub ScoreIndexes is store.Indexes<Scope, Score> {
+  fn add_keys(edit self, scope: Scope, score: Score) {
+    if score.marks.size < scope.limit() { return }  // Most scores are too small to be restrictions.
+    @id.add_unique(scope.id())
+    @found_by.add(Scope {})
+    if scope.name != "" { @found_by.add(Scope { name: scope.name }) }
+    if scope.source != "" { @found_by.add(Scope { source: scope.source }) }
+  }
+}
 
 pub data AttemptIndexes { expires: store.Due }
 

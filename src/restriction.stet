@@ -1,0 +1,113 @@
+// A restriction is a score that has no room. It isn't stored, but worked out from the score, so it
+// can't disagree with what applications are told.
+import json { Json }
+import ./attempt { Attempt }
+import ./scope { Kind, Scope, SignIn }
+import ./score { full_weight }
+import ./state { State }
+
+pub data Restriction is Json {
+  id: Text,
+  kind: Kind,
+  account: Text?,
+  source: Text?,
+  device: Text?,
+  began_at: Moment,
+  ends_at: Moment,
+  exact: Bool,  // false if attempts in flight may succeed and end it sooner
+}
+
+// Returns the restriction that's in force on a scope, if there's one.
+pub fn on(state: State, scope: Scope, now: Moment) -> Restriction? {
+  score = state.score(scope)
+  if score.has_room(scope.limit(), now) { return none }
+
+  // Nothing is allowed while it lasts, so the attempt that began it is still the last.
+  last = score.marks.last() else panic("an empty score has room")
+  ends_at = score.opens_at(scope.limit(), now)
+  Restriction {
+    id: scope.id(),
+    kind: scope.kind(),
+    account: unless_empty(scope.name),
+    source: unless_empty(scope.source),
+    device: unless_empty(scope.device),
+    began_at: last.at,
+    ends_at,
+    exact: state.settled_score(scope, now).opens_at(scope.limit(), now) == ends_at,
+  }
+}
+
+fn unless_empty(part: Str) -> Text? {
+  if part == "" { none } else { part }
+}
+
+// Returns the restrictions that refuse a sign-in, with the narrowest first.
+pub fn against(state: State, sign_in: SignIn, now: Moment) -> List<Restriction> {
+  state.scopes_for(sign_in).filter_map(scope => on(state, scope, now))
+}
+
+// Returns the scope of the restriction with this id, while that's in force.
+pub fn find(state: State, id: Str, now: Moment) -> Scope? {
+  (scope, score) = try state.scores.find(it => it.id, id)
+  if score.has_room(scope.limit(), now) { none } else { scope }
+}
+
+pub type Status = failed | in_flight | never_reported
+
+// An attempt that counts toward a restriction.
+pub data Cause is Json {
+  at: Moment,
+  app: Text,
+  account: Text,
+  source: Text,
+  status: Status,
+  weight: F64,
+}
+
+pub data Why is Json { summary: Text, limit: Int, score: F64, attempts: List<Cause> }
+
+pub fn why(state: State, scope: Scope, now: Moment) -> Why {
+  score = state.score(scope)
+  attempts = score.marks.filter(mark => mark.weight(now) > 0).map(mark => {
+    attempt = state.attempt_of(mark)
+    Cause {
+      at: mark.at,
+      app: attempt.app,
+      account: attempt.sign_in.account,
+      source: attempt.sign_in.source,
+      status: status_of(attempt, now),
+      weight: in_failures(mark.weight(now)),
+    }
+  })
+
+  Why {
+    summary: summary(scope.kind(), attempts),
+    limit: scope.limit(),
+    score: in_failures(score.level(now)),
+    attempts,
+  }
+}
+
+fn status_of(attempt: Attempt, now: Moment) -> Status {
+  match attempt.outcome {
+    some(:failure) => :failed
+    some(:success) => panic("a success has no marks")
+    none => if attempt.is_awaited(now) { :in_flight } else { :never_reported }
+  }
+}
+
+// This rounds up to three places, so that a score with no room never looks as if it had some.
+fn in_failures(weight: Int) -> F64 { F64((weight * 1000).ceil_div(full_weight)) / 1000.0 }
+
+fn summary(kind: Kind, attempts: [Cause]) -> Text {
+  sources = Set.of(attempts.map(it => it.source)).size.with_noun("source", "sources")
+  accounts = Set.of(attempts.map(it => it.account)).size.with_noun("account", "accounts")
+  pattern = match kind {
+    :device => "this recognized device"
+    :account_and_source => "unknown devices at this source, on this account"
+    :account => "unknown devices at {sources}, on this account"
+    :source => "unknown devices at this source, on {accounts}"
+  }
+
+  "In the last hour, {attempts.size} failed or unreported attempts came from {pattern}."
+}
