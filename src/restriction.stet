@@ -46,10 +46,10 @@ pub fn against(state: State, sign_in: SignIn, now: Moment) -> List<Restriction> 
   state.scopes_for(sign_in).filter_map(scope => on(state, scope, now))
 }
 
-// Returns the scope of the restriction with this id, while that's in force.
-pub fn find(state: State, id: Str, now: Moment) -> Scope? {
-  (scope, score) = try state.scores.find(it => it.id, id)
-  if score.has_room(scope.limit(), now) { none } else { scope }
+// Returns the restriction with this id, and its scope, while it's in force.
+pub fn find(state: State, id: Str, now: Moment) -> (Scope, Restriction)? {
+  (scope, _) = try state.scores.find(it => it.id, id)
+  (scope, try on(state, scope, now))
 }
 
 pub type Status = failed | in_flight | never_reported

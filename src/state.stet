@@ -2,6 +2,7 @@
 import server/saved_state { Tx }
 import server/store
 import ./attempt { Attempt }
+import ./lifting { Lift }
 import ./scope { Scope, SignIn }
 import ./score { Mark, Score, full_weight }
 
@@ -13,6 +14,7 @@ pub type State {
   // by id
   pub attempts: store.Table<Text, Attempt, store.InMemory, AttemptIndexes> = store.Table(),
   pub devices: store.Table<(Text, Text), Device> = store.Table(),  // by account and id
+  pub lifts: store.Table<Text, Lift> = store.Table(),  // by id, which is in order of time
 }
 
 pub State is store.Tables
@@ -64,7 +66,7 @@ pub fn State.settled_score(self, scope: Scope, now: Moment) -> Score {
 
 pub State is saved_state.Stored {
   fn rules(before: State, after: State, edit tx: Tx) {
-    State { scores, attempts, devices: _ } = after
+    State { scores, attempts, devices: _, lifts } = after
 
     within_limits = scores.all_changes(before.scores, (scope, _, new_score) => {
       score = new_score else return true
@@ -80,5 +82,7 @@ pub State is saved_state.Stored {
     })
 
     tx.guard_rule("an attempt is reported once, and in time", reports_are_final)
+
+    tx.guard_rule("a lift stays on record", lifts.all_old_rows(before.lifts, _ => false))
   }
 }

@@ -1,12 +1,16 @@
+import tasks
 import server/scenarios { Reply, anonymous, move_clock }
 import ./scenes {
-  ask, ask_from, fail_times, home, laptop, question, report, sam, shop, sign_in_from, with_server,
+  ask, ask_from, fail_times, home, is_allowed, laptop, question, report, sam, shop, sign_in_from,
+  with_server,
 }
 
 with scenarios
 
 // Returns the path of the narrowest restriction in a refusal.
 fn path_of(refusal: Reply) -> Text { "/restrictions/{refusal.text_at("restrictions.0.id")}" }
+
+const because = `{"reason":"Ann called, ticket 12"}`
 
 fn kinds(query: Str) -> List<Text> {
   list = sam().get("/restrictions{query}")
@@ -67,8 +71,67 @@ test "applications can't do support's job, nor staff an application's" {
   with_server(() => {
     expect sam().post("/attempts", question("ann", home)).status() == 403
     expect report(ask("ann", home), "success", app: "sam").status() == 403
-    for path in ["/restrictions", "/restrictions/1"] {
+    expect shop().post("/restrictions/1/lift", because).status() == 403
+    for path in ["/restrictions", "/restrictions/1", "/lifts"] {
       expect shop().get(path).status() == 403 and anonymous().get(path).status() == 401
     }
+  })
+}
+
+test "lifting an account reopens what was shown, and leaves the guesser's source closed" {
+  with_server(() => {
+    guesser = "203.0.113.1"
+    fail_times(5, "ann", guesser)
+    for i in 0..5 { fail_times(3, "ann", "198.51.100.{i}") }
+    path = path_of(ask("ann", home))
+
+    shown = sam().get(path)
+    expect shown.int_at("lifting.tries") == 20 and shown.int_at("lifting.reopens.size") == 5
+    expect shown.int_at("lifting.stays_closed.size") == 1
+    expect shown.text_at("lifting.stays_closed.0.source") == guesser
+    expect not is_allowed(ask("ann", home))  // Looking lifts nothing.
+
+    expect sam().post("{path}/lift", because).json_at("effect") == shown.json_at("lifting")
+    refusal = ask("ann", guesser)
+    expect refusal.text_at("retry_at") == shown.text_at("lifting.stays_closed.0.until")
+    expect refusal.text_at("restrictions.0.id") == shown.text_at("lifting.stays_closed.0.by.0")
+    for i in 0..20 { expect is_allowed(ask("ann", "192.0.2.{i}")) }
+    expect not is_allowed(ask("ann", home))
+  })
+}
+
+test "a lift doesn't forgive attempts in flight" {
+  with_server(() => {
+    fail_times(2, "ann", home)
+    for _ in 0..3 { _ = ask("ann", home) }
+    expect sam().post("{path_of(ask("ann", home))}/lift", because).int_at("effect.tries") == 2
+    fail_times(2, "ann", home)
+    expect not is_allowed(ask("ann", home))
+  })
+}
+
+test "a recognized device's restriction can be lifted" {
+  with_server(() => {
+    sign_in_from(laptop, "ann")
+    for _ in 0..5 { _ = report(ask_from(laptop, "ann", home), "failure") }
+    fail_times(5, "ann", home)
+    lifted = sam().post("{path_of(ask_from(laptop, "ann", home))}/lift", because)
+    expect lifted.int_at("effect.reopens.size") == 1
+    expect is_allowed(ask_from(laptop, "ann", home)) and not is_allowed(ask("ann", home))
+  })
+}
+
+test "a lift needs a reason, and is recorded once when two people make it" {
+  with_server(() => {
+    fail_times(5, "ann", home)
+    path = "{path_of(ask("ann", home))}/lift"
+    expect sam().post(path, `{"reason":" "}`).status() == 400
+    statuses = simulate(only: [], () => tasks.map_index(2, _ => sam().post(path, because).status()))
+    expect statuses.sorted() == [200, 404]
+
+    record = sam().get("/lifts")
+    expect record.int_at("lifts.size") == 1 and record.text_at("lifts.0.by") == "sam"
+    expect record.text_at("lifts.0.reason") == "Ann called, ticket 12"
+    expect record.text_at("lifts.0.restriction.source") == home
   })
 }
