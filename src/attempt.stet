@@ -13,6 +13,7 @@ pub data Attempt {
   was_recognized: Bool,  // when it was allowed
   allowed_at: Moment,
   outcome: Outcome? = none,
+  is_device_forgotten: Bool = false,  // If so, a success doesn't make it recognized.
 }
 
 // Returns the scopes that it was counted toward.

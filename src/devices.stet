@@ -1,6 +1,10 @@
 // The devices that are recognized for each account.
+import error
+import json { Json }
+import server/http { Request, Response, SignedIn, Staff }
+import server/verbs { Verbs }
 import ./scope { Account, Scope, name_of }
-import ./state { Device, State }
+import ./state { Device, State, database }
 
 // Each sign-in from a private window adds a device, so an account keeps only those used last.
 const max_devices = 100
@@ -18,7 +22,64 @@ pub fn recognize(edit state: State, account: Account, id: Str, now: Moment) {
   state.devices.insert((account, id), Device { recognized_at: now, last_success_at: now })
 }
 
+// Forgets one of an account's devices, or all of them if `id` is none. That goes for attempts in
+// flight too, or one made with the old password could be reported afterward and undo it.
+pub fn forget(edit state: State, account: Account, id: Text?) {
+  for (_, known) in state.devices.all().under(account).keys() {
+    if id is none or id == some(known) { remove(edit state, account, known) }
+  }
+
+  for key in state.attempts.all_with_key(it => it.unreported_for, account).keys() {
+    _ = state.attempts.update(key, attempt => {
+      if id is none or id == attempt.sign_in.device { attempt.is_device_forgotten = true }
+    })
+  }
+}
+
 fn remove(edit state: State, account: Account, id: Str) {
   state.devices.remove((account, id))
   state.scores.remove(Scope { name: name_of(account), device: id })
+}
+
+// Applications may forget devices as well as staff, as when a password is reset.
+pub fn add_routes(edit router: http.Router<Text>) {
+  router.read("GET /devices", list)
+  router.write("DELETE /devices", delete_all)
+  router.write("DELETE /devices/:id", delete_one)
+}
+
+data Owner is http.Query { account: Account }
+data Listed is Json { id: Text, recognized_at: Moment, last_success_at: Moment }
+data Devices is Json { devices: List<Listed> }
+
+fn list(_: Staff<Text>, request: Request, owner: Owner) -> Devices {
+  database.read(request, state => {
+    known = state.devices.all().under(owner.account).to_list()
+    Devices {
+      devices: known.map(((key, device)) => {
+        Listed {
+          id: key.1,
+          recognized_at: device.recognized_at,
+          last_success_at: device.last_success_at,
+        }
+      }),
+    }
+  })
+}
+
+fn delete_all(caller: SignedIn<Text>, request: Request, owner: Owner) -> Response {
+  database.write(request, caller, (state, tx) => {
+    tx.allow_when_full()
+    forget(edit state, owner.account, none)
+    http.empty(204)
+  })
+}
+
+fn delete_one(caller: SignedIn<Text>, request: Request, id: Str, owner: Owner) -> Response {
+  database.write(request, caller, (state, tx) => {
+    if not state.devices.has((owner.account, id)) { fail error.not_found() }
+    tx.allow_when_full()
+    forget(edit state, owner.account, id)
+    http.empty(204)
+  })
 }

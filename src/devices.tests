@@ -1,8 +1,8 @@
 import tasks
-import server/scenarios { checkpoint, count_writes_containing, power_loss, start }
+import server/scenarios { anonymous, checkpoint, count_writes_containing, power_loss, start }
 import ./scenes {
-  ask, ask_from, fail_times, home, is_allowed, is_recognized, laptop, phone, report, sign_in_from,
-  with_server,
+  ask, ask_from, fail_times, home, is_allowed, is_recognized, laptop, phone, report, sam, shop,
+  sign_in_from, with_server,
 }
 
 test "a recognized device gets in when its account and its source are closed" with scenarios {
@@ -79,4 +79,45 @@ test "a device over the quota replaces the one that has gone unused longest" {
 
   expect state.devices.count_under("ann") == 100 and not state.devices.has(("ann", "d1"))
   expect state.devices.has(("ann", "d0")) and state.devices.has(("bo", "d1"))
+}
+
+test "staff can forget one device, and its restriction goes with it" with scenarios {
+  with_server(() => {
+    sign_in_from(laptop, "ann")
+    id = sam().get("/devices?account=ann").text_at("devices.0.id")
+    sign_in_from(phone, "ann")
+    attempts = List.filled_by(5, _ => ask_from(laptop, "ann", home))
+    expect ask_from(laptop, "ann", home).text_at("restrictions.0.device") == id
+
+    expect sam().delete("/devices/{id}?account=bo").status() == 404
+    expect sam().delete("/devices/{id}?account=ann").status() == 204
+    expect report(attempts[0], "success").status() == 204
+    expect sam().get("/restrictions").int_at("restrictions.size") == 0
+    expect not is_recognized(ask_from(laptop, "ann", home))
+    expect is_recognized(ask_from(phone, "ann", home))
+  })
+}
+
+test "after a password reset, a sign-in that was in flight recognizes nothing" with scenarios {
+  with_server(() => {
+    sign_in_from(laptop, "ann")
+    sign_in_from(laptop, "anna")
+    thief = ask_from(phone, "ann", "203.0.113.1")
+    expect shop().delete("/devices?account=ann").status() == 204
+    expect report(thief, "success").status() == 204
+
+    expect sam().get("/devices?account=ann").int_at("devices.size") == 0
+    expect is_recognized(ask_from(laptop, "anna", home))
+    sign_in_from(laptop, "ann")
+    expect is_recognized(ask_from(laptop, "ann", home))
+  })
+}
+
+test "only staff list devices, and no stranger forgets them" with scenarios {
+  with_server(() => {
+    expect shop().get("/devices?account=ann").status() == 403
+    expect anonymous().delete(each("/devices?account=ann", "/devices/1?account=ann")).status()
+      == 401
+    expect shop().delete("/devices").status() == 400
+  })
 }

@@ -58,7 +58,7 @@ pub fn report(edit state: State, app: Str, id: Str, outcome: Outcome, now: Momen
 
   if outcome is :success {
     remove_marks(edit state, id, attempt)
-    if attempt.sign_in.device is some(device) {
+    if attempt.sign_in.device is some(device) and not attempt.is_device_forgotten {
       devices.recognize(edit state, attempt.sign_in.account, device, now)
     }
   }

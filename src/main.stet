@@ -9,11 +9,13 @@ import server/http
 import server/saved_state
 import ./attempts
 import ./callers
+import ./devices
 import ./state { database }
 import ./support
 
 fn add_routes(edit router: http.Router<Text>) {
   attempts.add_routes(edit router)
+  devices.add_routes(edit router)
   support.add_routes(edit router)
   router.health("/healthz", () => true)
 }

@@ -32,10 +32,13 @@ pub ScoreIndexes is store.Indexes<Scope, Score> {
   }
 }
 
-pub data AttemptIndexes { expires: store.Due }
+pub data AttemptIndexes { expires: store.Due, unreported_for: store.Index<Text> }
 
 pub AttemptIndexes is store.Indexes<Text, Attempt> {
-  fn add_keys(edit self, _id: Text, attempt: Attempt) { @expires.add(attempt.kept_until()) }
+  fn add_keys(edit self, _id: Text, attempt: Attempt) {
+    @expires.add(attempt.kept_until())
+    if attempt.outcome is none { @unreported_for.add(attempt.sign_in.account) }
+  }
 }
 
 pub const database = saved_state.Database<State>.new()
