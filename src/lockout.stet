@@ -1,18 +1,37 @@
 // Decides sign-in attempts. These functions take a plain State and the time, and use no ports.
 import ./attempt { Attempt, Outcome }
 import ./devices
-import ./scope { SignIn }
+import ./scope { Scope, SignIn }
 import ./score { Mark }
 import ./state { State }
 
+spec fn are_open(state: State, scopes: [Scope], time: Moment) -> Bool {
+  every scope in scopes { state.score(scope).is_open(scope.limit(), time) }
+}
+
 pub fn allows(state: State, sign_in: SignIn, now: Moment) -> Bool {
+  claim result == are_open(state, state.scopes_for(sign_in), now)
+
   state.scopes_for(sign_in).all(scope => state.score(scope).has_room(scope.limit(), now))
 }
 
 // Returns the first time from `now` on at which this sign-in is allowed, if nothing else happens.
 pub fn opens_at(state: State, sign_in: SignIn, now: Moment) -> Moment {
+  claim result >= now
+  claim every time: Moment {
+    if time >= now {
+      are_open(state, state.scopes_for(sign_in), time) == (time >= result)
+    }
+  }
+
+  scopes = state.scopes_for(sign_in)
   var opens = now
-  for scope in state.scopes_for(sign_in) {
+  for done, scope in scopes {
+    invariant opens >= now
+    invariant every time: Moment {
+      if time >= now { are_open(state, scopes[..done], time) == (time >= opens) }
+    }
+
     opens = max(opens, state.score(scope).opens_at(scope.limit(), now))
   }
 
@@ -32,6 +51,22 @@ pub fn soonest_opens_at(state: State, sign_in: SignIn, now: Moment) -> Moment {
 // Returns whether the attempt is allowed. If so, it counts as a failure from now on, so parallel
 // tries can't get ahead of their reports.
 pub fn ask(edit state: State, app: Str, id: Str, sign_in: SignIn, now: Moment) -> Bool {
+  claim result == allows(old state, sign_in, now)
+  claim if not result { identical(state, old state) }
+  claim if result {
+    every scope in (old state).scopes_for(sign_in) {
+      state.score(scope).marks == (old state).score(scope).marks + [Mark { attempt: id, at: now }]
+    }
+  }
+
+  claim every scope: Scope {
+    if not (old state).scopes_for(sign_in).has(scope) {
+      state.scores.row(scope) == (old state).scores.row(scope)
+    }
+  }
+
+  claim identical(state.devices, (old state).devices)
+
   if not allows(state, sign_in, now) { return false }
   attempt = Attempt { app, sign_in, was_recognized: state.recognizes(sign_in), allowed_at: now }
   for scope in attempt.scopes() {
@@ -50,6 +85,10 @@ pub type BadReport = unknown_attempt | already_reported | too_late
 // A success takes back its own marks and no others, or the owner's sign-in would give a guesser
 // more tries. Repeating a report does nothing.
 pub fn report(edit state: State, app: Str, id: Str, outcome: Outcome, now: Moment) {
+  claim if outcome is :failure or fails {
+    identical(state.scores, (old state).scores) and identical(state.devices, (old state).devices)
+  }
+
   var attempt = state.attempts.get(id) else fail BadReport.unknown_attempt
   if attempt.app != app { fail BadReport.unknown_attempt }
   if attempt.outcome == some(outcome) { return }
@@ -81,4 +120,27 @@ fn remove_marks(edit state: State, id: Str, attempt: Attempt) {
     score.marks.retain(mark => mark.attempt != id)
     state.set_score(scope, score)
   }
+}
+
+// Whatever is stored, an unknown device's attempt and its failure change nothing for a recognized
+// device, then or at any other time. Nothing calls this: it's here for its claim.
+pub fn strangers_change_nothing(
+  edit state: State,
+  owner: SignIn,
+  stranger: SignIn,
+  app: Str,
+  id: Str,
+  asked_at: Moment,
+  reported_at: Moment,
+  time: Moment,
+) -> Bool {
+  require state.recognizes(owner) and not state.recognizes(stranger)
+  claim if succeeds { result }
+
+  was_allowed = allows(state, owner, time)
+  if ask(edit state, app, id, stranger, asked_at) and allows(state, owner, time) == was_allowed {
+    report(edit state, app, id, :failure, reported_at)
+  }
+
+  state.recognizes(owner) and allows(state, owner, time) == was_allowed
 }

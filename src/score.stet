@@ -16,27 +16,82 @@ pub data Score { marks: List<Mark> = [] }
 
 // If the clock is set back to before a mark, that mark still weighs just one failure.
 pub fn Mark.weight(self, now: Moment) -> Int {
+  // A failure counts in full when it's made, and not at all an hour later.
+  claim if now <= @at { result == full_weight }
+  claim if now.ms() >= @at.ms() + 3_600_000 { result == 0 }
+
   (@at.ms() + full_weight - now.ms()).clamp(0, full_weight)
 }
 
 pub fn Score.level(self, now: Moment) -> Int { @marks.sum(mark => mark.weight(now)) }
 
+// These are `level` and `has_room` for claims, in arithmetic that can't overflow.
+pub spec fn Score.exact_level(self, now: Moment) -> Int { @marks.sum(mark => mark.weight(now)) }
+
+pub spec fn Score.is_open(self, limit: Int, now: Moment) -> Bool {
+  @exact_level(now) <= (limit - 1) * full_weight
+}
+
 // Returns whether one more failure would stay within the limit.
 pub fn Score.has_room(self, limit: Limit, now: Moment) -> Bool {
+  claim result == @is_open(limit, now)
+
   @level(now) + full_weight <= limit * full_weight
 }
 
 // Returns the first time from `now` on at which there's room, if no marks are added or removed.
 pub fn Score.opens_at(self, limit: Limit, now: Moment) -> Moment {
+  claim result >= now
+  claim every time: Moment {
+    if time >= now { @is_open(limit, time) == (time >= result) }
+  }
+
+  // Nobody waits more than an hour after the last attempt.
+  claim if @marks.all(mark => mark.at <= now) { result.ms() <= now.ms() + 3_600_000 }
+
+  proof never_rises(self)
   if @has_room(limit, now) { return now }
   newest = @marks.max_by(mark => mark.at) else panic("an empty score has room")
+  prove every time: Moment {
+    if time.ms() >= newest.at.ms() + full_weight { @exact_level(time) <= 0 }
+  } by {
+    sum_le(@marks, mark => mark.weight(time), _ => 0)
+  }
 
   // A score only falls, so bisect between a millisecond that's closed and one that's open.
   var closed = Int(now.ms()), open = newest.at.ms() + full_weight
   while open - closed > 1 {
+    invariant now.ms() <= closed < open <= newest.at.ms() + full_weight
+    invariant every time: Moment {
+      if time.ms() <= closed { not @is_open(limit, time) }
+    }
+
+    invariant every time: Moment {
+      if time.ms() >= open { @is_open(limit, time) }
+    }
+
     middle = closed + (open - closed) / 2
     if @has_room(limit, Moment.from_ms(middle)) { open = middle } else { closed = middle }
   }
 
   Moment.from_ms(open)
+}
+
+proof fn never_rises(score: Score) {
+  claim every early: Moment, late: Moment {
+    if early.ms() <= late.ms() { score.exact_level(late) <= score.exact_level(early) }
+  } by {
+    sum_le(score.marks, mark => mark.weight(late), mark => mark.weight(early))
+  }
+}
+
+// Nobody is refused before they've used all their tries.
+pub proof fn refusal_takes_a_full_count(score: Score, limit: Limit, now: Moment) {
+  claim if score.marks.size < limit { score.has_room(limit, now) }
+}
+
+// However attempts are timed, a score with room has under twice its limit from the last half hour.
+pub proof fn guesses_are_few(score: Score, limit: Limit, now: Moment) {
+  require score.has_room(limit, now)
+  claim score.marks.count(mark => now.ms() - mark.at.ms() <= 1_800_000) < 2 * limit
 }
