@@ -161,3 +161,14 @@ test "attempts and scores are removed once they've faded, and no sooner" {
     expect stored_rows("attempts").is_empty() and stored_rows("scores").is_empty()
   })
 }
+
+test "a success is still taken after the clock is set back" {
+  with_server(() => {
+    fail_times(5, "ann", home)
+    move_clock(40m)
+    fail_times(2, "ann", home)
+    last = ask("ann", home)
+    move_clock(-40m)
+    expect report(last, "success").status() == 204
+  })
+}

@@ -2,9 +2,10 @@
 import server/saved_state { Tx }
 import server/store
 import ./attempt { Attempt }
+import ./callers { staff_role }
 import ./lifting { Lift }
 import ./scope { Scope, SignIn }
-import ./score { Mark, Score, full_weight }
+import ./score { Mark, Score }
 
 // A device from which someone has signed in to an account.
 pub data Device { recognized_at: Moment, last_success_at: Moment }
@@ -69,14 +70,25 @@ pub fn State.settled_score(self, scope: Scope, now: Moment) -> Score {
 
 pub State is saved_state.Stored {
   fn rules(before: State, after: State, edit tx: Tx) {
-    State { scores, attempts, devices: _, lifts } = after
+    State { scores, attempts, devices, lifts } = after
 
-    within_limits = scores.all_changes(before.scores, (scope, _, new_score) => {
-      score = new_score else return true
-      score.level(tx.now) <= scope.limit() * full_weight
+    // This is about growth, since a clock that's set back can put a score over its limit.
+    within_limits = scores.all_changes(before.scores, (scope, _, _) => {
+      was = before.score(scope)
+      added = after.score(scope).marks.size - was.marks.size
+      added <= 0 or (added == 1 and was.has_room(scope.limit(), tx.now))
     })
 
-    tx.guard_rule("no score goes over its limit", within_limits)
+    kept_limits = tx.keeps_rule("a score only takes an attempt that it has room for", within_limits)
+    proved require kept_limits
+
+    all_counted = attempts.all_changes(before.attempts, (id, old_attempt, new_attempt) => {
+      attempt = new_attempt else return true
+      old_attempt is not none or before.scopes_for(attempt.sign_in)
+        .all(scope => { after.score(scope).marks.last()?.attempt == some(id) })
+    })
+
+    tx.guard_rule("a new attempt is counted", all_counted)
 
     reports_are_final = attempts.all_changes(before.attempts, (_, old_attempt, new_attempt) => {
       was = old_attempt else return true
@@ -84,8 +96,30 @@ pub State is saved_state.Stored {
       attempt.outcome == was.outcome or was.is_awaited(tx.now)
     })
 
-    tx.guard_rule("an attempt is reported once, and in time", reports_are_final)
+    kept_reports = tx.keeps_rule("an attempt is reported once, and in time", reports_are_final)
+    proved require kept_reports
 
-    tx.guard_rule("a lift stays on record", lifts.all_old_rows(before.lifts, _ => false))
+    devices_are_earned = devices.all_changes(before.devices, (key, _, device) => {
+      device is none
+        or has_new_success(before, after, it => (it.account, it.device) == (key.0, some(key.1)))
+    })
+
+    tx.guard_rule("only its own success makes a device recognized", devices_are_earned)
+
+    lifts_are_kept = lifts.all_changes(before.lifts, (_, old_lift, new_lift) => {
+      old_lift is none and new_lift?.by == some(tx.user_id) and tx.role == staff_role
+    })
+
+    tx.guard_rule("a lift is recorded by staff, in their own name, for good", lifts_are_kept)
   }
+}
+
+// Returns whether a change records the success of a sign-in that matches.
+fn has_new_success(before: State, after: State, matches: fn(SignIn) -> Bool) -> Bool {
+  not after.attempts.all_changes(before.attempts, (_, old_attempt, new_attempt) => {
+    attempt = new_attempt else return true
+    not (old_attempt?.outcome is none
+      and attempt.outcome is some(:success)
+      and matches(attempt.sign_in))
+  })
 }
