@@ -1,0 +1,90 @@
+#!/usr/bin/env python3
+"""Runs the built server: a race on real cores, the largest inputs, and a kill."""
+import http.client
+import json
+import os
+import subprocess
+import time
+from concurrent.futures import ThreadPoolExecutor
+from urllib.parse import quote
+
+APP, STAFF = "app-token-0123456789", "staff-token-0123456789"
+
+
+def call(token, method, path, body=None):
+    connection = http.client.HTTPConnection("127.0.0.1", int(os.environ["PORT"]), timeout=30)
+    headers = {"authorization": f"Bearer {token}", "content-type": "application/json"}
+    connection.request(method, path, body and json.dumps(body), headers)
+    response = connection.getresponse()
+    text = response.read()
+    connection.close()
+    assert response.status in (200, 204), (method, path, response.status, text)
+    return json.loads(text) if response.getheader("content-type", "").endswith("json") else None
+
+
+def ask(account, source, device=None):
+    return call(APP, "POST", "/attempts", {"account": account, "source": source, "device": device})
+
+
+def report(answer, result):
+    call(APP, "PUT", f"/attempts/{answer['attempt']}/result", {"result": result})
+
+
+def start():
+    settings = {"APP_TOKENS": f"shop:{APP}", "STAFF_TOKENS": f"sam:{STAFF}", "DATA": "data"}
+    with open("server.log", "a") as log:
+        server = subprocess.Popen([os.environ["PROGRAM"]], env=os.environ | settings, stderr=log)
+    for _ in range(300):
+        try:
+            call(APP, "GET", "/healthz")
+            return server
+        except OSError:
+            time.sleep(0.1)
+    server.kill()
+    raise SystemExit("the server didn't start:\n" + open("server.log").read())
+
+
+def race(count, attempt):
+    """Makes the attempts together, and returns those that were allowed."""
+    with ThreadPoolExecutor(32) as pool:
+        return [answer for answer in pool.map(attempt, range(count)) if answer["allowed"]]
+
+
+server = start()
+try:
+    laptop = "L" * 256
+    report(ask("ann", "192.0.2.1", laptop), "success")
+    assert len(race(200, lambda _: ask("bo", "192.0.2.1"))) == 5
+    assert len(race(200, lambda i: ask("ann", f"198.51.100.{i}"))) == 20
+    assert len(race(200, lambda _: ask("ann", "192.0.2.1", laptop))) == 5
+
+    # A source's score is the largest, and here each of its accounts has the longest name.
+    sprayed = race(200, lambda i: ask(f"{i:04}" + "İ" * 126, f"2001:db8::{i}"))
+    assert len(sprayed) == 50
+    for answer in sprayed:
+        report(answer, "failure")
+    longest = "\x01" * 256
+    for i in range(101):
+        report(ask(longest, "192.0.2.9", f"{i:0256}"), "success")
+    assert len(call(STAFF, "GET", f"/devices?account={quote(longest)}")["devices"]) == 100
+
+    before = ask("cy", "2001:db8::1")
+    server.kill()
+    server.wait()
+    server = start()
+    assert ask("cy", "2001:db8::1")["retry_at"] == before["retry_at"]
+    assert len(call(STAFF, "GET", "/restrictions?limit=200")["restrictions"]) == 4
+
+    path = f"/restrictions/{before['restrictions'][0]['id']}"
+    shown = call(STAFF, "GET", path)
+    assert len(shown["why"]["attempts"]) == len(shown["lifting"]["reopens"]) == 50
+    assert call(STAFF, "POST", f"{path}/lift", {"reason": "r" * 1000})["effect"] == shown["lifting"]
+    assert ask("cy", "2001:db8::1")["allowed"]
+    assert len(call(STAFF, "GET", "/lifts")["lifts"]) == 1
+
+    call(APP, "DELETE", f"/devices?account={quote(longest)}")
+    assert call(STAFF, "GET", f"/devices?account={quote(longest)}")["devices"] == []
+    server.terminate()
+    assert server.wait(30) == 0
+finally:
+    server.kill()
