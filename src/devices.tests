@@ -1,5 +1,7 @@
 import tasks
-import server/scenarios { anonymous, checkpoint, count_writes_containing, power_loss, start }
+import server/scenarios {
+  anonymous, checkpoint, count_writes_containing, power_loss, set_disk_fault, start, wait,
+}
 import ./scenes {
   ask, ask_from, fail_times, home, is_allowed, is_recognized, laptop, phone, report, sam, shop,
   sign_in_from, with_server,
@@ -119,5 +121,16 @@ test "only staff list devices, and no stranger forgets them" with scenarios {
     expect anonymous().delete(each("/devices?account=ann", "/devices/1?account=ann")).status()
       == 401
     expect shop().delete("/devices").status() == 400
+  })
+}
+
+test "no device is allowed an attempt that can't be saved" with scenarios {
+  with_server(() => {
+    sign_in_from(laptop, "ann")
+    set_disk_fault(:full)
+    expect ask("ann", home).status() == 507 and ask_from(laptop, "ann", home).status() == 507
+    set_disk_fault(:ok)
+    wait(10s)
+    for _ in 0..5 { expect is_allowed(ask_from(laptop, "ann", home)) }
   })
 }
