@@ -14,9 +14,31 @@
 1. Strangers can't shut me out: failures from unknown devices never lock out my recognized device.
 2. Parallel tries gain nothing: an attempt counts from when it's allowed, reported or not.
 3. The wait that I'm told is exact: unless new failures arrive, I'm refused until then, and no longer.
-4. A restriction is no wider than the trouble: one source alone can't close my account, and one
-   account alone can't close my network.
+4. A restriction is no wider than the trouble: without help from staff, one source alone can't close
+   my account, and one account alone can't close my network.
 5. Only a successful sign-in to my account makes a device recognized for it.
 6. Lifting a restriction reopens just what support was shown, only support can do it, and it's
    on record.
 7. A crash or a restart gives nobody more tries.
+
+## Other rules
+- A success takes back its own attempt, and forgives no earlier failure.
+- An attempt that isn't reported within five minutes stays a failure. Only the application that asked
+  can report it.
+- Every question is a new attempt, even if it repeats an idempotency key. A report can be repeated.
+- An IPv6 /64 is one source. An IPv4 address inside a mapped, NAT64 or 6to4 address is that IPv4 source.
+- Accounts that differ only in case, outer spaces or how an accent is typed share their scores for
+  unknown devices. A device is recognized only for the exact spelling that it signed in to.
+- A recognized device that's restricted is refused. Without its secret, it's an unknown device.
+- A wait that was stated for a device no longer applies once that device is recognized or forgotten,
+  or the restriction is lifted. Someone else's allowed attempt counts as a new failure.
+- An account keeps 100 devices. Another replaces the one whose last success is oldest.
+- Forgetting a device ends its restriction, and its attempts in flight can't make it recognized again.
+- A lift leaves attempts in flight counted, and the forgiven failures still count in their other
+  scores. So with repeated lifts, one source can close an account.
+- A restriction can only be looked up while it's in force. Attempts are removed after an hour, and
+  successes after five minutes. Lifts are kept for good.
+- If the clock is set back, no failure weighs more than 1, but none fades until the clock catches up
+  with it.
+- An attempt that can't be saved isn't allowed, and gets 507. When memory is short, recognized
+  devices and reports go on working from the store's reserve.
