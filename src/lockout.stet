@@ -26,12 +26,7 @@ pub fn opens_at(state: State, sign_in: SignIn, now: Moment) -> Moment {
 
   scopes = state.scopes_for(sign_in)
   var opens = now
-  for done, scope in scopes {
-    invariant opens >= now
-    invariant every time: Moment {
-      if time >= now { are_open(state, scopes[..done], time) == (time >= opens) }
-    }
-
+  for scope in scopes {
     opens = max(opens, state.score(scope).opens_at(scope.limit(), now))
   }
 

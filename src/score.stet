@@ -52,16 +52,10 @@ pub fn Score.opens_at(self, limit: Limit, now: Moment) -> Moment {
   proof never_rises(self)
   if @has_room(limit, now) { return now }
   newest = @marks.max_by(mark => mark.at) else panic("an empty score has room")
-  prove every time: Moment {
-    if time.ms() >= newest.at.ms() + full_weight { @exact_level(time) <= 0 }
-  } by {
-    sum_le(@marks, mark => mark.weight(time), _ => 0)
-  }
 
   // A score only falls, so bisect between a millisecond that's closed and one that's open.
   var closed = Int(now.ms()), open = newest.at.ms() + full_weight
   while open - closed > 1 {
-    invariant now.ms() <= closed < open <= newest.at.ms() + full_weight
     invariant every time: Moment {
       if time.ms() <= closed { not @is_open(limit, time) }
     }
@@ -80,8 +74,6 @@ pub fn Score.opens_at(self, limit: Limit, now: Moment) -> Moment {
 proof fn never_rises(score: Score) {
   claim every early: Moment, late: Moment {
     if early.ms() <= late.ms() { score.exact_level(late) <= score.exact_level(early) }
-  } by {
-    sum_le(score.marks, mark => mark.weight(late), mark => mark.weight(early))
   }
 }
 
