@@ -5,6 +5,9 @@
   toward the limit, and has waits be exact unless failures arrive. Both can't hold if such an attempt
   then succeeds, short of keeping people waiting for no reason. So the wait ends early, and a refusal
   that could end this way says `"exact": false`. Its time is then the latest that the wait can end.
+- **May staff lift without looking first?** Here they can't, since rule 6 needs to know what they saw.
+  A lift has to quote its `preview`, so a tool that only sends a `reason` gets 400. While guesses keep
+  arriving in that score, a preview only lasts until one of them is allowed, reported or fades out.
 - **Which limits?** SPEC.md gives no numbers. Those in README.md are ours.
 - **Do applications share accounts?** Here they do, so that a second application gives a guesser no
   more tries. Applications with different users have to put a prefix on their account names.

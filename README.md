@@ -54,17 +54,20 @@ Here a stranger is restricted, and staff look into it and lift it:
     done
     STAFF='authorization: Bearer [REDACTED]'
     ID=$(curl -s -H "$STAFF" '127.0.0.1:8080/restrictions?account=ann' | grep -o '[0-9a-f]\{32\}')
-    curl -s -H "$STAFF" 127.0.0.1:8080/restrictions/$ID
-    curl -s -H "$STAFF" 127.0.0.1:8080/restrictions/$ID/lift --json '{"reason":"Ann called, ticket 12"}'
+    SHOWN=$(curl -s -H "$STAFF" 127.0.0.1:8080/restrictions/$ID); echo "$SHOWN"
+    PREVIEW=$(echo "$SHOWN" | grep -o '"preview":"[0-9a-f]*"')
+    curl -s -H "$STAFF" 127.0.0.1:8080/restrictions/$ID/lift --json '{"reason":"Ann called, ticket 12",'"$PREVIEW"'}'
 
 | Route | What it does |
 |-|-|
 | `GET /restrictions` | Lists those in force, or with `?account=` or `?source=`, those that name one |
 | `GET /restrictions/ID` | Shows when it began and ends, the attempts behind it (`why`), and what a lift `reopens` and what `stays_closed` (`lifting`) |
-| `POST /restrictions/ID/lift` | Forgives the failures in that one score, and records who did it and why |
+| `POST /restrictions/ID/lift` | Forgives the failures in that one score, and records who did it and why. It takes a `reason`, and the `preview` from `lifting` |
 | `GET /lifts` | Lists past lifts, newest first |
 | `GET /devices?account=` | Lists an account's recognized devices |
 | `DELETE /devices?account=`, `DELETE /devices/ID?account=` | Forgets all of them, or one. Applications may call these too, as after a password reset |
+
+A lift gets 409 `preview_changed`, and does nothing, if it would now forgive other failures, give another number of `tries` or reopen other sign-ins than were shown. Look again, and send the new `preview`.
 
 Restrictions and lifts come in pages of `?limit=` (50, up to 200). Pass a page's `next` as `?from=`. `GET /healthz` needs no token.
 

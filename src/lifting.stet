@@ -2,8 +2,8 @@
 import json { Json }
 import ./lockout
 import ./restriction { Restriction }
-import ./scope { Scope, SignIn }
-import ./score { Score, full_weight }
+import ./scope { Scope, SignIn, digest }
+import ./score { Mark, Score, full_weight }
 import ./state { State }
 
 pub type Reason = Text where not it.is_blank() and it.size <= 1000, "must be 1 to 1000 bytes"
@@ -11,11 +11,30 @@ pub type Reason = Text where not it.is_blank() and it.size <= 1000, "must be 1 t
 // The record of a lift, with the restriction as it stood.
 pub data Lift is Json { by: Text, at: Moment, reason: Reason, restriction: Restriction }
 
+// What a member of staff asked for, and the `Effect.preview` that they had been shown.
+pub data Order { by: Text, reason: Reason, preview: Text }
+pub data Lifted is Json { lift: Lift, effect: Effect }
+
 // Forgives the failures in one score and no other, so reopening an account leaves a guesser's own
 // source closed. Attempts in flight still count, or a lift would let more of them run at once.
 pub fn forgive(edit state: State, scope: Scope, now: Moment) {
   marks = state.score(scope).marks.filter(mark => state.attempt_of(mark).is_awaited(now))
   state.set_score(scope, Score { marks })
+}
+
+pub type BadLift = not_in_force | preview_changed
+
+// Lifts a restriction on record, if that would still do what the given preview showed. Reports and
+// new attempts can arrive while staff are reading, and so can the end of another restriction.
+pub fn lift(edit state: State, id: Str, scope: Scope, order: Order, now: Moment) -> Lifted {
+  found = restriction.on(state, scope, now) else fail BadLift.not_in_force
+  current = effect(state, scope, now)
+  if current.preview != order.preview { fail BadLift.preview_changed }
+
+  record = Lift { by: order.by, at: now, reason: order.reason, restriction: found }
+  forgive(edit state, scope, now)
+  state.lifts.insert(id, record)
+  Lifted { lift: record, effect: current }
 }
 
 pub data Reopened is Json { account: Text, source: Text }
@@ -25,8 +44,9 @@ pub data StillClosed is Json { account: Text, source: Text, until: Moment, by: L
 pub data Effect is Json {
   covers: Text,
   tries: Int,  // how many this score would have room for
-  reopens: List<Reopened> = [],
-  stays_closed: List<StillClosed> = [],
+  reopens: List<Reopened>,
+  stays_closed: List<StillClosed>,
+  preview: Text,  // what a lift has to quote
 }
 
 // This lifts the restriction on a copy of the state and asks again, so it can't differ from a lift.
@@ -37,19 +57,29 @@ pub fn effect(state: State, scope: Scope, now: Moment) -> Effect {
   forgive(edit lifted, scope, now)
 
   room = scope.limit() * full_weight - lifted.score(scope).level(now)
-  var found = Effect { covers: covers(scope), tries: max(room, 0) / full_weight }
+  tries = max(room, 0) / full_weight
+  var reopens = List<Reopened>(), stays_closed = List<StillClosed>()
   for sign_in in sign_ins_behind(state, scope, now) {
     SignIn { account, source, .. } = sign_in
     if lockout.allows(lifted, sign_in, now) {
-      found.reopens.push(Reopened { account, source })
+      reopens.push(Reopened { account, source })
     } else {
       until = lockout.opens_at(lifted, sign_in, now)
       by = restriction.against(lifted, sign_in, now).map(other => other.id)
-      found.stays_closed.push(StillClosed { account, source, until, by })
+      stays_closed.push(StillClosed { account, source, until, by })
     }
   }
 
-  found
+  forgiven = state.settled_score(scope, now).marks.filter(mark => mark.weight(now) > 0)
+  preview = preview_of(scope, forgiven, tries, reopens)
+  Effect { covers: covers(scope), tries, reopens, stays_closed, preview }
+}
+
+// Stands for what a lift forgives and reopens. It leaves out how long the rest stays closed, which
+// a guesser could keep changing by trying other accounts.
+fn preview_of(scope: Scope, forgiven: [Mark], tries: Int, reopens: [Reopened]) -> Text {
+  failures = json.encode(forgiven.map(mark => mark.attempt))
+  digest([scope.id(), failures, "{tries}", json.encode(reopens)])
 }
 
 // Returns one sign-in for each account and source among the attempts that count in a scope.

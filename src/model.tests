@@ -105,7 +105,7 @@ fn Both.lift(edit self, who: Who, is_widest: Bool) {
   position = if is_widest { full.size - 1 } else { 0 }
   now = @now()
   id = restriction.against(@state, sign_in_of(who), now)[position].id
-  (scope, _) = restriction.find(@state, id, now) else panic("it can't be found by its id")
+  scope = restriction.scope_of(@state, id) else panic("it can't be found by its id")
   lifting.forgive(edit @state, scope, now)
 
   for edit it in @model.tries {

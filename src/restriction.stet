@@ -46,10 +46,10 @@ pub fn against(state: State, sign_in: SignIn, now: Moment) -> List<Restriction> 
   state.scopes_for(sign_in).filter_map(scope => on(state, scope, now))
 }
 
-// Returns the restriction with this id, and its scope, while it's in force.
-pub fn find(state: State, id: Str, now: Moment) -> (Scope, Restriction)? {
+// Returns the scope that has this id, unless its score is too small to be a restriction.
+pub fn scope_of(state: State, id: Str) -> Scope? {
   (scope, _) = try state.scores.find(it => it.id, id)
-  (scope, try on(state, scope, now))
+  scope
 }
 
 pub type Status = failed | in_flight | never_reported

@@ -40,6 +40,12 @@ pub fn fail_times(times: Int, account: Str, source: Str) {
   }
 }
 
+// Lifts the restriction that a reply explained to staff.
+pub fn lift_as_shown(shown: Reply, reason: Str = "Ann called, ticket 12") -> Reply {
+  body = json.object().put("reason", reason).put("preview", shown.text_at("lifting.preview"))
+  sam().post("/restrictions/{shown.text_at("restriction.id")}/lift", body.finish())
+}
+
 pub const laptop = "laptop-secret-0123456789"
 pub const phone = "phone-secret-0123456789"
 

@@ -41,7 +41,7 @@ pub fn Scope.limit(self) -> Limit { @kind().limit }
 // A restriction on a scope always has the same id, so staff can follow one that comes and goes.
 pub fn Scope.id(self) -> Text { digest([@name, @source, @device]) }
 
-fn digest(parts: [Str]) -> Text {
+pub fn digest(parts: [Str]) -> Text {
   joined = parts.map(part => "{part.size}:{part}").join("")
   codec.hex(sha256.sha256(joined)[..16])
 }

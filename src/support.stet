@@ -4,7 +4,7 @@ import error
 import json { Json }
 import server/http { Request, Response, Staff }
 import server/verbs { Verbs }
-import ./lifting { Effect, Lift, Reason }
+import ./lifting { BadLift, Effect, Lift, Order, Reason }
 import ./restriction { Restriction, Why }
 import ./scope { Account, Scope, name_of, source_of }
 import ./state { database }
@@ -48,26 +48,29 @@ data Explanation is Json { restriction: Restriction, why: Why, lifting: Effect }
 fn explain(_: Staff<Text>, request: Request, id: Str) -> Explanation {
   now = Clock.now()
   database.read(request, state => {
-    (scope, found) = error.found(restriction.find(state, id, now))
+    scope = error.found(restriction.scope_of(state, id))
     Explanation {
-      restriction: found,
+      restriction: error.found(restriction.on(state, scope, now)),
       why: restriction.why(state, scope, now),
       lifting: lifting.effect(state, scope, now),
     }
   })
 }
 
-data LiftRequest is Json { reason: Reason }
-data Lifted is Json { lift: Lift, effect: Effect }
+data LiftRequest is Json { reason: Reason, preview: Text }
 
 fn lift(staff: Staff<Text>, request: Request, id: Str, wanted: LiftRequest) -> Response {
   database.write(request, staff, (state, tx) => {
-    (scope, found) = error.found(restriction.find(state, id, tx.now))
-    effect = lifting.effect(state, scope, tx.now)
-    record = Lift { by: tx.user_id, at: tx.now, reason: wanted.reason, restriction: found }
-    lifting.forgive(edit state, scope, tx.now)
-    state.lifts.insert(tx.new_id(), record)
-    http.json_of(200, Lifted { lift: record, effect })
+    scope = error.found(restriction.scope_of(state, id))
+    order = Order { by: tx.user_id, reason: wanted.reason, preview: wanted.preview }
+    lifted = lifting.lift(edit state, tx.new_id(), scope, order, tx.now) catch BadLift(problem) {
+      fail match problem {
+        :not_in_force => error.not_found()
+        :preview_changed => error.conflict("Look at it again first.", code: "preview_changed")
+      }
+    }
+
+    http.json_of(200, lifted)
   })
 }
 

@@ -1,8 +1,9 @@
+import json
 import tasks
 import server/scenarios { Reply, anonymous, move_clock }
 import ./scenes {
-  ask, ask_from, fail_times, home, is_allowed, laptop, question, report, sam, shop, sign_in_from,
-  with_server,
+  ask, ask_from, fail_times, home, is_allowed, laptop, lift_as_shown, question, report, sam, shop,
+  sign_in_from, with_server,
 }
 
 with scenarios
@@ -10,7 +11,7 @@ with scenarios
 // Returns the path of the narrowest restriction in a refusal.
 fn path_of(refusal: Reply) -> Text { "/restrictions/{refusal.text_at("restrictions.0.id")}" }
 
-const because = `{"reason":"Ann called, ticket 12"}`
+fn look_at(refusal: Reply) -> Reply { sam().get(path_of(refusal)) }
 
 fn kinds(query: Str) -> List<Text> {
   list = sam().get("/restrictions{query}")
@@ -71,7 +72,7 @@ test "applications can't do support's job, nor staff an application's" {
   with_server(() => {
     expect sam().post("/attempts", question("ann", home)).status() == 403
     expect report(ask("ann", home), "success", app: "sam").status() == 403
-    expect shop().post("/restrictions/1/lift", because).status() == 403
+    expect shop().post("/restrictions/1/lift", `{"reason":"x","preview":"1"}`).status() == 403
     for path in ["/restrictions", "/restrictions/1", "/lifts"] {
       expect shop().get(path).status() == 403 and anonymous().get(path).status() == 401
     }
@@ -91,7 +92,7 @@ test "lifting an account reopens what was shown, and leaves the guesser's source
     expect shown.text_at("lifting.stays_closed.0.source") == guesser
     expect not is_allowed(ask("ann", home))  // Looking lifts nothing.
 
-    expect sam().post("{path}/lift", because).json_at("effect") == shown.json_at("lifting")
+    expect lift_as_shown(shown).json_at("effect") == shown.json_at("lifting")
     refusal = ask("ann", guesser)
     expect refusal.text_at("retry_at") == shown.text_at("lifting.stays_closed.0.until")
     expect refusal.text_at("restrictions.0.id") == shown.text_at("lifting.stays_closed.0.by.0")
@@ -104,7 +105,7 @@ test "a lift doesn't forgive attempts in flight" {
   with_server(() => {
     fail_times(2, "ann", home)
     for _ in 0..3 { _ = ask("ann", home) }
-    expect sam().post("{path_of(ask("ann", home))}/lift", because).int_at("effect.tries") == 2
+    expect lift_as_shown(look_at(ask("ann", home))).int_at("effect.tries") == 2
     fail_times(2, "ann", home)
     expect not is_allowed(ask("ann", home))
   })
@@ -115,7 +116,7 @@ test "a recognized device's restriction can be lifted" {
     sign_in_from(laptop, "ann")
     for _ in 0..5 { _ = report(ask_from(laptop, "ann", home), "failure") }
     fail_times(5, "ann", home)
-    lifted = sam().post("{path_of(ask_from(laptop, "ann", home))}/lift", because)
+    lifted = lift_as_shown(look_at(ask_from(laptop, "ann", home)))
     expect lifted.int_at("effect.reopens.size") == 1
     expect is_allowed(ask_from(laptop, "ann", home)) and not is_allowed(ask("ann", home))
   })
@@ -124,14 +125,96 @@ test "a recognized device's restriction can be lifted" {
 test "a lift needs a reason, and is recorded once when two people make it" {
   with_server(() => {
     fail_times(5, "ann", home)
-    path = "{path_of(ask("ann", home))}/lift"
-    expect sam().post(path, `{"reason":" "}`).status() == 400
-    statuses = simulate(only: [], () => tasks.map_index(2, _ => sam().post(path, because).status()))
+    shown = look_at(ask("ann", home))
+    expect lift_as_shown(shown, reason: " ").status() == 400
+    statuses = simulate(only: [], () => tasks.map_index(2, _ => lift_as_shown(shown).status()))
     expect statuses.sorted() == [200, 404]
 
     record = sam().get("/lifts")
     expect record.int_at("lifts.size") == 1 and record.text_at("lifts.0.by") == "sam"
     expect record.text_at("lifts.0.reason") == "Ann called, ticket 12"
     expect record.text_at("lifts.0.restriction.source") == home
+  })
+}
+
+test "a lift has to quote a preview of that restriction" {
+  with_server(() => {
+    for account in ["ann", "bo"] { fail_times(5, account, home) }
+    path = "{path_of(ask("ann", home))}/lift"
+    other = look_at(ask("bo", home)).text_at("lifting.preview")
+    expect sam().post(path, `{"reason":"a call"}`).status() == 400
+    body = json.object().put("reason", "a call").put("preview", each("", other)).finish()
+    expect sam().post(path, body).status() == 409
+    expect not is_allowed(ask("ann", home))
+  })
+}
+
+test "attempts that were in flight at the look aren't forgiven unseen" {
+  with_server(() => {
+    guesser = "203.0.113.9"
+    attempts = List.filled_by(5, _ => ask("ann", guesser))
+    shown = look_at(ask("ann", guesser))
+    expect shown.int_at("lifting.tries") == 0 and shown.int_at("lifting.reopens.size") == 0
+
+    if each(true, false) {
+      for attempt in attempts { expect report(attempt, "failure").status() == 204 }
+    } else {
+      move_clock(6m)
+    }
+
+    refused = lift_as_shown(shown)
+    expect refused.status() == 409 and refused.text_at("error") == "preview_changed"
+    expect sam().get("/lifts").int_at("lifts.size") == 0
+    again = look_at(ask("ann", guesser))
+    expect again.int_at("lifting.tries") == 5
+    expect lift_as_shown(again).json_at("effect") == again.json_at("lifting")
+  })
+}
+
+test "one look doesn't lift the next restriction on the same score" {
+  with_server(() => {
+    fail_times(5, "ann", home)
+    shown = look_at(ask("ann", home))
+    expect lift_as_shown(shown).status() == 200
+    fail_times(5, "ann", home)
+    expect lift_as_shown(shown).status() == 409 and not is_allowed(ask("ann", home))
+  })
+}
+
+test "a lift doesn't reopen a source that was shown as staying closed" {
+  with_server(() => {
+    guesser = "203.0.113.1"
+    fail_times(5, "ann", guesser)
+    for i in 0..5 { fail_times(3, "ann", "198.51.100.{i}") }
+    shown = look_at(ask("ann", home))
+    expect lift_as_shown(look_at(ask("ann", guesser))).status() == 200
+    expect lift_as_shown(shown).status() == 409 and not is_allowed(ask("ann", guesser))
+  })
+}
+
+test "guesses at other accounts don't hold up a lift" {
+  with_server(() => {
+    guesser = "203.0.113.1"
+    for i in 0..49 { fail_times(1, "user{i}", guesser) }
+    fail_times(1, "ann", guesser)
+    for i in 0..19 { fail_times(1, "ann", "198.51.100.{i}") }
+    shown = look_at(ask("ann", home))
+    move_clock(90s)
+    fail_times(1, "bo", guesser)
+    expect lift_as_shown(shown).json_at("effect.reopens") == shown.json_at("lifting.reopens")
+  })
+}
+
+test "a lift that races with a report gives the tries that were shown, or none" {
+  with_server(() => {
+    fail_times(4, "ann", home)
+    fifth = ask("ann", home)
+    shown = look_at(ask("ann", home))
+    replies = simulate(only: [], () => {
+      tasks.map_index(2, i => if i == 0 { lift_as_shown(shown) } else { report(fifth, "failure") })
+    })
+
+    tries = List.filled_by(5, _ => ask("ann", home)).count(is_allowed)
+    expect (replies[0].status(), tries) is (200, 4) | (409, 0)
   })
 }

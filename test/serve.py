@@ -78,7 +78,8 @@ try:
     path = f"/restrictions/{before['restrictions'][0]['id']}"
     shown = call(STAFF, "GET", path)
     assert len(shown["why"]["attempts"]) == len(shown["lifting"]["reopens"]) == 50
-    assert call(STAFF, "POST", f"{path}/lift", {"reason": "r" * 1000})["effect"] == shown["lifting"]
+    order = {"reason": "r" * 1000, "preview": shown["lifting"]["preview"]}
+    assert call(STAFF, "POST", f"{path}/lift", order)["effect"] == shown["lifting"]
     assert ask("cy", "2001:db8::1")["allowed"]
     assert len(call(STAFF, "GET", "/lifts")["lifts"]) == 1
 
