@@ -43,5 +43,5 @@
   successes after five minutes. Lifts are kept for good.
 - If the clock is set back, no failure weighs more than 1, but none fades until the clock catches up
   with it.
-- An attempt that can't be saved isn't allowed, and gets 507. When memory is short, recognized
-  devices and reports go on working from the store's reserve.
+- An attempt that can't be saved isn't allowed, and gets 507. Unknown devices get that once 60% of
+  the memory limit is in use. Recognized devices go on to 77%, and then get it too.

@@ -21,6 +21,7 @@ An attempt is refused if it would take one of its scores over the limit.
 
 Both settings are lists of `name:token`, separated by commas. Use random tokens, and a different one for each caller.
 It listens on `HOST` and `PORT` (127.0.0.1:8080), answers to the names in `HOSTS`, and saves in `DATA` (data/).
+Its memory limit is `STET_MEMORY`, or the machine's. It warns at startup if that's too small.
 It speaks plain HTTP, so put TLS in front of it.
 
 ## For applications
@@ -87,4 +88,4 @@ Proved of every route and job (src/state.stet):
 Checked at run time, on every change: a new attempt is counted in each of its scores, only a device's own success makes it recognized, and a lift's record is written by staff and never altered.
 
 Only tested: which scores a sign-in belongs to, the limits and the rate of fading, that the routes pass on what was decided, the `exact` flag, that one source can't close an account nor one account a source, what staff are shown and what a lift does, who may call what, how names and addresses are grouped, that tidying old attempts changes no answer, and races and crashes.
-That recognized devices still get in when memory is short was only tried by hand.
+slow/full_memory.py tests that recognized devices still get in when strangers have filled the memory.

@@ -2,6 +2,7 @@
 import addr
 import error
 import json { Json }
+import serving
 import server/http { Request, Response }
 import server/jobs
 import server/rules
@@ -38,8 +39,13 @@ data Refused is Json {
   restrictions: List<Restriction>,
 }
 
+// The store refuses additions at 75% of the memory limit, and its reserve ends at 77%. So unknown
+// devices are stopped well short of that, or strangers could leave recognized ones too little room.
+const memory_percent_for_strangers = 60
+
 fn answer(app: Application, request: Request, question: Question) -> Response {
   sign_in = SignIn(question.account, question.source, question.device)
+  is_memory_short = serving.lasts_past(memory_percent_for_strangers, 0)
 
   // A stored "allowed" would be a try that isn't counted, so every request is decided afresh.
   database.write(request, rules.caller(app.caller).ignore_idempotency_key(), (state, tx) => {
@@ -48,6 +54,10 @@ fn answer(app: Application, request: Request, question: Question) -> Response {
 
     id = tx.new_id()
     if lockout.ask(edit state, tx.user_id, id, sign_in, tx.now) {
+      if is_memory_short and not recognized {
+        fail error.new(507, "The memory that's left is for recognized devices.", code: "memory")
+      }
+
       return http.json_of(200, Allowed {
         recognized,
         attempt: id,

@@ -1,6 +1,8 @@
+import runtime
 import tasks
 import server/scenarios {
-  anonymous, checkpoint, count_writes_containing, power_loss, set_disk_fault, start, wait,
+  anonymous, checkpoint, count_writes_containing, power_loss, set_disk_fault, start, stored_rows,
+  wait,
 }
 import ./scenes {
   ask, ask_from, fail_times, home, is_allowed, is_recognized, laptop, phone, report, sam, shop,
@@ -132,5 +134,26 @@ test "no device is allowed an attempt that can't be saved" with scenarios {
     set_disk_fault(:ok)
     wait(10s)
     for _ in 0..5 { expect is_allowed(ask_from(laptop, "ann", home)) }
+  })
+}
+
+// This is past even the recognized devices' share. slow/full_memory.py tests that they have one.
+test "with no memory left, nobody gains a try, and reports and tidying go on" with scenarios {
+  with_server(() => {
+    sign_in_from(laptop, "ann")
+    fail_times(5, "ann", home)
+    in_flight = ask_from(phone, "bo", home)
+    runtime.simulate_memory_shortage(true)
+
+    // Only the stranger is turned away before the store is asked.
+    since = checkpoint()
+    expect ask_from(laptop, "ann", home).status() == 507
+    expect not since.was_logged("is for recognized devices")
+    expect ask("cy", home).status() == 507 and since.was_logged("is for recognized devices")
+
+    expect not is_allowed(ask("ann", home))
+    expect report(in_flight, "success").status() == 204
+    wait(61m)
+    expect stored_rows("attempts").is_empty() and stored_rows("scores").is_empty()
   })
 }

@@ -1,0 +1,48 @@
+"""Starts and calls the built server, for the scripts beside this file."""
+import http.client
+import json
+import os
+import subprocess
+import time
+
+APP, STAFF = "app-token-0123456789", "staff-token-0123456789"
+
+
+class StoreFull(Exception):
+    """The server answered 507."""
+
+
+def call(token, method, path, body=None):
+    connection = http.client.HTTPConnection("127.0.0.1", int(os.environ["PORT"]), timeout=30)
+    headers = {"authorization": f"Bearer {token}", "content-type": "application/json"}
+    connection.request(method, path, body and json.dumps(body), headers)
+    response = connection.getresponse()
+    text = response.read()
+    connection.close()
+    if response.status == 507:
+        raise StoreFull(method, path, text)
+    assert response.status in (200, 204), (method, path, response.status, text)
+    return json.loads(text) if response.getheader("content-type", "").endswith("json") else None
+
+
+def ask(account, source, device=None):
+    return call(APP, "POST", "/attempts", {"account": account, "source": source, "device": device})
+
+
+def report(answer, result):
+    call(APP, "PUT", f"/attempts/{answer['attempt']}/result", {"result": result})
+
+
+def start(**more_settings):
+    settings = {"APP_TOKENS": f"shop:{APP}", "STAFF_TOKENS": f"sam:{STAFF}", "DATA": "data"}
+    settings |= more_settings
+    with open("server.log", "a") as log:
+        server = subprocess.Popen([os.environ["PROGRAM"]], env=os.environ | settings, stderr=log)
+    for _ in range(300):
+        try:
+            call(APP, "GET", "/healthz")
+            return server
+        except OSError:
+            time.sleep(0.1)
+    server.kill()
+    raise SystemExit("the server didn't start:\n" + open("server.log").read())
