@@ -1,0 +1,152 @@
+// A plain model of the service: a list of every attempt, which is never tidied. It has its own
+// numbers, and calls none of the code that it checks. Times are in milliseconds.
+
+const hour = 3_600_000
+pub const time_to_report = 300_000
+
+// Device 0 is no device at all. An account that's shouted is typed in capitals.
+pub data Who { account: Int = 0, is_shouted: Bool = false, source: Int = 0, device: Int = 0 }
+
+pub fn Who.spelling(self) -> Text {
+  if @is_shouted { "USER{@account} " } else { "user{@account}" }
+}
+
+pub fn Who.secret(self) -> Text? {
+  if @device == 0 { none } else { "the secret of device {@device}" }
+}
+
+pub fn Who.has_account_of(self, other: Who) -> Bool {
+  @account == other.account and @is_shouted == other.is_shouted
+}
+
+pub table Group      | limit: Int {
+  device             | 5
+  account_and_source | 5
+  account            | 20
+  source             | 50
+}
+
+// A way in that can be closed. `who` has only the parts that matter to its group.
+pub data Door { group: Group, who: Who }
+
+fn device_door(who: Who) -> Door { Door { group: :device, who: Who { ..who, source: 0 } } }
+
+pub data Try {
+  who: Who,
+  at: Int,
+  counts_in: List<Door>,
+  is_success: Bool? = none,
+  may_recognize: Bool = true,
+}
+
+pub fn Try.weight(self, now: Int) -> Int { max(@at + hour - now, 0) }
+
+pub fn Try.is_in_flight(self, now: Int) -> Bool {
+  @is_success is none and now - @at <= time_to_report
+}
+
+// `known` has the recognized devices, in the order that they became so.
+pub data Model { tries: List<Try> = [], known: List<Door> = [] }
+
+pub fn Model.is_recognized(self, who: Who) -> Bool { @known.has(device_door(who)) }
+
+pub fn Model.doors(self, who: Who) -> List<Door> {
+  if @is_recognized(who) { return [device_door(who)] }
+  [
+    Door { group: :account_and_source, who: Who { account: who.account, source: who.source } },
+    Door { group: :account, who: Who { account: who.account } },
+    Door { group: :source, who: Who { source: who.source } },
+  ]
+}
+
+pub fn Model.counted(self, door: Door, now: Int) -> List<Try> {
+  @tries.filter(it => it.weight(now) > 0 and it.counts_in.has(door))
+}
+
+// Returns the weight that a door can still take, which is negative if it's over its limit.
+fn Model.room(self, door: Door, now: Int) -> Int {
+  door.group.limit * hour - @counted(door, now).sum(it => it.weight(now))
+}
+
+pub fn Model.tries_left(self, door: Door, now: Int) -> Int { @room(door, now) / hour }
+
+pub fn Model.closed(self, who: Who, now: Int) -> List<Door> {
+  @doors(who).filter(door => @tries_left(door, now) == 0)
+}
+
+// Each attempt that counts frees one unit a millisecond, so this never steps past the opening.
+pub fn Model.opens_at(self, doors: [Door], now: Int) -> Int {
+  var time = now
+  for door in doors {
+    while @tries_left(door, time) == 0 {
+      time += (hour - @room(door, time)).ceil_div(@counted(door, time).size)
+    }
+  }
+
+  time
+}
+
+// Returns whether the wait would be as long if every attempt in flight succeeded.
+pub fn Model.is_exact(self, doors: [Door], now: Int) -> Bool {
+  hopeful = Model { ..self, tries: @tries.filter(it => not it.is_in_flight(now)) }
+  hopeful.opens_at(doors, now) == @opens_at(doors, now)
+}
+
+pub fn Model.ask(edit self, who: Who, now: Int) -> Bool {
+  if not @closed(who, now).is_empty() { return false }
+  @tries.push(Try { who, at: now, counts_in: @doors(who) })
+  true
+}
+
+// Returns whether the report is taken, or repeats one that was.
+pub fn Model.takes_report(self, position: Int, is_success: Bool, now: Int) -> Bool {
+  @tries[position].is_in_flight(now) or @tries[position].is_success == some(is_success)
+}
+
+pub fn Model.report(edit self, position: Int, is_success: Bool, now: Int) {
+  edit it = @tries[position]
+  if not it.is_in_flight(now) { return }
+  it.is_success = is_success
+  if not is_success { return }
+  it.counts_in = []
+  if it.who.device != 0 and it.may_recognize { _ = @known.push_unique(device_door(it.who)) }
+}
+
+pub fn Model.lift(edit self, door: Door, now: Int) {
+  for edit it in @tries {
+    if not it.is_in_flight(now) { it.counts_in.retain(other => other != door) }
+  }
+}
+
+// Forgets a device, or all of the account's if it's device 0.
+pub fn Model.forget(edit self, whose: Who) {
+  @known.retain(door => not is_forgotten(door.who, whose))
+  for edit it in @tries {
+    if not is_forgotten(it.who, whose) { continue }
+    it.may_recognize = false
+    it.counts_in.retain(door => door.group != :device)
+  }
+}
+
+fn is_forgotten(who: Who, whose: Who) -> Bool {
+  who.has_account_of(whose) and (whose.device == 0 or whose.device == who.device)
+}
+
+// What the tests generate. There are few people, so that their steps often meet.
+pub type Few = Int where 0 <= it <= 2
+pub data Person { account: Few, is_shouted: Bool, source: Few, device: Few }
+pub type Attack = one_pair | many_sources | many_accounts
+pub type Ending = success | failure | silence
+
+pub fn Person.who(self) -> Who {
+  Who { account: @account, is_shouted: @is_shouted, source: @source, device: @device }
+}
+
+// Returns the sign-ins of an attack, which has one more than it takes to close a door.
+pub fn Attack.sign_ins(self, who: Who) -> List<Who> {
+  match self {
+    :one_pair => List.filled(6, who)
+    :many_sources => List.filled_by(21, source => Who { ..who, source })
+    :many_accounts => List.filled_by(51, account => Who { ..who, account })
+  }
+}
