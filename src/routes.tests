@@ -2,64 +2,21 @@
 import json { Json }
 import server/scenarios { Reply, checkpoint, kill, move_clock, power_loss, start, wait }
 import ./plain { Attack, Door, Ending, Model, Person, Who, time_to_report }
-import ./scenes { ask, ask_from, report, sam, shop, with_server }
+import ./replies {
+  Answer, Effect, Explanation, Restriction, address, answer_to, closed_doors, effect_of,
+  explanation_of, promise_of, restriction_on,
+}
+import ./scenes { ask, ask_from, lift_as_shown, report, sam, shop, with_server }
 
 with scenarios
 
-// What the replies should hold, apart from ids and wording.
-data Restriction is Json {
-  kind: Text,
-  account: Text?,
-  source: Text?,
-  began_at: Moment,
-  ends_at: Moment,
-  exact: Bool,
-}
-
-data Answer is Json {
-  allowed: Bool,
-  recognized: Bool,
-  report_by: Moment? = none,
-  retry_at: Moment? = none,
-  wait_ms: Int? = none,
-  exact: Bool? = none,
-  restrictions: List<Restriction> = [],
-}
-
 data Device is Json { id: Text, recognized_at: Moment }
 data Devices is Json { devices: List<Device> }
-
-fn address(who: Who) -> Text { "192.0.2.{who.source}" }
-
-fn restriction_on(model: Model, door: Door, now: Int) -> Restriction {
-  last = model.counted(door, now).last() else panic("it's closed")
-  Restriction {
-    kind: door.group.name,
-    account: if door.group is :source { none } else { "user{door.who.account}" },
-    source: if door.group is :device | :account { none } else { address(door.who) },
-    began_at: Moment.from_ms(last.at),
-    ends_at: Moment.from_ms(model.opens_at([door], now)),
-    exact: model.is_exact([door], now),
-  }
-}
-
-fn answer_to(model: Model, who: Who, now: Int) -> Answer {
-  recognized = model.is_recognized(who)
-  closed = model.closed(who, now)
-  if closed.is_empty() {
-    return Answer { allowed: true, recognized, report_by: Moment.from_ms(now + time_to_report) }
-  }
-
-  opens = model.opens_at(closed, now)
-  Answer {
-    allowed: false,
-    recognized,
-    retry_at: Moment.from_ms(opens),
-    wait_ms: opens - now,
-    exact: model.is_exact(closed, now),
-    restrictions: closed.map(door => restriction_on(model, door, now)),
-  }
-}
+data Restrictions is Json { restrictions: List<Restriction> }
+data Lift is Json { by: Text, restriction: Restriction }
+data Lifts is Json { lifts: List<Lift> }
+data Lifted is Json { lift: Lift, effect: Effect }
+data LiftReply { status: Int, lifted: Lifted? = none }
 
 // The server reads its clock at some moment during a call. This returns the first, from `sent` on,
 // at which the model gives just what it did.
@@ -72,8 +29,11 @@ fn moment_of<T: Equal + Copy + Owned>(sent: Int, got: T, expected_at: fn(Int) ->
   sent
 }
 
-// The model, and the reply that allowed each of its tries.
-data Both { model: Model = Model {}, allowed: List<Reply> = [] }
+data Both {
+  model: Model = Model {},
+  allowed: List<Reply> = [],  // the reply that allowed each of the model's tries
+  lifts: List<Lift> = [],
+}
 
 fn Both.attempt(edit self, who: Who, ending: Ending) {
   sent = checkpoint().at
@@ -121,6 +81,74 @@ fn Both.forget(edit self, whose: Who) {
   @model.forget(whose)
 }
 
+// Lists the restrictions in force, and returns each with its id.
+fn Both.list(self) -> List<(Door, Text)> {
+  sent = checkpoint().at
+  reply = sam().get("/restrictions?limit=200")
+  listed = json.decode<Restrictions>(reply.body).restrictions
+  now = moment_of(sent, listed.sorted_by(it => it.order()), time => {
+    closed_doors(@model, time).map(door => restriction_on(@model, door, time))
+  })
+
+  closed_doors(@model, now).map(door => {
+    position = listed.find(restriction_on(@model, door, now)) else panic("they were compared")
+    (door, reply.text_at("restrictions.{position}.id"))
+  })
+}
+
+// Returns what staff are shown about a restriction, and when.
+fn Both.look(self, door: Door, id: Str) -> (Reply, Int) {
+  sent = checkpoint().at
+  reply = sam().get("/restrictions/{id}")
+  shown: Explanation? = if reply.status() == 404 {
+    none
+  } else {
+    json.decode<Explanation>(reply.body)
+  }
+
+  (reply, moment_of(sent, shown, time => explanation_of(@model, door, time)))
+}
+
+fn Both.lift(edit self, choice: u8, meanwhile: Meanwhile) {
+  in_force = @list()
+  if in_force.is_empty() { return }
+  (door, id) = in_force[Int(choice) % in_force.size]
+  (shown, looked_at) = @look(door, id)
+  if shown.status() == 404 { return }
+  promise = promise_of(@model, door, looked_at)
+
+  match meanwhile {
+    :nothing => {}
+    :reports(is_success) => for position in 0..@allowed.size {
+      if @model.tries[position].is_in_flight(looked_at) { @report(position, is_success) }
+    }
+    :retry => @take_step(:retry(false))
+    :pass(pause) => move_clock(pause.length)
+    :restart(stop) => restart(stop)
+  }
+
+  sent = checkpoint().at
+  reply = lift_as_shown(shown)
+  var got = LiftReply { status: reply.status() }
+  if got.status == 200 { got.lifted = json.decode<Lifted>(reply.body) }
+  now = moment_of(sent, got, time => {
+    if @model.tries_left(door, time) > 0 { return LiftReply { status: 404 } }
+    if promise_of(@model, door, time) != promise { return LiftReply { status: 409 } }
+    lift = Lift { by: "sam", restriction: restriction_on(@model, door, time) }
+    LiftReply { status: 200, lifted: Lifted { lift, effect: effect_of(@model, door, time) } }
+  })
+
+  if got.lifted is some(lifted) {
+    @model.lift(door, now)
+    @lifts.push(lifted.lift)
+  }
+}
+
+fn Both.check_what_staff_see(self) {
+  for (door, id) in @list() { _ = @look(door, id) }
+  expect json.decode<Lifts>(sam().get("/lifts").body).lifts == @lifts.reversed()
+}
+
 table Pause   | length: Duration {
   second      | 1s
   minute      | 1m
@@ -142,12 +170,16 @@ fn restart(stop: Stop) {
   start([])
 }
 
+// What happens between a look and a lift.
+type Meanwhile = nothing | reports(Bool) | retry | pass(Pause) | restart(Stop)
+
 type Step =
   | once(Person, Ending)
   | burst(Person, Attack, Ending)
   | again(Ending)
   | retry(Bool)
   | report(u8, Bool)
+  | lift(u8, Meanwhile)
   | forget(Person)
   | forget_last
   | pass(Pause)
@@ -176,6 +208,7 @@ fn Both.take_step(edit self, step: Step) {
     :report(back, is_success) => if not @allowed.is_empty() {
       @report(@allowed.size - 1 - Int(back) % @allowed.size, is_success)
     }
+    :lift(choice, meanwhile) => @lift(choice, meanwhile)
     :forget(person) => @forget(person.who())
     :forget_last => @forget(last)
     :pass(pause) => move_clock(pause.length)
@@ -187,7 +220,11 @@ fn Both.take_step(edit self, step: Step) {
 fn play(steps: [Step]) {
   with_server(() => {
     var both = Both {}
-    for step in steps { both.take_step(step) }
+    for step in steps {
+      both.take_step(step)
+      both.check_what_staff_see()
+    }
+
     both.take_step(:again(:failure))
   })
 }
@@ -224,5 +261,27 @@ test "the server agrees with it on two spellings, a late report and one forgotte
     :burst(shouted, :many_accounts, :failure),
     :pass(:too_late),
     :tidy,
+  ])
+}
+
+test "the server agrees with it on a lift, whatever comes between that and the look" {
+  guesser = Person { account: 0, is_shouted: false, source: 0, device: 0 }
+  ending = each(Ending.failure, Ending.silence)
+  meanwhile: Meanwhile = each(
+    :nothing,
+    :reports(true),
+    :reports(false),
+    :retry,
+    :pass(:minute),
+    :pass(:too_late),
+    :restart(:power_loss),
+  )
+
+  play([
+    :burst(guesser, :one_pair, ending),
+    :burst(Person { ..guesser, is_shouted: true }, :many_sources, :failure),
+    :lift(each(u8(0), u8(1)), meanwhile),
+    :restart(:power_loss),
+    :burst(guesser, :many_sources, :failure),
   ])
 }

@@ -1,0 +1,129 @@
+// What the plain model says that replies should hold, apart from their ids and wording.
+import json { Json }
+import ./plain { Door, Model, Who, time_to_report }
+
+pub data Restriction is Json {
+  kind: Text,
+  account: Text?,
+  source: Text?,
+  began_at: Moment,
+  ends_at: Moment,
+  exact: Bool,
+}
+
+pub data Answer is Json {
+  allowed: Bool,
+  recognized: Bool,
+  report_by: Moment? = none,
+  retry_at: Moment? = none,
+  wait_ms: Int? = none,
+  exact: Bool? = none,
+  restrictions: List<Restriction> = [],
+}
+
+pub fn address(who: Who) -> Text { "192.0.2.{who.source}" }
+
+pub fn restriction_on(model: Model, door: Door, now: Int) -> Restriction {
+  last = model.counted(door, now).last() else panic("it's closed")
+  Restriction {
+    kind: door.group.name,
+    account: if door.group is :source { none } else { "user{door.who.account}" },
+    source: if door.group is :device | :account { none } else { address(door.who) },
+    began_at: Moment.from_ms(last.at),
+    ends_at: Moment.from_ms(model.opens_at([door], now)),
+    exact: model.is_exact([door], now),
+  }
+}
+
+pub fn answer_to(model: Model, who: Who, now: Int) -> Answer {
+  recognized = model.is_recognized(who)
+  closed = model.closed(who, now)
+  if closed.is_empty() {
+    return Answer { allowed: true, recognized, report_by: Moment.from_ms(now + time_to_report) }
+  }
+
+  opens = model.opens_at(closed, now)
+  Answer {
+    allowed: false,
+    recognized,
+    retry_at: Moment.from_ms(opens),
+    wait_ms: opens - now,
+    exact: model.is_exact(closed, now),
+    restrictions: closed.map(door => restriction_on(model, door, now)),
+  }
+}
+
+// Returns the restrictions in force, in the order that they began.
+pub fn closed_doors(model: Model, now: Int) -> List<Door> {
+  var doors = List<Door>()
+  for it in model.tries {
+    for door in it.counts_in { _ = doors.push_unique(door) }
+  }
+
+  doors.retain(door => model.tries_left(door, now) == 0)
+  doors.sorted_by(door => restriction_on(model, door, now).order())
+}
+
+pub fn Restriction.order(self) -> (Moment, Text) { (@began_at, @kind) }
+
+pub data Cause is Json { at: Moment, account: Text, source: Text, status: Text }
+pub data Why is Json { limit: Int, score: F64, attempts: List<Cause> }
+pub data Reopened is Json { account: Text, source: Text }
+pub data StillClosed is Json { account: Text, source: Text, until: Moment }
+pub data Effect is Json { tries: Int, reopens: List<Reopened>, stays_closed: List<StillClosed> }
+pub data Explanation is Json { restriction: Restriction, why: Why, lifting: Effect }
+
+pub fn explanation_of(model: Model, door: Door, now: Int) -> Explanation? {
+  if model.tries_left(door, now) > 0 { return none }
+  counted = model.counted(door, now)
+  attempts = counted.map(it => {
+    unreported = if it.is_in_flight(now) { "in_flight" } else { "never_reported" }
+    Cause {
+      at: Moment.from_ms(it.at),
+      account: it.who.spelling(),
+      source: address(it.who),
+      status: if it.is_success is none { unreported } else { "failed" },
+    }
+  })
+
+  score = F64(counted.sum(it => it.weight(now)).ceil_div(3600)) / 1000.0
+  Explanation {
+    restriction: restriction_on(model, door, now),
+    why: Why { limit: door.group.limit, score, attempts },
+    lifting: effect_of(model, door, now),
+  }
+}
+
+pub fn effect_of(model: Model, door: Door, now: Int) -> Effect {
+  var lifted = copy model
+  lifted.lift(door, now)
+
+  // Each account and source is listed once, as it was last spelled.
+  var behind = Map<(Int, Int), Who>()
+  for it in model.counted(door, now) {
+    device = if door.group is :device { it.who.device } else { 0 }
+    behind[(it.who.account, it.who.source)] = Who { ..it.who, device }
+  }
+
+  var effect = Effect { tries: lifted.tries_left(door, now), reopens: [], stays_closed: [] }
+  for _, who in behind {
+    (account, source) = (who.spelling(), address(who))
+    opens = lifted.opens_at(lifted.doors(who), now)
+    if opens == now {
+      effect.reopens.push(Reopened { account, source })
+    } else {
+      effect.stays_closed.push(StillClosed { account, source, until: Moment.from_ms(opens) })
+    }
+  }
+
+  effect
+}
+
+// A lift only goes ahead if this is what it was when staff looked.
+pub data Promise { forgiven: List<Int>, tries: Int, reopens: List<Reopened> }
+
+pub fn promise_of(model: Model, door: Door, now: Int) -> Promise {
+  forgiven = model.counted(door, now).filter(it => not it.is_in_flight(now)).map(it => it.at)
+  effect = effect_of(model, door, now)
+  Promise { forgiven, tries: effect.tries, reopens: effect.reopens }
+}
