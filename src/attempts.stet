@@ -21,7 +21,7 @@ pub fn add_routes(edit router: http.Router<Text>) {
     jobs.when_due(
       database,
       state => state.attempts.times(it => it.expires),
-      (state, _, id) => { lockout.expire(edit state, id) },
+      (state, tx, id) => { lockout.expire(edit state, id, tx.now) },
     )
   })
 }

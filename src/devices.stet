@@ -9,8 +9,20 @@ import ./state { Device, State, database }
 // Each sign-in from a private window adds a device, so an account keeps only those used last.
 const max_devices = 100
 
+// The only scores that differ are those of devices that the account has lost, and they're gone.
+pub spec fn only_lost_devices_differ(state: State, was: State, account: Text) -> Bool {
+  state.devices.has_same_origin(was.devices) and every scope: Scope {
+    state.scores.row(scope) == was.scores.row(scope)
+      or (state.scores.row(scope) is none
+        and was.devices.row((account, scope.device)) is not none
+        and state.devices.row((account, scope.device)) is none)
+  }
+}
+
 // Notes a successful sign-in from a device.
 pub fn recognize(edit state: State, account: Account, id: Str, now: Moment) {
+  claim only_lost_devices_differ(state, old state, account)
+
   if state.devices.update((account, id), device => { device.last_success_at = now }) { return }
 
   if state.devices.count_under(account) >= max_devices {
@@ -25,7 +37,11 @@ pub fn recognize(edit state: State, account: Account, id: Str, now: Moment) {
 // Forgets one of an account's devices, or all of them if `id` is none. That goes for attempts in
 // flight too, or one made with the old password could be reported afterward and undo it.
 pub fn forget(edit state: State, account: Account, id: Text?) {
+  claim only_lost_devices_differ(state, old state, account)
+
   for (_, known) in state.devices.all().under(account).keys() {
+    invariant only_lost_devices_differ(state, old state, account)
+
     if id is none or id == some(known) { remove(edit state, account, known) }
   }
 

@@ -18,7 +18,7 @@ pub data Lifted is Json { lift: Lift, effect: Effect }
 // Forgives the failures in one score and no other, so reopening an account leaves a guesser's own
 // source closed. Attempts in flight still count, or a lift would let more of them run at once.
 pub fn forgive(edit state: State, scope: Scope, now: Moment) {
-  marks = state.score(scope).marks.filter(mark => state.attempt_of(mark).is_awaited(now))
+  marks = state.score(scope).marks.filter(mark => state.is_in_flight(mark, now))
   state.set_score(scope, Score { marks })
 }
 

@@ -91,7 +91,7 @@ pub fn report(edit state: State, app: Str, id: Str, outcome: Outcome, now: Momen
   if not attempt.is_awaited(now) { fail BadReport.too_late }
 
   if outcome is :success {
-    remove_marks(edit state, id, attempt)
+    remove_marks(edit state, attempt, mark => mark.attempt == id)
     if attempt.sign_in.device is some(device) and not attempt.is_device_forgotten {
       devices.recognize(edit state, attempt.sign_in.account, device, now)
     }
@@ -101,18 +101,19 @@ pub fn report(edit state: State, app: Str, id: Str, outcome: Outcome, now: Momen
   state.attempts.put(id, attempt)
 }
 
-// Removes an attempt whose time is up. Its marks weigh nothing by then, so no answer depends on how
-// soon this runs.
-pub fn expire(edit state: State, id: Str) {
+// Removes an attempt whose time is up, and the marks in its scores that have faded, as its own
+// have.
+pub fn expire(edit state: State, id: Str, now: Moment) {
   attempt = state.attempts.get(id) else panic("an attempt that's due is there")
-  remove_marks(edit state, id, attempt)
+  if now < attempt.kept_until() { return }  // The clock may have been set back since it fell due.
+  remove_marks(edit state, attempt, mark => mark.weight(now) == 0)
   state.attempts.remove(id)
 }
 
-fn remove_marks(edit state: State, id: Str, attempt: Attempt) {
+fn remove_marks(edit state: State, attempt: Attempt, is_removed: fn(Mark) -> Bool) {
   for scope in attempt.scopes() {
     var score = state.score(scope)
-    score.marks.retain(mark => mark.attempt != id)
+    score.marks.retain(mark => not is_removed(mark))
     state.set_score(scope, score)
   }
 }

@@ -68,7 +68,7 @@ fn Both.forget(edit self, whose: Who) {
 fn Both.tidy(edit self) {
   now = @now()
   for (id, attempt) in @state.attempts.all().to_list() {
-    if attempt.kept_until() <= now { lockout.expire(edit @state, id) }
+    if attempt.kept_until() <= now { lockout.expire(edit @state, id, now) }
   }
 }
 

@@ -17,6 +17,10 @@ pub data Restriction is Json {
   exact: Bool,  // false if attempts in flight may succeed and end it sooner
 }
 
+pub fn Restriction.scope(self) -> Scope {
+  Scope { name: @account else "", source: @source else "", device: @device else "" }
+}
+
 // Returns the restriction that's in force on a scope, if there's one.
 pub fn on(state: State, scope: Scope, now: Moment) -> Restriction? {
   score = state.score(scope)

@@ -63,9 +63,13 @@ pub fn State.attempt_of(self, mark: Mark) -> Attempt {
   @attempts.get(mark.attempt) else panic("an attempt is kept for as long as its marks")
 }
 
+pub fn State.is_in_flight(self, mark: Mark, now: Moment) -> Bool {
+  @attempt_of(mark).is_awaited(now)
+}
+
 // Returns the part of a score that no report can take back.
 pub fn State.settled_score(self, scope: Scope, now: Moment) -> Score {
-  Score { marks: @score(scope).marks.filter(mark => not @attempt_of(mark).is_awaited(now)) }
+  Score { marks: @score(scope).marks.filter(mark => not @is_in_flight(mark, now)) }
 }
 
 pub State is saved_state.Stored {
@@ -81,6 +85,15 @@ pub State is saved_state.Stored {
 
     kept_limits = tx.keeps_rule("a score only takes an attempt that it has room for", within_limits)
     proved require kept_limits
+
+    none_dropped = scores.all_changes(before.scores, (scope, _, _) => {
+      left = after.score(scope).marks
+      before.score(scope).marks
+        .all(mark => left.has(mark) or may_drop(before, after, scope, mark, tx.now))
+    })
+
+    kept_failures = tx.keeps_rule("a failure counts until it fades or is lifted", none_dropped)
+    proved require kept_failures
 
     all_counted = attempts.all_changes(before.attempts, (id, old_attempt, new_attempt) => {
       attempt = new_attempt else return true
@@ -112,6 +125,33 @@ pub State is saved_state.Stored {
 
     tx.guard_rule("a lift is recorded by staff, in their own name, for good", lifts_are_kept)
   }
+}
+
+// Returns whether a change has a reason to take a mark out of a score.
+fn may_drop(before: State, after: State, scope: Scope, mark: Mark, now: Moment) -> Bool {
+  if mark.weight(now) == 0 { return true }
+  attempt = after.attempts.get(mark.attempt)
+  if attempt?.outcome == some(:success) { return true }
+  if has_removed_device(before, after, scope.device) { return true }
+  attempt is some(it) and not it.is_awaited(now) and has_new_lift(before, after, scope)
+}
+
+fn has_removed_device(before: State, after: State, id: Str) -> Bool {
+  claim every account: Text {
+    was_there = before.devices.row((account, id)) is not none
+    is_gone = after.devices.row((account, id)) is none
+    if after.devices.has_same_origin(before.devices) and was_there and is_gone { result }
+  }
+
+  not after.devices.all_changes(before.devices, (key, _, device) => {
+    not (device is none and key.1 == id)
+  })
+}
+
+fn has_new_lift(before: State, after: State, scope: Scope) -> Bool {
+  not after.lifts.all_changes(before.lifts, (_, old_lift, new_lift) => {
+    not (old_lift is none and new_lift is some(lift) and lift.restriction.scope() == scope)
+  })
 }
 
 // Returns whether a change records the success of a sign-in that matches.

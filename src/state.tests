@@ -1,4 +1,5 @@
 // Each test breaks a rule on purpose, so that it's noticed if the rule is weakened or removed.
+import ./devices
 import ./lockout
 import ./restriction
 
@@ -37,6 +38,73 @@ test "a score only takes an attempt that it has room for" {
   expect passes(after_attempts(4), state => add_marks(edit state, 1))
   expect not passes(after_attempts(4), state => add_marks(edit state, 2))
   expect not passes(after_attempts(5), state => add_marks(edit state, 1))
+}
+
+fn after_failures(count: Int) -> State {
+  var state = after_attempts(count)
+  for i in 0..count { lockout.report(edit state, "shop", "{i}", :failure, start) }
+  state
+}
+
+// Takes the first mark out of one of Ann's scores.
+fn drop_mark(edit state: State, position: Int = 0) {
+  scope = state.scopes_for(ann())[position]
+  state.set_score(scope, Score { marks: state.score(scope).marks[1..] })
+}
+
+fn record_lift(edit state: State, before: State) {
+  found = restriction.against(before, ann(), start)[0]
+  state.lifts.put("1", Lift { by: "sam", at: start, reason: "a call", restriction: found })
+}
+
+test "a failure counts until it fades" {
+  before = if each(true, false) { after_failures(2) } else { after_attempts(2) }
+  scope = before.scopes_for(ann())[0]
+  expect passes(before, state => drop_mark(edit state), now: start + 1h)
+  expect not passes(before, state => drop_mark(edit state), now: start + 1h - 1ms)
+  expect not passes(before, state => state.scores.remove(scope), staff_role)
+  expect not passes(before, state => {
+    _ = state.scores.update(scope, score => { score.marks[0].at = start - 1h })
+  })
+}
+
+test "a success only takes back its own attempt" {
+  expect passes(
+    after_attempts(2),
+    state => lockout.report(edit state, "shop", "1", :success, start),
+  )
+  expect not passes(after_attempts(2), state => {
+    drop_mark(edit state)
+    lockout.report(edit state, "shop", "1", :success, start)
+  })
+}
+
+test "failures are only forgiven by a new lift of that very score, and not while in flight" {
+  is_in_flight = each(true, false)
+  position = each(0..3)
+  var before = if is_in_flight { after_attempts(5) } else { after_failures(5) }
+  is_passed = passes(before, role: staff_role, change: state => {
+    record_lift(edit state, before)
+    drop_mark(edit state, position)
+  })
+
+  expect is_passed == (position == 0 and not is_in_flight)
+  record_lift(edit before, copy before)
+  expect not passes(before, state => drop_mark(edit state), staff_role)
+}
+
+// Returns a state in which Ann's laptop is recognized, and has failed once since.
+fn with_laptop() -> State {
+  var state = after_attempts(1)
+  lockout.report(edit state, "shop", "0", :success, start)
+  expect lockout.ask(edit state, "shop", "1", ann(), start)
+  lockout.report(edit state, "shop", "1", :failure, start)
+  state
+}
+
+test "a device's failures only go if the device does" {
+  expect passes(with_laptop(), state => devices.forget(edit state, "ann", none))
+  expect not passes(with_laptop(), state => drop_mark(edit state))
 }
 
 test "a new attempt is counted" {
