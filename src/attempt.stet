@@ -28,3 +28,10 @@ pub fn Attempt.is_awaited(self, now: Moment) -> Bool { @outcome is none and now 
 pub fn Attempt.kept_until(self) -> Moment {
   if @outcome is some(:success) { @report_by() } else { @allowed_at + fade_time }
 }
+
+// Returns whether this is the same attempt, apart from being reported or its device forgotten
+// since.
+pub fn Attempt.is_later_form_of(self, was: Attempt) -> Bool {
+  is_device_forgotten = was.is_device_forgotten or @is_device_forgotten
+  self == Attempt { ..was, outcome: @outcome, is_device_forgotten }
+}

@@ -3,6 +3,7 @@ import error
 import json { Json }
 import server/http { Request, Response, SignedIn, Staff }
 import server/verbs { Verbs }
+import ./attempt { Attempt }
 import ./scope { Account, Scope, name_of }
 import ./state { Device, State, database }
 
@@ -17,6 +18,10 @@ pub spec fn only_lost_devices_differ(state: State, was: State, account: Text) ->
         and was.devices.row((account, scope.device)) is not none
         and state.devices.row((account, scope.device)) is none)
   }
+}
+
+spec fn is_at_most_forgotten(attempt: Attempt?, was: Attempt?) -> Bool {
+  attempt == was or (was is some(it) and attempt == Attempt { ..it, is_device_forgotten: true })
 }
 
 // Notes a successful sign-in from a device.
@@ -38,6 +43,9 @@ pub fn recognize(edit state: State, account: Account, id: Str, now: Moment) {
 // flight too, or one made with the old password could be reported afterward and undo it.
 pub fn forget(edit state: State, account: Account, id: Text?) {
   claim only_lost_devices_differ(state, old state, account)
+  claim every key: Text {
+    is_at_most_forgotten(state.attempts.row(key), (old state).attempts.row(key))
+  }
 
   for (_, known) in state.devices.all().under(account).keys() {
     invariant only_lost_devices_differ(state, old state, account)
@@ -46,6 +54,10 @@ pub fn forget(edit state: State, account: Account, id: Text?) {
   }
 
   for key in state.attempts.all_with_key(it => it.unreported_for, account).keys() {
+    invariant every other: Text {
+      is_at_most_forgotten(state.attempts.row(other), (old state).attempts.row(other))
+    }
+
     _ = state.attempts.update(key, attempt => {
       if id is none or id == attempt.sign_in.device { attempt.is_device_forgotten = true }
     })

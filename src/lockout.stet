@@ -2,7 +2,7 @@
 import ./attempt { Attempt, Outcome }
 import ./devices
 import ./scope { Scope, SignIn }
-import ./score { Mark }
+import ./score { Mark, filtering_leaves_a_part }
 import ./state { State }
 
 spec fn are_open(state: State, scopes: [Scope], time: Moment) -> Bool {
@@ -111,9 +111,24 @@ pub fn expire(edit state: State, id: Str, now: Moment) {
 }
 
 fn remove_marks(edit state: State, attempt: Attempt, is_removed: fn(Mark) -> Bool) {
+  claim every scope: Scope {
+    if attempt.scopes().has(scope) {
+      state.score(scope).marks
+        == (old state).score(scope).marks.filter(mark => not is_removed(mark))
+    } else {
+      state.scores.row(scope) == (old state).scores.row(scope)
+    }
+  }
+
+  claim every scope: Scope {
+    state.scores.row(scope) == (old state).scores.row(scope)
+      or state.score(scope).is_part_of((old state).score(scope))
+  }
+
   for scope in attempt.scopes() {
     var score = state.score(scope)
     score.marks.retain(mark => not is_removed(mark))
+    proof filtering_leaves_a_part(state.score(scope), score, mark => not is_removed(mark))
     state.set_score(scope, score)
   }
 }

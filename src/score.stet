@@ -25,6 +25,18 @@ pub fn Mark.weight(self, now: Moment) -> Int {
 
 pub fn Score.level(self, now: Moment) -> Int { @marks.sum(mark => mark.weight(now)) }
 
+// Returns whether this is what's left of another score when some of its marks are taken out.
+pub fn Score.is_part_of(self, whole: Score) -> Bool {
+  @marks == whole.marks.filter(mark => @marks.has(mark))
+}
+
+pub proof fn filtering_leaves_a_part(whole: Score, part: Score, is_kept: fn(Mark) -> Bool) {
+  require part.marks == whole.marks.filter(is_kept)
+  claim part.is_part_of(whole)
+
+  filter_same(whole.marks, is_kept, mark => part.marks.has(mark))
+}
+
 // These are `level` and `has_room` for claims, in arithmetic that can't overflow.
 pub spec fn Score.exact_level(self, now: Moment) -> Int { @marks.sum(mark => mark.weight(now)) }
 

@@ -86,6 +86,17 @@ pub State is saved_state.Stored {
     kept_limits = tx.keeps_rule("a score only takes an attempt that it has room for", within_limits)
     proved require kept_limits
 
+    only_own_attempts = scores.all_changes(before.scores, (scope, _, _) => {
+      was = before.score(scope)
+      score = after.score(scope)
+      if score.marks.size <= was.marks.size { return score.is_part_of(was) }
+      score.marks.starts_with(was.marks)
+        and is_new_attempt_in(before, after, scope, score.marks[was.marks.size], tx.now)
+    })
+
+    kept_own = tx.keeps_rule("only an attempt of its own adds to a score", only_own_attempts)
+    proved require kept_own
+
     none_dropped = scores.all_changes(before.scores, (scope, _, _) => {
       left = after.score(scope).marks
       before.score(scope).marks
@@ -101,7 +112,20 @@ pub State is saved_state.Stored {
         .all(scope => { after.score(scope).marks.last()?.attempt == some(id) })
     })
 
-    tx.guard_rule("a new attempt is counted", all_counted)
+    kept_count = tx.keeps_rule("a new attempt is counted", all_counted)
+    proved require kept_count
+
+    attempts_are_fixed = attempts.all_changes(before.attempts, (_, old_attempt, new_attempt) => {
+      match (old_attempt, new_attempt) {
+        (none, some(attempt)) => attempt.outcome is none and attempt.allowed_at == tx.now
+        (some(was), some(attempt)) => attempt.is_later_form_of(was)
+        (some(was), none) => tx.now >= was.kept_until()
+        (none, none) => true
+      }
+    })
+
+    kept_attempts = tx.keeps_rule("an attempt isn't forged, or removed early", attempts_are_fixed)
+    proved require kept_attempts
 
     reports_are_final = attempts.all_changes(before.attempts, (_, old_attempt, new_attempt) => {
       was = old_attempt else return true
@@ -125,6 +149,20 @@ pub State is saved_state.Stored {
 
     tx.guard_rule("a lift is recorded by staff, in their own name, for good", lifts_are_kept)
   }
+}
+
+// Returns whether a mark is that of an attempt that the change allows, and that belongs in this
+// scope. It doesn't call `scopes_for`, so that a slip there would break the rule.
+fn is_new_attempt_in(before: State, after: State, scope: Scope, mark: Mark, now: Moment) -> Bool {
+  attempt = after.attempts.get(mark.attempt) else return false
+  if before.attempts.has(mark.attempt) or mark.at != now { return false }
+
+  SignIn { account, name, source, device } = attempt.sign_in
+  if device is some(id) and before.devices.has((account, id)) {
+    return scope == Scope { name, device: id }
+  }
+
+  scope == Scope { name, source } or scope == Scope { name } or scope == Scope { source }
 }
 
 // Returns whether a change has a reason to take a mark out of a score.

@@ -21,11 +21,27 @@ fn passes(before: State, change: fn(edit State), role: Int = 0, now: Moment = st
   tx.broken_rule is none
 }
 
-fn add_marks(edit state: State, count: Int) {
-  scope = state.scopes_for(ann())[0]
+// Returns the name of the first rule that a change breaks.
+fn broken_by(before: State, change: fn(edit State), now: Moment = start) -> Text {
+  var after = copy before, tx = saved_state.fake_tx("sam", now)
+  change(edit after)
+  saved_state.run_rules(before, after, edit tx)
+  "{(tx.broken_rule else return "").text()}"
+}
+
+fn add_mark(edit state: State, scope: Scope, id: Str, at: Moment = start) {
   var score = state.score(scope)
-  score.marks.grow_by(count, Mark { attempt: "0", at: start })
+  score.marks.push(Mark { attempt: id, at })
   state.set_score(scope, score)
+}
+
+// Adds attempts as `ask` does, but without looking for room.
+fn force_attempts(edit state: State, count: Int, at: Moment = start) {
+  for i in 0..count {
+    attempt = Attempt { app: "shop", sign_in: ann(), was_recognized: false, allowed_at: start }
+    state.attempts.put("new {i}", attempt)
+    for scope in attempt.scopes() { add_mark(edit state, scope, "new {i}", at) }
+  }
 }
 
 fn set_outcome(edit state: State, is_success: Bool) {
@@ -35,9 +51,9 @@ fn set_outcome(edit state: State, is_success: Bool) {
 }
 
 test "a score only takes an attempt that it has room for" {
-  expect passes(after_attempts(4), state => add_marks(edit state, 1))
-  expect not passes(after_attempts(4), state => add_marks(edit state, 2))
-  expect not passes(after_attempts(5), state => add_marks(edit state, 1))
+  expect passes(after_attempts(4), state => force_attempts(edit state, 1))
+  expect not passes(after_attempts(4), state => force_attempts(edit state, 2))
+  expect not passes(after_attempts(5), state => force_attempts(edit state, 1))
 }
 
 fn after_failures(count: Int) -> State {
@@ -105,6 +121,66 @@ fn with_laptop() -> State {
 test "a device's failures only go if the device does" {
   expect passes(with_laptop(), state => devices.forget(edit state, "ann", none))
   expect not passes(with_laptop(), state => drop_mark(edit state))
+}
+
+const not_its_own = "only an attempt of its own adds to a score"
+
+test "a stranger's attempt adds nothing to a recognized device's score, or to a bystander's" {
+  before = with_laptop()
+  other = each(before.scopes_for(ann())[0], Scope { name: "bo" }, Scope { source: "0.0.0.1" })
+  stranger = if each(true, false) {
+    SignIn("ann", :v4(2))
+  } else {
+    SignIn("ann", :v4(2), "phone-secret-0123456789")
+  }
+
+  broken = broken_by(before, state => {
+    expect lockout.ask(edit state, "shop", "2", stranger, start)
+    add_mark(edit state, other, "2")
+  })
+
+  expect broken.contains(not_its_own)
+}
+
+test "a mark isn't added twice, or dated later than its attempt" {
+  before = after_attempts(2)
+  scope = before.scopes_for(ann())[0]
+  expect broken_by(before, state => add_mark(edit state, scope, "0")).contains(not_its_own)
+  expect broken_by(before, state => force_attempts(edit state, 1, start + 1h)).contains(not_its_own)
+
+  broken = broken_by(before, now: start + 1h, change: state => {
+    drop_mark(edit state)
+    add_mark(edit state, scope, "1")
+  })
+
+  expect broken.contains(not_its_own)
+}
+
+type Forgery = account | application | time | unforgotten | new_success
+
+test "an attempt isn't forged" {
+  var before = after_attempts(1)
+  devices.forget(edit before, "ann", none)
+  forgery = each(Forgery.all)
+  broken = broken_by(before, state => {
+    id = if forgery is :new_success { "new 0" } else { "0" }
+    force_attempts(edit state, 1)
+    _ = state.attempts.update(id, it => match forgery {
+      :account => it.sign_in.account = "bo"
+      :application => it.app = "mail"
+      :time => it.allowed_at = start + 1m
+      :unforgotten => it.is_device_forgotten = false
+      :new_success => it.outcome = :success
+    })
+  })
+
+  expect broken.contains("an attempt isn't forged")
+}
+
+test "an attempt isn't removed early" {
+  before = after_failures(1)
+  expect passes(before, state => lockout.expire(edit state, "0", start + 1h), now: start + 1h)
+  expect not passes(before, state => state.attempts.remove("0"), now: start + 1h - 1ms)
 }
 
 test "a new attempt is counted" {
