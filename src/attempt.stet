@@ -24,6 +24,11 @@ pub fn Attempt.report_by(self) -> Moment { @allowed_at + report_window }
 // Returns whether it may still turn out to be a success.
 pub fn Attempt.is_awaited(self, now: Moment) -> Bool { @outcome is none and now <= @report_by() }
 
+// Returns whether its success would make this device recognized for this account.
+pub fn Attempt.recognizes(self, account: Str, device: Str) -> Bool {
+  @sign_in.account == account and @sign_in.device == some(device) and not @is_device_forgotten
+}
+
 // A success has no marks, so it's only kept in case its report is repeated.
 pub fn Attempt.kept_until(self) -> Moment {
   if @outcome is some(:success) { @report_by() } else { @allowed_at + fade_time }

@@ -5,10 +5,7 @@ import server/http { Request, Response, SignedIn, Staff }
 import server/verbs { Verbs }
 import ./attempt { Attempt }
 import ./scope { Account, Scope, name_of }
-import ./state { Device, State, database }
-
-// Each sign-in from a private window adds a device, so an account keeps only those used last.
-const max_devices = 100
+import ./state { Device, State, database, max_devices }
 
 // The only scores that differ are those of devices that the account has lost, and they're gone.
 pub spec fn only_lost_devices_differ(state: State, was: State, account: Text) -> Bool {
@@ -47,6 +44,7 @@ pub fn forget(edit state: State, account: Account, id: Text?) {
     is_at_most_forgotten(state.attempts.row(key), (old state).attempts.row(key))
   }
 
+  state.times_forgotten += 1
   for (_, known) in state.devices.all().under(account).keys() {
     invariant only_lost_devices_differ(state, old state, account)
 

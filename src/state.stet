@@ -7,6 +7,9 @@ import ./lifting { Lift }
 import ./scope { Scope, SignIn }
 import ./score { Mark, Score }
 
+// Each sign-in from a private window adds a device, so an account keeps only those used last.
+pub const max_devices = 100
+
 // A device from which someone has signed in to an account.
 pub data Device { recognized_at: Moment, last_success_at: Moment }
 
@@ -16,6 +19,7 @@ pub type State {
   pub attempts: store.Table<Text, Attempt, store.InMemory, AttemptIndexes> = store.Table(),
   pub devices: store.Table<(Text, Text), Device> = store.Table(),  // by account and id
   pub lifts: store.Table<Text, Lift> = store.Table(),  // by id, which is in order of time
+  pub times_forgotten: Int = 0,  // This tells the rules that a change was asked to forget devices.
 }
 
 pub State is store.Tables
@@ -74,7 +78,7 @@ pub fn State.settled_score(self, scope: Scope, now: Moment) -> Score {
 
 pub State is saved_state.Stored {
   fn rules(before: State, after: State, edit tx: Tx) {
-    State { scores, attempts, devices, lifts } = after
+    State { scores, attempts, devices, lifts, times_forgotten } = after
 
     // This is about growth, since a clock that's set back can put a score over its limit.
     within_limits = scores.all_changes(before.scores, (scope, _, _) => {
@@ -137,17 +141,37 @@ pub State is saved_state.Stored {
     proved require kept_reports
 
     devices_are_earned = devices.all_changes(before.devices, (key, _, device) => {
-      device is none
-        or has_new_success(before, after, it => (it.account, it.device) == (key.0, some(key.1)))
+      device is none or has_new_success(before, after, attempt => attempt.recognizes(key.0, key.1))
     })
 
-    tx.guard_rule("only its own success makes a device recognized", devices_are_earned)
+    kept_earned =
+      tx.keeps_rule("only its own success makes a device recognized", devices_are_earned)
+    proved require kept_earned
+
+    // No sign-in can be part of a request to forget devices.
+    is_forgetting = times_forgotten != before.times_forgotten
+      and attempts.all_changes(before.attempts, (_, old_attempt, new_attempt) => {
+        old_attempt is some(was) and new_attempt is some(attempt) and attempt.outcome == was.outcome
+      })
+
+    devices_stay = is_forgetting or devices.all_changes(before.devices, (key, _, device) => {
+      device is not none
+        or (devices.count_under(key.0) >= max_devices
+          and has_new_success(before, after, attempt => attempt.sign_in.account == key.0))
+    })
+
+    kept_devices = tx.keeps_rule("a device stays until it's forgotten or replaced", devices_stay)
+    proved require kept_devices
 
     lifts_are_kept = lifts.all_changes(before.lifts, (_, old_lift, new_lift) => {
-      old_lift is none and new_lift?.by == some(tx.user_id) and tx.role == staff_role
+      old_lift is none and new_lift is some(lift) and lift.by == tx.user_id and lift.at == tx.now
     })
 
-    tx.guard_rule("a lift is recorded by staff, in their own name, for good", lifts_are_kept)
+    kept_lifts = tx.keeps_rule("a lift is recorded in its maker's name, for good", lifts_are_kept)
+    proved require kept_lifts
+
+    only_staff = tx.role == staff_role or lifts.all_changes(before.lifts, (_, _, _) => false)
+    tx.guard_rule("only staff can lift a restriction", only_staff)
   }
 }
 
@@ -192,12 +216,10 @@ fn has_new_lift(before: State, after: State, scope: Scope) -> Bool {
   })
 }
 
-// Returns whether a change records the success of a sign-in that matches.
-fn has_new_success(before: State, after: State, matches: fn(SignIn) -> Bool) -> Bool {
+// Returns whether a change records the success of an attempt that matches.
+fn has_new_success(before: State, after: State, matches: fn(Attempt) -> Bool) -> Bool {
   not after.attempts.all_changes(before.attempts, (_, old_attempt, new_attempt) => {
     attempt = new_attempt else return true
-    not (old_attempt?.outcome is none
-      and attempt.outcome is some(:success)
-      and matches(attempt.sign_in))
+    not (old_attempt?.outcome is none and attempt.outcome is some(:success) and matches(attempt))
   })
 }

@@ -212,6 +212,66 @@ test "only its own success makes a device recognized" {
   expect is_passed == (account == "ann" and is_success and is_same_device)
 }
 
+const device_lost = "a device stays until"
+
+fn remove_laptop(edit state: State) {
+  state.devices.remove(("ann", ann().device else panic("she has one")))
+}
+
+test "an attempt that's in flight when its device is forgotten doesn't make it recognized" {
+  var before = after_attempts(1)
+  devices.forget(edit before, "ann", none)
+  broken = broken_by(before, state => {
+    lockout.report(edit state, "shop", "0", :success, start)
+    devices.recognize(edit state, "ann", ann().device else panic("she has one"), start)
+  })
+
+  expect broken.contains("only its own success")
+}
+
+type StrangerStep = refused | allowed | failure
+
+test "a stranger's attempt removes no device, whether it's refused, allowed or reported" {
+  var before = with_laptop()
+  stranger = SignIn("ann", :v4(2))
+  expect lockout.ask(edit before, "shop", "2", stranger, start)
+  step = each(StrangerStep.all)
+  is_called_forgetting = step is not :refused and each(true, false)
+  broken = broken_by(before, state => {
+    match step {
+      :refused => {}
+      :allowed => expect lockout.ask(edit state, "shop", "3", stranger, start)
+      :failure => lockout.report(edit state, "shop", "2", :failure, start)
+    }
+
+    if is_called_forgetting { state.times_forgotten += 1 }
+    remove_laptop(edit state)
+  })
+
+  expect broken.contains(device_lost)
+}
+
+test "a success only replaces a device of its own account, and only if that has no room" {
+  var before = with_laptop()
+  others = each(98, 99, 100)
+  account = each("ann", "bo")
+  for i in 0..others {
+    before.devices.put(("ann", "d{i}"), Device {
+      recognized_at: start,
+      last_success_at: start + 1s,
+    })
+  }
+
+  phone = SignIn(account, :v4(2), "phone-secret-0123456789")
+  expect lockout.ask(edit before, "shop", "2", phone, start)
+  broken = broken_by(before, state => {
+    lockout.report(edit state, "shop", "2", :success, start)
+    remove_laptop(edit state)
+  })
+
+  expect if account == "ann" and others >= 99 { broken == "" } else { broken.contains(device_lost) }
+}
+
 test "a lift is recorded by staff, in their own name, for good" {
   var before = after_attempts(5)
   found = restriction.against(before, ann(), start)[0]
@@ -219,6 +279,7 @@ test "a lift is recorded by staff, in their own name, for good" {
   expect passes(before, state => state.lifts.put("1", lift), staff_role)
   expect not passes(before, state => state.lifts.put("1", lift))
   expect not passes(before, state => state.lifts.put("1", Lift { ..lift, by: "kim" }), staff_role)
+  expect not passes(before, state => state.lifts.put("1", lift), staff_role, start + 1m)
 
   before.lifts.put("1", lift)
   expect not passes(before, state => state.lifts.remove("1"), staff_role)

@@ -10,6 +10,8 @@ import ./scope { Account, Scope, name_of, source_of }
 import ./state { database }
 
 pub fn add_routes(edit router: http.Router<Text>) {
+  claim before http.Router.adds(_, route, _) { route.entry is :staff }
+
   router.read("GET /restrictions", list_restrictions)
   router.read("GET /restrictions/:id", explain)
   router.write("POST /restrictions/:id/lift", lift)
