@@ -9,10 +9,10 @@ import server/rules
 import server/verbs { Verbs }
 import ./attempt { Outcome, report_window }
 import ./callers { Application }
-import ./lockout { BadReport }
+import ./lockout { BadReport, are_open, are_open_at_best }
 import ./restriction { Restriction }
 import ./scope { Account, DeviceSecret, SignIn }
-import ./state { database }
+import ./state { State, database }
 
 pub fn add_routes(edit router: http.Router<Text>) {
   router.write("POST /attempts", answer)
@@ -49,28 +49,80 @@ fn answer(app: Application, request: Request, question: Question) -> Response {
 
   // A stored "allowed" would be a try that isn't counted, so every request is decided afresh.
   database.write(request, rules.caller(app.caller).ignore_idempotency_key(), (state, tx) => {
-    recognized = state.recognizes(sign_in)
-    if recognized { tx.allow_when_full() }  // It may be strangers who filled the store.
-
+    if state.recognizes(sign_in) { tx.allow_when_full() }  // Strangers may have filled the store.
     id = tx.new_id()
-    if lockout.ask(edit state, tx.user_id, id, sign_in, tx.now) {
-      if is_memory_short and not recognized {
-        fail error.new(507, "The memory that's left is for recognized devices.", code: "memory")
-      }
-
-      return http.json_of(200, Allowed {
-        recognized,
-        attempt: id,
-        report_by: tx.now + report_window,
-      })
-    }
-
-    retry_at = lockout.opens_at(state, sign_in, tx.now)
-    exact = lockout.soonest_opens_at(state, sign_in, tx.now) == retry_at
-    wait_ms = (retry_at - tx.now).ms()
-    restrictions = restriction.against(state, sign_in, tx.now)
-    http.json_of(200, Refused { recognized, retry_at, wait_ms, exact, restrictions })
+    decide(edit state, tx.user_id, id, sign_in, tx.now, is_memory_short)
   })
+}
+
+// Decides an attempt, and returns the very response that's sent.
+fn decide(
+  edit state: State,
+  app: Str,
+  id: Str,
+  sign_in: SignIn,
+  now: Moment,
+  is_memory_short: Bool,
+) -> Response {
+  spec was = old state
+  spec has_room = are_open(was, was.scopes_for(sign_in), now)
+  claim fails == (has_room and is_memory_short and not was.recognizes(sign_in))
+  claim if succeeds and has_room {
+    identical(result, http.json_of(200, permission(was, id, sign_in, now)))
+      and state.attempts.row(id)?.sign_in == some(sign_in)
+  }
+
+  claim if succeeds and not has_room {
+    identical(state, was) and identical(result, http.json_of(200, refusal(was, sign_in, now)))
+  }
+
+  if not lockout.ask(edit state, app, id, sign_in, now) {
+    return http.json_of(200, refusal(state, sign_in, now))
+  }
+
+  if is_memory_short and not state.recognizes(sign_in) {
+    fail error.new(507, "The memory that's left is for recognized devices.", code: "memory")
+  }
+
+  http.json_of(200, permission(state, id, sign_in, now))
+}
+
+fn permission(state: State, id: Str, sign_in: SignIn, now: Moment) -> Allowed {
+  claim result.allowed and result.attempt == id and result.report_by == now + 5m
+
+  Allowed { recognized: state.recognizes(sign_in), attempt: id, report_by: now + report_window }
+}
+
+fn refusal(state: State, sign_in: SignIn, now: Moment) -> Refused {
+  spec scopes = state.scopes_for(sign_in)
+  claim not result.allowed
+
+  // If nothing else happens, the sign-in is refused until `retry_at`, and no longer.
+  claim every time: Moment {
+    if time >= now { are_open(state, scopes, time) == (time >= result.retry_at) }
+  }
+
+  claim result.wait_ms == result.retry_at.ms() - now.ms()
+
+  // It's `exact` just if the attempts in flight couldn't end it sooner by succeeding.
+  claim result.exact == not any time: Moment {
+    now <= time < result.retry_at and are_open_at_best(state, scopes, now, time)
+  }
+
+  claim every found in result.restrictions {
+    scopes.has(found.scope()) and found.is_true(state, now)
+  }
+
+  retry_at = lockout.opens_at(state, sign_in, now)
+  soonest = lockout.soonest_opens_at(state, sign_in, now)
+  prove are_open_at_best(state, scopes, now, soonest)
+  Refused {
+    recognized: state.recognizes(sign_in),
+    retry_at,
+    wait_ms: retry_at.ms() - now.ms(),
+    exact: soonest >= retry_at,
+    restrictions: restriction.against(state, sign_in, now),
+  }
 }
 
 data Report is Json { result: Outcome }

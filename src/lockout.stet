@@ -5,8 +5,12 @@ import ./scope { Scope, SignIn }
 import ./score { Mark, filtering_leaves_a_part }
 import ./state { State }
 
-spec fn are_open(state: State, scopes: [Scope], time: Moment) -> Bool {
+pub spec fn are_open(state: State, scopes: [Scope], time: Moment) -> Bool {
   every scope in scopes { state.score(scope).is_open(scope.limit(), time) }
+}
+
+pub spec fn are_open_at_best(state: State, scopes: [Scope], now: Moment, time: Moment) -> Bool {
+  every scope in scopes { state.is_open_at_best(scope, now, time) }
 }
 
 pub fn allows(state: State, sign_in: SignIn, now: Moment) -> Bool {
@@ -35,8 +39,16 @@ pub fn opens_at(state: State, sign_in: SignIn, now: Moment) -> Moment {
 
 // Returns what `opens_at` would, if every attempt that's awaited were reported as a success.
 pub fn soonest_opens_at(state: State, sign_in: SignIn, now: Moment) -> Moment {
+  claim result >= now
+  claim every time: Moment {
+    if time >= now {
+      are_open_at_best(state, state.scopes_for(sign_in), now, time) == (time >= result)
+    }
+  }
+
+  scopes = state.scopes_for(sign_in)
   var opens = now
-  for scope in state.scopes_for(sign_in) {
+  for scope in scopes {
     opens = max(opens, state.settled_score(scope, now).opens_at(scope.limit(), now))
   }
 
@@ -61,6 +73,7 @@ pub fn ask(edit state: State, app: Str, id: Str, sign_in: SignIn, now: Moment) -
   }
 
   claim identical(state.devices, (old state).devices)
+  claim if result { state.attempts.row(id)?.sign_in == some(sign_in) }
 
   if not allows(state, sign_in, now) { return false }
   attempt = Attempt { app, sign_in, was_recognized: state.recognizes(sign_in), allowed_at: now }

@@ -21,14 +21,35 @@ pub fn Restriction.scope(self) -> Scope {
   Scope { name: @account else "", source: @source else "", device: @device else "" }
 }
 
+// It's closed until `ends_at` and open from then on, and `exact` if no success could end it sooner.
+pub spec fn Restriction.is_true(self, state: State, now: Moment) -> Bool {
+  scope = @scope()
+  ends_then = every time: Moment {
+    if time >= now {
+      state.score(scope).is_open(scope.limit(), time) == (time >= @ends_at)
+    }
+  }
+
+  may_end_sooner = any time: Moment {
+    now <= time < @ends_at and state.is_open_at_best(scope, now, time)
+  }
+
+  @ends_at > now and ends_then and @exact == not may_end_sooner
+}
+
 // Returns the restriction that's in force on a scope, if there's one.
 pub fn on(state: State, scope: Scope, now: Moment) -> Restriction? {
+  claim (result is none) == state.score(scope).is_open(scope.limit(), now)
+  claim if result is some(found) { found.scope() == scope and found.is_true(state, now) }
+
   score = state.score(scope)
   if score.has_room(scope.limit(), now) { return none }
 
   // Nothing is allowed while it lasts, so the attempt that began it is still the last.
   last = score.marks.last() else panic("an empty score has room")
   ends_at = score.opens_at(scope.limit(), now)
+  soonest = state.settled_score(scope, now).opens_at(scope.limit(), now)
+  prove state.is_open_at_best(scope, now, soonest)
   Restriction {
     id: scope.id(),
     kind: scope.kind(),
@@ -37,7 +58,7 @@ pub fn on(state: State, scope: Scope, now: Moment) -> Restriction? {
     device: unless_empty(scope.device),
     began_at: last.at,
     ends_at,
-    exact: state.settled_score(scope, now).opens_at(scope.limit(), now) == ends_at,
+    exact: soonest >= ends_at,
   }
 }
 
@@ -47,6 +68,10 @@ fn unless_empty(part: Str) -> Text? {
 
 // Returns the restrictions that refuse a sign-in, with the narrowest first.
 pub fn against(state: State, sign_in: SignIn, now: Moment) -> List<Restriction> {
+  claim every found in result {
+    state.scopes_for(sign_in).has(found.scope()) and found.is_true(state, now)
+  }
+
   state.scopes_for(sign_in).filter_map(scope => on(state, scope, now))
 }
 

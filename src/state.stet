@@ -5,7 +5,7 @@ import ./attempt { Attempt }
 import ./callers { staff_role }
 import ./lifting { Lift }
 import ./scope { Scope, SignIn }
-import ./score { Mark, Score }
+import ./score { Mark, Score, full_weight }
 
 // Each sign-in from a private window adds a device, so an account keeps only those used last.
 pub const max_devices = 100
@@ -67,12 +67,27 @@ pub fn State.attempt_of(self, mark: Mark) -> Attempt {
   @attempts.get(mark.attempt) else panic("an attempt is kept for as long as its marks")
 }
 
+// A mark can be taken back while its attempt is unreported, for five minutes.
+pub spec fn State.may_succeed(self, mark: Mark, now: Moment) -> Bool {
+  @attempts.row(mark.attempt) is some(it) and it.outcome is none and now <= it.allowed_at + 5m
+}
+
+// Whether a score would have room at `time`, if all that's in flight at `now` were to succeed.
+pub spec fn State.is_open_at_best(self, scope: Scope, now: Moment, time: Moment) -> Bool {
+  settled = @score(scope).marks.filter(mark => not @may_succeed(mark, now))
+  settled.sum(mark => mark.weight(time)) <= (scope.limit() - 1) * full_weight
+}
+
 pub fn State.is_in_flight(self, mark: Mark, now: Moment) -> Bool {
+  claim result == @may_succeed(mark, now)
+
   @attempt_of(mark).is_awaited(now)
 }
 
 // Returns the part of a score that no report can take back.
 pub fn State.settled_score(self, scope: Scope, now: Moment) -> Score {
+  claim result.marks == @score(scope).marks.filter(mark => not @may_succeed(mark, now))
+
   Score { marks: @score(scope).marks.filter(mark => not @is_in_flight(mark, now)) }
 }
 
