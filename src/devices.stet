@@ -7,13 +7,26 @@ import ./attempt { Attempt }
 import ./scope { Account, Scope, name_of }
 import ./state { Device, State, database, max_devices }
 
-// The only scores that differ are those of devices that the account has lost, and they're gone.
-pub spec fn only_lost_devices_differ(state: State, was: State, account: Text) -> Bool {
+// This score is gone, and so is the account's device that it was for.
+pub spec fn went_with_device(state: State, was: State, account: Text, scope: Scope) -> Bool {
+  state.scores.row(scope) is none
+    and was.devices.row((account, scope.device)) is not none
+    and state.devices.row((account, scope.device)) is none
+}
+
+spec fn only_lost_devices_differ(state: State, was: State, account: Text) -> Bool {
   state.devices.has_same_origin(was.devices) and every scope: Scope {
-    state.scores.row(scope) == was.scores.row(scope)
-      or (state.scores.row(scope) is none
-        and was.devices.row((account, scope.device)) is not none
-        and state.devices.row((account, scope.device)) is none)
+    state.scores.row(scope) == was.scores.row(scope) or went_with_device(state, was, account, scope)
+  }
+}
+
+// This device is recognized, and the others are as they were, unless one had to make room for it.
+pub spec fn is_only_gain(state: State, was: State, account: Text, id: Text) -> Bool {
+  state.devices.has_same_origin(was.devices) and every key: (Text, Text) {
+    row = state.devices.row(key)
+    is_full = state.devices.count_in(:under(account)) >= 100
+    is_replaced = row is none and key.0 == account and is_full
+    if key == (account, id) { row is not none } else { row == was.devices.row(key) or is_replaced }
   }
 }
 
@@ -24,6 +37,7 @@ spec fn is_at_most_forgotten(attempt: Attempt?, was: Attempt?) -> Bool {
 // Notes a successful sign-in from a device.
 pub fn recognize(edit state: State, account: Account, id: Str, now: Moment) {
   claim only_lost_devices_differ(state, old state, account)
+  claim is_only_gain(state, old state, account, id)
 
   if state.devices.update((account, id), device => { device.last_success_at = now }) { return }
 

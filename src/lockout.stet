@@ -1,6 +1,6 @@
 // Decides sign-in attempts. These functions take a plain State and the time, and use no ports.
 import ./attempt { Attempt, Outcome }
-import ./devices
+import ./devices { is_only_gain, went_with_device }
 import ./scope { Scope, SignIn }
 import ./score { Mark, filtering_leaves_a_part }
 import ./state { State }
@@ -93,8 +93,37 @@ pub type BadReport = unknown_attempt | already_reported | too_late
 // A success takes back its own marks and no others, or the owner's sign-in would give a guesser
 // more tries. Repeating a report does nothing.
 pub fn report(edit state: State, app: Str, id: Str, outcome: Outcome, now: Moment) {
+  spec was = old state
+  spec asked = was.attempts.row(id)
+  claim succeeds
+    == (asked is some(it)
+      and it.app == app
+      and (it.outcome == some(outcome) or (it.outcome is none and now <= it.allowed_at + 5m)))
+  claim if succeeds and asked is some(it) {
+    state.attempts.row(id) == Attempt { ..it, outcome }
+      and state.attempts.differs_only_at(was.attempts, id)
+  }
+
+  claim if asked?.outcome is not none { identical(state, was) }
   claim if outcome is :failure or fails {
     identical(state.scores, (old state).scores) and identical(state.devices, (old state).devices)
+  }
+
+  // A success takes back its own marks. The only other score to change is a replaced device's.
+  claim if succeeds and outcome is :success and asked is some(it) and it.outcome is none {
+    every scope: Scope {
+      marks = was.score(scope).marks
+      left = if it.scopes().has(scope) { marks.filter(mark => mark.attempt != id) } else { marks }
+      state.score(scope).marks == left or went_with_device(state, was, it.sign_in.account, scope)
+    }
+  }
+
+  claim if succeeds and outcome is :success and asked is some(it) and it.outcome is none {
+    if it.sign_in.device is some(device) and not it.is_device_forgotten {
+      is_only_gain(state, was, it.sign_in.account, device)
+    } else {
+      identical(state.devices, was.devices)
+    }
   }
 
   var attempt = state.attempts.get(id) else fail BadReport.unknown_attempt
@@ -117,10 +146,67 @@ pub fn report(edit state: State, app: Str, id: Str, outcome: Outcome, now: Momen
 // Removes an attempt whose time is up, and the marks in its scores that have faded, as its own
 // have.
 pub fn expire(edit state: State, id: Str, now: Moment) {
+  // From now on, every score is as full as it would have been, whatever succeeds.
+  claim every scope: Scope, time: Moment {
+    if time >= now {
+      state.score(scope).exact_level(time) == (old state).score(scope).exact_level(time)
+    }
+  }
+
+  claim every scope: Scope, asked_at: Moment, time: Moment {
+    if now <= asked_at <= time {
+      state.is_open_at_best(scope, asked_at, time)
+        == (old state).is_open_at_best(scope, asked_at, time)
+    }
+  }
+
+  claim identical(state.devices, (old state).devices)
+
   attempt = state.attempts.get(id) else panic("an attempt that's due is there")
-  if now < attempt.kept_until() { return }  // The clock may have been set back since it fell due.
+
+  // The clock may have been set back since it fell due.
+  if now < attempt.kept_until() or attempt.is_awaited(now) { return }
   remove_marks(edit state, attempt, mark => mark.weight(now) == 0)
   state.attempts.remove(id)
+  prove every scope: Scope, asked_at: Moment, time: Moment {
+    if now <= asked_at <= time {
+      state.level_at_best(scope, asked_at, time) == (old state).level_at_best(scope, asked_at, time)
+    }
+  } by {
+    tidying_keeps_the_level(state, old state, scope, now, asked_at, time)
+  }
+}
+
+proof fn tidying_keeps_the_level(
+  state: State,
+  was: State,
+  scope: Scope,
+  now: Moment,
+  asked_at: Moment,
+  time: Moment,
+) {
+  spec marks = was.score(scope).marks
+
+  require now <= time
+  require state.score(scope).marks == marks
+    or state.score(scope).marks == marks.filter(mark => mark.weight(now) != 0)
+  require every mark in marks {
+    state.may_succeed(mark, asked_at) == was.may_succeed(mark, asked_at)
+  }
+
+  claim state.level_at_best(scope, asked_at, time) == was.level_at_best(scope, asked_at, time)
+
+  filter_same(
+    state.score(scope).marks,
+    mark => not state.may_succeed(mark, asked_at),
+    mark => not was.may_succeed(mark, asked_at),
+  )
+  filter_sum(
+    state.score(scope).marks,
+    mark => not was.may_succeed(mark, asked_at),
+    mark => mark.weight(time),
+  )
+  filter_sum(marks, mark => not was.may_succeed(mark, asked_at), mark => mark.weight(time))
 }
 
 fn remove_marks(edit state: State, attempt: Attempt, is_removed: fn(Mark) -> Bool) {

@@ -72,10 +72,13 @@ pub spec fn State.may_succeed(self, mark: Mark, now: Moment) -> Bool {
   @attempts.row(mark.attempt) is some(it) and it.outcome is none and now <= it.allowed_at + 5m
 }
 
-// Whether a score would have room at `time`, if all that's in flight at `now` were to succeed.
+// What a score would be at `time`, if all that's in flight at `now` were to succeed.
+pub spec fn State.level_at_best(self, scope: Scope, now: Moment, time: Moment) -> Int {
+  @score(scope).marks.filter(mark => not @may_succeed(mark, now)).sum(mark => mark.weight(time))
+}
+
 pub spec fn State.is_open_at_best(self, scope: Scope, now: Moment, time: Moment) -> Bool {
-  settled = @score(scope).marks.filter(mark => not @may_succeed(mark, now))
-  settled.sum(mark => mark.weight(time)) <= (scope.limit() - 1) * full_weight
+  @level_at_best(scope, now, time) <= (scope.limit() - 1) * full_weight
 }
 
 pub fn State.is_in_flight(self, mark: Mark, now: Moment) -> Bool {
