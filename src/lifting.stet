@@ -3,7 +3,7 @@ import json { Json }
 import ./lockout
 import ./restriction { Restriction }
 import ./scope { Scope, SignIn, digest }
-import ./score { Mark, Score, full_weight }
+import ./score { Mark, Score, filtering_leaves_a_part, full_weight }
 import ./state { State }
 
 pub type Reason = Text where not it.is_blank() and it.size <= 1000, "must be 1 to 1000 bytes"
@@ -15,11 +15,29 @@ pub data Lift is Json { by: Text, at: Moment, reason: Reason, restriction: Restr
 pub data Order { by: Text, reason: Reason, preview: Text }
 pub data Lifted is Json { lift: Lift, effect: Effect }
 
+// This score has kept just its attempts in flight, and no other score has changed.
+spec fn is_forgiven(state: State, was: State, scope: Scope, now: Moment) -> Bool {
+  in_flight = was.score(scope).marks.filter(mark => was.may_succeed(mark, now))
+  state.score(scope).marks == in_flight
+    and state.score(scope).is_part_of(was.score(scope))
+    and state.scores.differs_only_at(was.scores, scope)
+}
+
 // Forgives the failures in one score and no other, so reopening an account leaves a guesser's own
 // source closed. Attempts in flight still count, or a lift would let more of them run at once.
 pub fn forgive(edit state: State, scope: Scope, now: Moment) {
-  marks = state.score(scope).marks.filter(mark => state.is_in_flight(mark, now))
-  state.set_score(scope, Score { marks })
+  claim is_forgiven(state, old state, scope, now)
+
+  was = state.score(scope)
+  left = Score { marks: was.marks.filter(mark => state.is_in_flight(mark, now)) }
+  proof filtering_leaves_a_part(was, left, mark => state.may_succeed(mark, now))
+  state.set_score(scope, left)
+}
+
+// This many more attempts would fit in the score, and one more than that wouldn't.
+spec fn has_tries(marks: [Mark], scope: Scope, now: Moment, tries: Int) -> Bool {
+  room = scope.limit() * full_weight - marks.sum(mark => mark.weight(now))
+  (tries == 0 or 0 < tries * full_weight <= room) and room < (tries + 1) * full_weight
 }
 
 pub type BadLift = not_in_force | preview_changed
@@ -27,6 +45,27 @@ pub type BadLift = not_in_force | preview_changed
 // Lifts a restriction on record, if that would still do what the given preview showed. Reports and
 // new attempts can arrive while staff are reading, and so can the end of another restriction.
 pub fn lift(edit state: State, id: Str, scope: Scope, order: Order, now: Moment) -> Lifted {
+  spec was = old state
+  spec is_in_force = not was.score(scope).is_open(scope.limit(), now)
+  claim succeeds == (is_in_force and effect(was, scope, now).preview == order.preview)
+  claim if fails { identical(state, was) }
+  claim identical(state.devices, was.devices) and identical(state.attempts, was.attempts)
+
+  // It does what a look would show at this moment, and gives as many tries as it says.
+  claim if succeeds {
+    result.effect == effect(was, scope, now)
+      and is_forgiven(state, was, scope, now)
+      and has_tries(state.score(scope).marks, scope, now, result.effect.tries)
+  }
+
+  claim if succeeds {
+    was.lifts.row(id) is none
+      and state.lifts.differs_only_at(was.lifts, id)
+      and state.lifts.row(id) == result.lift
+      and result.lift.reason == order.reason
+      and result.lift.restriction.scope() == scope
+  }
+
   found = restriction.on(state, scope, now) else fail BadLift.not_in_force
   current = effect(state, scope, now)
   if current.preview != order.preview { fail BadLift.preview_changed }
@@ -51,6 +90,9 @@ pub data Effect is Json {
 
 // This lifts the restriction on a copy of the state and asks again, so it can't differ from a lift.
 pub fn effect(state: State, scope: Scope, now: Moment) -> Effect {
+  spec left = state.score(scope).marks.filter(mark => state.may_succeed(mark, now))
+  claim has_tries(left, scope, now, result.tries)
+
   var lifted = copy state
 
   // allow(lost-edit): this is a dry run.

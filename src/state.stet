@@ -213,7 +213,8 @@ fn may_drop(before: State, after: State, scope: Scope, mark: Mark, now: Moment) 
   attempt = after.attempts.get(mark.attempt)
   if attempt?.outcome == some(:success) { return true }
   if has_removed_device(before, after, scope.device) { return true }
-  attempt is some(it) and not it.is_awaited(now) and has_new_lift(before, after, scope)
+  is_in_flight = attempt is some(it) and it.is_awaited(now)
+  not is_in_flight and has_new_lift(before, after, scope)
 }
 
 fn has_removed_device(before: State, after: State, id: Str) -> Bool {
