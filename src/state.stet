@@ -139,7 +139,9 @@ pub State is saved_state.Stored {
 
     attempts_are_fixed = attempts.all_changes(before.attempts, (_, old_attempt, new_attempt) => {
       match (old_attempt, new_attempt) {
-        (none, some(attempt)) => attempt.outcome is none and attempt.allowed_at == tx.now
+        (none, some(attempt)) => attempt.outcome is none
+          and attempt.allowed_at == tx.now
+          and attempt.was_recognized == before.recognizes(attempt.sign_in)
         (some(was), some(attempt)) => attempt.is_later_form_of(was)
         (some(was), none) => tx.now >= was.kept_until()
         (none, none) => true
@@ -148,6 +150,16 @@ pub State is saved_state.Stored {
 
     kept_attempts = tx.keeps_rule("an attempt isn't forged, or removed early", attempts_are_fixed)
     proved require kept_attempts
+
+    // Refusals and lifts look up the attempt behind each mark, and would panic at a stray one.
+    no_strays = attempts.all_changes(before.attempts, (id, old_attempt, new_attempt) => {
+      was = old_attempt else return true
+      still_counts = new_attempt is some(attempt) and attempt.outcome != some(:success)
+      still_counts
+        or was.scopes().all(scope => after.score(scope).marks.all(it => it.attempt != id))
+    })
+
+    tx.guard_rule("an attempt that succeeds or is removed leaves no mark", no_strays)
 
     reports_are_final = attempts.all_changes(before.attempts, (_, old_attempt, new_attempt) => {
       was = old_attempt else return true

@@ -48,6 +48,10 @@ fn set_outcome(edit state: State, is_success: Bool) {
   expect state.attempts.update("0", it => {
     it.outcome = if is_success { :success } else { :failure }
   })
+
+  if is_success {
+    for scope in state.scopes_for(ann()) { state.scores.remove(scope) }
+  }
 }
 
 test "a score only takes an attempt that it has room for" {
@@ -156,14 +160,14 @@ test "a mark isn't added twice, or dated later than its attempt" {
   expect broken.contains(not_its_own)
 }
 
-type Forgery = account | application | time | unforgotten | new_success
+type Forgery = account | application | time | unforgotten | new_success | new_recognized
 
 test "an attempt isn't forged" {
   var before = after_attempts(1)
   devices.forget(edit before, "ann", none)
   forgery = each(Forgery.all)
   broken = broken_by(before, state => {
-    id = if forgery is :new_success { "new 0" } else { "0" }
+    id = if forgery is :new_success | :new_recognized { "new 0" } else { "0" }
     force_attempts(edit state, 1)
     _ = state.attempts.update(id, it => match forgery {
       :account => it.sign_in.account = "bo"
@@ -171,6 +175,7 @@ test "an attempt isn't forged" {
       :time => it.allowed_at = start + 1m
       :unforgotten => it.is_device_forgotten = false
       :new_success => it.outcome = :success
+      :new_recognized => it.was_recognized = true
     })
   })
 
@@ -181,6 +186,21 @@ test "an attempt isn't removed early" {
   before = after_failures(1)
   expect passes(before, state => lockout.expire(edit state, "0", start + 1h), now: start + 1h)
   expect not passes(before, state => state.attempts.remove("0"), now: start + 1h - 1ms)
+}
+
+test "an attempt that succeeds or is removed leaves no mark" {
+  is_removed = each(true, false)
+  broken = broken_by(
+    after_attempts(1),
+    now: start + if is_removed { 1h } else { 0s },
+    change: state => {
+      for position in 0..2 { drop_mark(edit state, position) }
+      _ = state.attempts.update("0", it => { it.outcome = :success })
+      if is_removed { state.attempts.remove("0") }
+    },
+  )
+
+  expect broken.contains("leaves no mark")
 }
 
 test "a new attempt is counted" {
