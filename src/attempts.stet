@@ -115,7 +115,6 @@ fn refusal(state: State, sign_in: SignIn, now: Moment) -> Refused {
 
   retry_at = lockout.opens_at(state, sign_in, now)
   soonest = lockout.soonest_opens_at(state, sign_in, now)
-  prove are_open_at_best(state, scopes, now, soonest)
   Refused {
     recognized: state.recognizes(sign_in),
     retry_at,

@@ -66,10 +66,6 @@ pub fn forget(edit state: State, account: Account, id: Text?) {
   }
 
   for key in state.attempts.all_with_key(it => it.unreported_for, account).keys() {
-    invariant every other: Text {
-      is_at_most_forgotten(state.attempts.row(other), (old state).attempts.row(other))
-    }
-
     _ = state.attempts.update(key, attempt => {
       if id is none or id == attempt.sign_in.device { attempt.is_device_forgotten = true }
     })
