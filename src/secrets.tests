@@ -38,6 +38,8 @@ test "nothing about a device's secret reaches an application that wasn't given i
     guess = json.object().put("account", "ann").put("source", home).put("device", "g".repeat(20))
     expect not is_allowed(mail.post("/attempts", guess.finish()))
     expect mail.delete("/devices/{"0".repeat(32)}?account=ann").status() == 404
+    order = `{"reason":"a call","preview":"1"}`
+    expect mail.post("/restrictions/{"0".repeat(32)}/lift", order).status() == 403
     worlds.also_get(["/devices?account=ann", "/restrictions?account=ann"])
   })
 }
