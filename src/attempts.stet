@@ -10,7 +10,7 @@ import server/verbs { Verbs }
 import ./attempt { Outcome, report_window }
 import ./callers { Application }
 import ./lockout { BadReport, are_open, are_open_at_best }
-import ./restriction { Restriction }
+import ./restriction { Restriction, is_open_or_listed }
 import ./scope { Account, DeviceSecret, SignIn }
 import ./state { State, database }
 
@@ -109,9 +109,12 @@ fn refusal(state: State, sign_in: SignIn, now: Moment) -> Refused {
     now <= time < result.retry_at and are_open_at_best(state, scopes, now, time)
   }
 
+  // It lists each of the sign-in's scores that's closed, and nothing else.
   claim every found in result.restrictions {
     scopes.has(found.scope()) and found.is_true(state, now)
   }
+
+  claim every scope in scopes { is_open_or_listed(state, scope, now, result.restrictions) }
 
   retry_at = lockout.opens_at(state, sign_in, now)
   soonest = lockout.soonest_opens_at(state, sign_in, now)

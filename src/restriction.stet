@@ -66,11 +66,22 @@ fn unless_empty(part: Str) -> Text? {
   if part == "" { none } else { part }
 }
 
+pub spec fn is_open_or_listed(
+  state: State,
+  scope: Scope,
+  now: Moment,
+  list: [Restriction],
+) -> Bool {
+  state.score(scope).is_open(scope.limit(), now) or any found in list { found.scope() == scope }
+}
+
 // Returns the restrictions that refuse a sign-in, with the narrowest first.
 pub fn against(state: State, sign_in: SignIn, now: Moment) -> List<Restriction> {
   claim every found in result {
     state.scopes_for(sign_in).has(found.scope()) and found.is_true(state, now)
   }
+
+  claim every scope in state.scopes_for(sign_in) { is_open_or_listed(state, scope, now, result) }
 
   state.scopes_for(sign_in).filter_map(scope => on(state, scope, now))
 }
