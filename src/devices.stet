@@ -58,6 +58,10 @@ pub fn forget(edit state: State, account: Account, id: Text?) {
     is_at_most_forgotten(state.attempts.row(key), (old state).attempts.row(key))
   }
 
+  claim every key: (Text, Text) {
+    state.devices.row(key) is none or state.devices.row(key) == (old state).devices.row(key)
+  }
+
   state.times_forgotten += 1
   for (_, known) in state.devices.all().under(account).keys() {
     invariant only_lost_devices_differ(state, old state, account)

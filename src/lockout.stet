@@ -74,6 +74,7 @@ pub fn ask(edit state: State, app: Str, id: Str, sign_in: SignIn, now: Moment) -
 
   claim identical(state.devices, (old state).devices)
   claim if result { state.attempts.row(id)?.sign_in == some(sign_in) }
+  claim state.attempts.differs_only_at((old state).attempts, id)
 
   if not allows(state, sign_in, now) { return false }
   attempt = Attempt { app, sign_in, was_recognized: state.recognizes(sign_in), allowed_at: now }
@@ -124,6 +125,11 @@ pub fn report(edit state: State, app: Str, id: Str, outcome: Outcome, now: Momen
     } else {
       identical(state.devices, was.devices)
     }
+  }
+
+  // No report makes a score fuller.
+  claim every scope: Scope {
+    state.score(scope).exact_level(now) <= was.score(scope).exact_level(now)
   }
 
   var attempt = state.attempts.get(id) else fail BadReport.unknown_attempt

@@ -10,6 +10,7 @@ import server/saved_state
 import ./attempts
 import ./callers
 import ./devices
+import ./narrowness
 import ./state { database }
 import ./support
 

@@ -83,7 +83,7 @@ pub fn Score.opens_at(self, limit: Limit, now: Moment) -> Moment {
   Moment.from_ms(open)
 }
 
-proof fn never_rises(score: Score) {
+pub proof fn never_rises(score: Score) {
   claim every early: Moment, late: Moment {
     if early.ms() <= late.ms() { score.exact_level(late) <= score.exact_level(early) }
   }
