@@ -74,18 +74,43 @@ Restrictions and lifts come in pages of `?limit=` (50, up to 200). Pass a page's
 
 ## What's proved, and what isn't
 
-Proved, of the functions that decide (src/lockout.stet and src/score.stet):
-- An unknown device's attempt and its failure never change whether a recognized device is allowed.
-- An attempt is allowed just when all its scores have room. It's then added to each of them, and a refusal changes nothing.
-- If nothing else changes, a sign-in is refused at every moment before the time that's worked out for it, and allowed from then on. Reporting a failure changes no score.
-- A score refuses nobody until it holds as many attempts as its limit. One that has room holds fewer than twice that many from the last half hour.
-- A score has room again within an hour, unless the clock was set back.
+The numbers are those of the rules in NOTES.md. What's proved *of every route* is in src/state.stet. It covers background jobs and routes that are added later, and it's checked again at each change. The other proofs are of the functions that decide. That the routes give those the right caller, sign-in and time is only tested. All the proofs take the store's word for saving rows, and say nothing of a call that panics.
 
-Proved of every route and job (src/state.stet):
-- A score only grows when it has room, and by one attempt at a time.
-- An attempt's result is recorded only in time, and never changed.
+**1. Strangers can't shut me out**
+- Proved of every route: an unknown device's attempt adds nothing to a recognized device's score. A device stays recognized unless the change is marked as a request to forget devices, or records a success on its account when that has 100. A change with that mark allows and reports no attempt.
+- Proved: only the two `DELETE` routes call the function that forgets. An unknown device's attempt and its failure never change whether a recognized device is allowed. The memory limit for strangers never turns a recognized device away.
+- Only tested: which devices are forgotten or replaced, and that the store still has room for recognized devices once strangers have filled their share (slow/full_memory.py).
 
-Checked at run time, on every change: a new attempt is counted in each of its scores, only a device's own success makes it recognized, and a lift's record is written by staff and never altered.
+**2. Parallel tries gain nothing**
+- Proved of every route: a new attempt is added to each of its scores as it's allowed. A score only grows when it has room, and by one attempt at a time. An attempt stays in a score until it fades out or succeeds, that score is lifted, or that score's device is removed. Its result is recorded only in time, and never changed.
+- Proved: an attempt is allowed just when all its scores have room, unless it's a stranger's and memory is short. A refusal changes nothing. A score that has room holds fewer than twice its limit from the last half hour.
+- Only tested: that an unknown device has all three scores, the limits, that fading is even, how names and addresses are grouped, and races.
 
-Only tested: which scores a sign-in belongs to, the limits and the rate of fading, that the routes pass on what was decided, the `exact` flag, that one source can't close an account nor one account a source, what staff are shown and what a lift does, who may call what, how names and addresses are grouped, that tidying old attempts changes no answer, and races and crashes.
-slow/full_memory.py tests that recognized devices still get in when strangers have filled the memory.
+**3. The wait is exact**
+- Proved, of the response that's sent: if nothing else changes, the sign-in is refused at every moment before `retry_at`, and its scores have room from then on. `wait_ms` is the time until then, and `exact` is false just if attempts in flight could end it sooner. It lists each restriction behind it and no other, and the same holds of their `ends_at` and `exact`.
+- Proved: reporting a failure changes no score. A success takes back its own attempt, and changes no other score but that of a device that it replaces. Removing old attempts leaves every score as full as it would have been from then on. A score has room again within an hour, unless the clock was set back.
+
+**4. A restriction is no wider than the trouble**
+- Proved (src/narrowness.stet): if all the attempts on an account come from one source, the `account` score always has room. If all those from a source are on one account, so does the `source` score. That's for any history from an empty store with no lift in it, so long as the clock isn't set back. Also, a score refuses nobody until it holds as many attempts as its limit.
+- Only tested: that three sources can't close an account, nor nine accounts a source.
+
+**5. Only a success makes a device recognized**
+- Proved of every route: a device is added only as a success is recorded for it on that very account, and not if the attempt is marked as forgotten.
+- Only tested: that forgetting marks the attempts in flight, and how a device's id is made from its secret.
+
+**6. A lift reopens just what was shown**
+- Proved of every route: a lift forgives nothing unless the same change records it for that very score, and it never forgives an attempt in flight. The record has its maker's name and the time, and is never altered or removed.
+- Proved: a lift goes ahead just if the restriction is in force, and a look at that moment would give the `preview` that it quotes. It changes that score alone, and leaves it as many `tries` as it says. The routes for restrictions and lifts are for staff only.
+- Checked at run time, on every change: only staff can record a lift.
+- Only tested: that the `preview` changes whenever the failures to be forgiven, `tries` or `reopens` do, what's in `reopens`, `stays_closed` and `why`, the lists, and who else may call what.
+
+**7. A crash gives nobody more tries**
+- Only tested: shutdowns, kills, power losses and a failing disk in simulation, and a kill of the built server.
+
+It's also checked at run time that an attempt which succeeds or is removed is left in no score.
+
+src/routes.tests compares the server's answers, what staff are shown and what their lifts do with a plain model (src/plain.tests). Its steps include restarts, second spellings, late reports and forgetting one device.
+src/secrets.tests tests that no reply to another application depends on a device's secret or a lift's reason. That isn't proved, and it leaves out how long a reply takes.
+
+    stet prove --thorough && stet test --thorough --scripts
+    stet build && PROGRAM=$PWD/tmp/main PORT=8090 slow/full_memory.py
