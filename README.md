@@ -77,7 +77,7 @@ Restrictions and lifts come in pages of `?limit=` (50, up to 200). Pass a page's
 The numbers are those of the rules in NOTES.md. What's proved *of every route* is in src/state.stet. It covers background jobs and routes that are added later, and it's checked again at each change. The other proofs are of the functions that decide. That the routes give those the right caller, sign-in and time is only tested. All the proofs take the store's word for saving rows, and say nothing of a call that panics.
 
 **1. Strangers can't shut me out**
-- Proved of every route: an unknown device's attempt adds nothing to a recognized device's score. A device stays recognized unless the change is marked as a request to forget devices, or records a success on its account when that has 100. A change with that mark allows and reports no attempt.
+- Proved of every route: an unknown device's attempt adds nothing to a recognized device's score. A device stays recognized unless the change is marked as a request to forget devices, or records a success on its account when that has 100. That mark counts for nothing in a change that allows or reports an attempt.
 - Proved: only the two `DELETE` routes call the function that forgets. An unknown device's attempt and its failure never change whether a recognized device is allowed. The memory limit for strangers never turns a recognized device away.
 - Only tested: which devices are forgotten or replaced, and that the store still has room for recognized devices once strangers have filled their share (slow/full_memory.py).
 
