@@ -49,6 +49,18 @@ test "only a success on that very account makes a device recognized" with scenar
   })
 }
 
+test "a wait isn't called exact while the device may yet be recognized" with scenarios {
+  with_server(() => {
+    fail_times(5, "ann", home)
+    elsewhere = ask_from(phone, "ann", "198.51.100.1")
+    expect ask_from(laptop, "ann", home).json_at("exact") == "true"
+    expect ask_from(phone, "ann", home).json_at("exact") == "false"
+
+    expect report(elsewhere, "success").status() == 204
+    expect is_allowed(ask_from(phone, "ann", home))
+  })
+}
+
 test "the owner gets in while strangers race for the last tries" with scenarios {
   with_server(() => {
     sign_in_from(laptop, "ann")
