@@ -32,7 +32,7 @@ fn Both.ask(edit self, who: Who) -> Bool {
   expect restriction.against(@state, sign_in, now).size == closed.size
 
   is_exact = lockout.soonest_opens_at(@state, sign_in, now).ms() == opens
-  expect is_exact == @model.is_exact(closed, @ms)
+  expect is_exact == @model.is_wait_exact(who, @ms)
   false
 }
 

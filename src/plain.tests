@@ -86,10 +86,20 @@ pub fn Model.opens_at(self, doors: [Door], now: Int) -> Int {
   time
 }
 
-// Returns whether the wait would be as long if every attempt in flight succeeded.
-pub fn Model.is_exact(self, doors: [Door], now: Int) -> Bool {
-  hopeful = Model { ..self, tries: @tries.filter(it => not it.is_in_flight(now)) }
-  hopeful.opens_at(doors, now) == @opens_at(doors, now)
+// Returns what there would be once every attempt in flight had been reported as a success.
+fn Model.at_best(self, now: Int) -> Model {
+  var hopeful = copy self
+  for position in 0..@tries.size { hopeful.report(position, true, now) }
+  hopeful
+}
+
+pub fn Model.is_end_exact(self, door: Door, now: Int) -> Bool {
+  @at_best(now).opens_at([door], now) == @opens_at([door], now)
+}
+
+pub fn Model.is_wait_exact(self, who: Who, now: Int) -> Bool {
+  hopeful = @at_best(now)
+  hopeful.opens_at(hopeful.doors(who), now) == @opens_at(@doors(who), now)
 }
 
 pub fn Model.ask(edit self, who: Who, now: Int) -> Bool {

@@ -31,7 +31,7 @@ pub fn restriction_on(model: Model, door: Door, now: Int) -> Restriction {
     source: if door.group is :device | :account { none } else { address(door.who) },
     began_at: Moment.from_ms(last.at),
     ends_at: Moment.from_ms(model.opens_at([door], now)),
-    exact: model.is_exact([door], now),
+    exact: model.is_end_exact(door, now),
   }
 }
 
@@ -48,7 +48,7 @@ pub fn answer_to(model: Model, who: Who, now: Int) -> Answer {
     recognized,
     retry_at: Moment.from_ms(opens),
     wait_ms: opens - now,
-    exact: model.is_exact(closed, now),
+    exact: model.is_wait_exact(who, now),
     restrictions: closed.map(door => restriction_on(model, door, now)),
   }
 }
