@@ -42,7 +42,7 @@ Either answer has status 200. After any other status, don't check the password.
     {"allowed":true,"recognized":false,"attempt":"…","report_by":"…"}
     {"allowed":false,"recognized":false,"retry_at":"…","wait_ms":719950,"exact":true,"restrictions":[…]}
 
-`exact` is false while attempts in flight could succeed and end the wait sooner. `restrictions` lists what refused it, narrowest first.
+`exact` is false while attempts in flight could succeed and end the wait sooner, by leaving its scores or by making this device recognized. `restrictions` lists what refused it, narrowest first.
 A report gets 204, or 409 if it's `too_late` or the attempt is `already_reported` with the other result.
 
 ## For support staff

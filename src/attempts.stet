@@ -9,7 +9,7 @@ import server/rules
 import server/verbs { Verbs }
 import ./attempt { Outcome, report_window }
 import ./callers { Application }
-import ./lockout { BadReport, are_open, are_open_at_best }
+import ./lockout { BadReport, are_open, is_allowed_at_best }
 import ./restriction { Restriction, is_open_or_listed }
 import ./scope { Account, DeviceSecret, SignIn }
 import ./state { State, database }
@@ -106,7 +106,7 @@ fn refusal(state: State, sign_in: SignIn, now: Moment) -> Refused {
 
   // It's `exact` just if the attempts in flight couldn't end it sooner by succeeding.
   claim result.exact == not any time: Moment {
-    now <= time < result.retry_at and are_open_at_best(state, scopes, now, time)
+    now <= time < result.retry_at and is_allowed_at_best(state, sign_in, now, time)
   }
 
   // It lists each of the sign-in's scores that's closed, and nothing else.

@@ -9,8 +9,10 @@ pub spec fn are_open(state: State, scopes: [Scope], time: Moment) -> Bool {
   every scope in scopes { state.score(scope).is_open(scope.limit(), time) }
 }
 
-pub spec fn are_open_at_best(state: State, scopes: [Scope], now: Moment, time: Moment) -> Bool {
-  every scope in scopes { state.is_open_at_best(scope, now, time) }
+// A device that becomes recognized starts with an empty score, so it gets in at once.
+pub spec fn is_allowed_at_best(state: State, sign_in: SignIn, now: Moment, time: Moment) -> Bool {
+  state.may_recognize(sign_in, now)
+    or every scope in state.scopes_for(sign_in) { state.is_open_at_best(scope, now, time) }
 }
 
 pub fn allows(state: State, sign_in: SignIn, now: Moment) -> Bool {
@@ -42,10 +44,11 @@ pub fn soonest_opens_at(state: State, sign_in: SignIn, now: Moment) -> Moment {
   claim result >= now
   claim every time: Moment {
     if time >= now {
-      are_open_at_best(state, state.scopes_for(sign_in), now, time) == (time >= result)
+      is_allowed_at_best(state, sign_in, now, time) == (time >= result)
     }
   }
 
+  if state.is_recognition_in_flight(sign_in, now) { return now }
   scopes = state.scopes_for(sign_in)
   var opens = now
   for scope in scopes {

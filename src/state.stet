@@ -37,12 +37,18 @@ pub ScoreIndexes is store.Indexes<Scope, Score> {
   }
 }
 
-pub data AttemptIndexes { expires: store.Due, unreported_for: store.Index<Text> }
+pub data AttemptIndexes {
+  expires: store.Due,
+  unreported_for: store.Index<Text>,   // an account
+  unreported_from: store.Index<Text>,  // a device
+}
 
 pub AttemptIndexes is store.Indexes<Text, Attempt> {
   fn add_keys(edit self, _id: Text, attempt: Attempt) {
     @expires.add(attempt.kept_until())
-    if attempt.outcome is none { @unreported_for.add(attempt.sign_in.account) }
+    if attempt.outcome is not none { return }
+    @unreported_for.add(attempt.sign_in.account)
+    if attempt.sign_in.device is some(device) { @unreported_from.add(device) }
   }
 }
 
@@ -85,6 +91,22 @@ pub fn State.is_in_flight(self, mark: Mark, now: Moment) -> Bool {
   claim result == @may_succeed(mark, now)
 
   @attempt_of(mark).is_awaited(now)
+}
+
+// The sign-in's device is unknown, and the success of an attempt in flight would change that.
+pub spec fn State.may_recognize(self, sign_in: SignIn, now: Moment) -> Bool {
+  not @recognizes(sign_in) and sign_in.device is some(device) and any id: Text {
+    @attempts.row(id) is some(it) and it.is_awaited(now) and it.recognizes(sign_in.account, device)
+  }
+}
+
+pub fn State.is_recognition_in_flight(self, sign_in: SignIn, now: Moment) -> Bool {
+  claim result == @may_recognize(sign_in, now)
+
+  if @recognizes(sign_in) { return false }
+  device = sign_in.device else return false
+  unreported = @attempts.all_with_key(it => it.unreported_from, device).values()
+  unreported.any(it => it.is_awaited(now) and it.recognizes(sign_in.account, device))
 }
 
 // Returns the part of a score that no report can take back.
