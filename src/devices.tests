@@ -97,6 +97,23 @@ test "a device over the quota replaces the one that has gone unused longest" {
   expect state.devices.has(("ann", "d0")) and state.devices.has(("bo", "d1"))
 }
 
+test "a new device's success doesn't change the wait of an old one" with scenarios {
+  with_server(() => {
+    sign_in_from(laptop, "ann")
+    for i in 0..99 { sign_in_from("private window number {i}", "ann") }
+    for _ in 0..5 { _ = report(ask_from(laptop, "ann", home), "failure") }
+    in_flight = ask_from(phone, "ann", "198.51.100.1")
+    stated = ask_from(laptop, "ann", home)
+    expect stated.json_at("exact") == "true"
+
+    expect report(in_flight, "success").status() == 204
+    expect is_recognized(ask_from(phone, "ann", home))
+    again = ask_from(laptop, "ann", home)
+    expect not is_allowed(again)
+    expect again.text_at("retry_at") == stated.text_at("retry_at")
+  })
+}
+
 test "staff can forget one device, and its restriction goes with it" with scenarios {
   with_server(() => {
     sign_in_from(laptop, "ann")
