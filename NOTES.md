@@ -33,9 +33,10 @@
 - Accounts that differ only in case, outer spaces or how an accent is typed share their scores for
   unknown devices. A device is recognized only for the exact spelling that it signed in to.
 - A recognized device that's restricted is refused. Without its secret, it's an unknown device.
-- A wait that was stated for a device no longer applies once that device is recognized or forgotten,
-  or the restriction is lifted. Someone else's allowed attempt counts as a new failure.
-- An account keeps 100 devices. Another replaces the one whose last success is oldest.
+- A wait that was stated for a device no longer applies once that device is recognized, forgotten or
+  replaced, or the restriction is lifted. Someone else's allowed attempt counts as a new failure.
+- An account keeps 100 devices. Another replaces the one whose last success is oldest, but not one
+  that's restricted, unless all 100 are.
 - Forgetting a device ends its restriction, and its attempts in flight can't make it recognized again.
 - A lift leaves attempts in flight counted, and the forgiven failures still count in their other
   scores. So with repeated lifts, one source can close an account.

@@ -42,13 +42,26 @@ pub fn recognize(edit state: State, account: Account, id: Str, now: Moment) {
   if state.devices.update((account, id), device => { device.last_success_at = now }) { return }
 
   if state.devices.count_under(account) >= max_devices {
-    known = state.devices.all().under(account).to_list()
-    (key, _) = known.min_by(((_, device)) => device.last_success_at) else panic("there are some")
-    remove(edit state, account, key.1)
+    remove(edit state, account, next_to_replace(state, account, now))
   }
 
   state.devices.insert((account, id), Device { recognized_at: now, last_success_at: now })
 }
+
+// Returns the id of the device whose last success is oldest. One that's restricted comes last,
+// since replacing it would change the wait that it was told.
+fn next_to_replace(state: State, account: Account, now: Moment) -> Text {
+  known = state.devices.all().under(account).to_list()
+  (key, _) = known.min_by((((_, id), device)) => {
+    scope = scope_of(account, id)
+    is_restricted = not state.score(scope).has_room(scope.limit(), now)
+    (is_restricted, device.last_success_at)
+  }) else panic("there are some")
+
+  key.1
+}
+
+fn scope_of(account: Account, id: Str) -> Scope { Scope { name: name_of(account), device: id } }
 
 // Forgets one of an account's devices, or all of them if `id` is none. That goes for attempts in
 // flight too, or one made with the old password could be reported afterward and undo it.
@@ -78,7 +91,7 @@ pub fn forget(edit state: State, account: Account, id: Text?) {
 
 fn remove(edit state: State, account: Account, id: Str) {
   state.devices.remove((account, id))
-  state.scores.remove(Scope { name: name_of(account), device: id })
+  state.scores.remove(scope_of(account, id))
 }
 
 // Applications may forget devices as well as staff, as when a password is reset.

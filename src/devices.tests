@@ -4,6 +4,8 @@ import server/scenarios {
   anonymous, checkpoint, count_writes_containing, power_loss, set_disk_fault, start, stored_rows,
   wait,
 }
+import ./lockout
+import ./scope { SignIn }
 import ./scenes {
   ask, ask_from, fail_times, home, is_allowed, is_recognized, laptop, phone, report, sam, shop,
   sign_in_from, with_server,
@@ -95,6 +97,23 @@ test "a device over the quota replaces the one that has gone unused longest" {
 
   expect state.devices.count_under("ann") == 100 and not state.devices.has(("ann", "d1"))
   expect state.devices.has(("ann", "d0")) and state.devices.has(("bo", "d1"))
+}
+
+test "a restricted device is only replaced if all of the account's are restricted" {
+  restricted = each(1, 99, 100)
+  var state = State {}
+  for i in 0..100 { recognize(edit state, "ann", "d{i}", Moment.from_seconds(i)) }
+  now = Moment.from_seconds(100)
+  for i in 0..restricted {
+    sign_in = SignIn { ..SignIn("ann", :v4(1)), device: "d{i}" }
+    for n in 0..5 {
+      expect lockout.ask(edit state, "shop", "{i} {n}", sign_in, now)
+    }
+  }
+
+  recognize(edit state, "ann", "new", now)
+  expect state.devices.count_under("ann") == 100 and state.devices.has(("ann", "new"))
+  expect not state.devices.has(("ann", if restricted < 100 { "d{restricted}" } else { "d0" }))
 }
 
 test "a new device's success doesn't change the wait of an old one" with scenarios {
