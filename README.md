@@ -78,8 +78,8 @@ The numbers are those of the rules in NOTES.md. What's proved *of every route* i
 
 **1. Strangers can't shut me out**
 - Proved of every route: an unknown device's attempt adds nothing to a recognized device's score. A device stays recognized unless the change is marked as a request to forget devices, or records a success on its account when that has 100. That mark counts for nothing in a change that allows or reports an attempt.
-- Proved: only the two `DELETE` routes call the function that forgets. An unknown device's attempt and its failure never change whether a recognized device is allowed. The memory limit for strangers never turns a recognized device away.
-- Only tested: which devices are forgotten or replaced, and that the store still has room for recognized devices once strangers have filled their share (slow/full_memory.py).
+- Proved: only the two `DELETE` routes call the function that forgets, and it removes just the devices that it's given. An unknown device's attempt and its failure never change whether a recognized device is allowed. The memory limit for strangers never turns a recognized device away.
+- Only tested: which device is replaced, and that the store still has room for recognized devices once strangers have filled their share (slow/full_memory.py).
 
 **2. Parallel tries gain nothing**
 - Proved of every route: a new attempt is added to each of its scores as it's allowed. A score only grows when it has room, and by one attempt at a time. An attempt stays in a score until it fades out or succeeds, that score is lifted, or that score's device is removed. Its result is recorded only in time, and never changed.
@@ -96,7 +96,8 @@ The numbers are those of the rules in NOTES.md. What's proved *of every route* i
 
 **5. Only a success makes a device recognized**
 - Proved of every route: a device is added only as a success is recorded for it on that very account, and not if the attempt is marked as forgotten.
-- Only tested: that forgetting marks the attempts in flight, and how a device's id is made from its secret.
+- Proved: forgetting marks every unreported attempt from the devices that it's given.
+- Only tested: that it marks no others, and how a device's id is made from its secret.
 
 **6. A lift reopens just what was shown**
 - Proved of every route: a lift forgives nothing unless the same change records it for that very score, and it never forgives an attempt in flight. The record has its maker's name and the time, and is never altered or removed.

@@ -34,6 +34,23 @@ spec fn is_at_most_forgotten(attempt: Attempt?, was: Attempt?) -> Bool {
   attempt == was or (was is some(it) and attempt == Attempt { ..it, is_device_forgotten: true })
 }
 
+spec fn is_named(key: (Text, Text), account: Text, id: Text?) -> Bool {
+  key.0 == account and (id is none or id == some(key.1))
+}
+
+spec fn are_others_kept(state: State, was: State, account: Text, id: Text?) -> Bool {
+  every key: (Text, Text) {
+    row = state.devices.row(key)
+    row == was.devices.row(key) or (row is none and is_named(key, account, id))
+  }
+}
+
+spec fn brings_none_back(attempt: Attempt?, account: Text, id: Text?) -> Bool {
+  if attempt is some(it) and it.outcome is none and it.sign_in.device is some(device) {
+    it.is_device_forgotten or not is_named((it.sign_in.account, device), account, id)
+  }
+}
+
 // Notes a successful sign-in from a device.
 pub fn recognize(edit state: State, account: Account, id: Str, now: Moment) {
   claim only_lost_devices_differ(state, old state, account)
@@ -71,18 +88,38 @@ pub fn forget(edit state: State, account: Account, id: Text?) {
     is_at_most_forgotten(state.attempts.row(key), (old state).attempts.row(key))
   }
 
+  // The devices that were named are gone, and all others are as they were.
   claim every key: (Text, Text) {
-    state.devices.row(key) is none or state.devices.row(key) == (old state).devices.row(key)
+    if is_named(key, account, id) { state.devices.row(key) is none }
   }
 
+  claim are_others_kept(state, old state, account, id)
+
+  // No attempt that's still to be reported can bring one of them back.
+  claim every key: Text { brings_none_back(state.attempts.row(key), account, id) }
+
   state.times_forgotten += 1
-  for (_, known) in state.devices.all().under(account).keys() {
+  keys = state.devices.all().under(account).keys()
+  for done, (_, known) in keys {
     invariant only_lost_devices_differ(state, old state, account)
+    invariant are_others_kept(state, old state, account, id)
+    invariant every i in 0..done {
+      if is_named(keys[i], account, id) { state.devices.row(keys[i]) is none }
+    }
 
     if id is none or id == some(known) { remove(edit state, account, known) }
   }
 
-  for key in state.attempts.all_with_key(it => it.unreported_for, account).keys() {
+  unreported = state.attempts.all_with_key(it => it.unreported_for, account).keys()
+  for done, key in unreported {
+    invariant every other: Text {
+      is_at_most_forgotten(state.attempts.row(other), (old state).attempts.row(other))
+    }
+
+    invariant every i in 0..done {
+      brings_none_back(state.attempts.row(unreported[i]), account, id)
+    }
+
     _ = state.attempts.update(key, attempt => {
       if id is none or id == attempt.sign_in.device { attempt.is_device_forgotten = true }
     })
