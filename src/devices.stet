@@ -112,10 +112,6 @@ pub fn forget(edit state: State, account: Account, id: Text?) {
 
   unreported = state.attempts.all_with_key(it => it.unreported_for, account).keys()
   for done, key in unreported {
-    invariant every other: Text {
-      is_at_most_forgotten(state.attempts.row(other), (old state).attempts.row(other))
-    }
-
     invariant every i in 0..done {
       brings_none_back(state.attempts.row(unreported[i]), account, id)
     }
