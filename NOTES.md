@@ -8,10 +8,26 @@
 - **May staff lift without looking first?** Here they can't, since rule 6 needs to know what they saw.
   A lift has to quote its `preview`, so a tool that only sends a `reason` gets 400. While guesses keep
   arriving in that score, a preview only lasts until one of them is allowed, reported or fades out.
+  Under steady guessing that's at most about 90 seconds for an account, and 40 for a source. A lift
+  could instead forgive just the failures that were shown, and leave the later ones.
+- **Should successful sign-ins be limited?** Here they aren't, and each takes memory for five minutes.
+  With a limit of 90 MB, 93,000 of them on one account got everyone 507 for four minutes, recognized
+  devices included. A limit for each account would stop that, but would refuse right passwords.
+- **Should forgetting cover every spelling of an account?** Here it covers one. So if an application
+  sends names as typed, a thief who signed in as "ANN" stays recognized after "ann" is reset. Covering
+  them all would let "ANN" clear the devices of "ann" where those are two people.
+- **May one source close an account once staff have lifted its restriction three times?** Here it
+  may, since forgiven failures still count in their other scores, and the preview doesn't warn of it.
+  Forgiving them there too would reopen more than the one restriction.
+- **May staff forgive attempts that are dated in the future?** If the clock runs a day fast and is then
+  corrected, restrictions from that time last a day. Unreported attempts count as in flight for as
+  long, so a lift leaves them. Forgiving those would also let a clock that's set back give more tries.
 - **Which limits?** SPEC.md gives no numbers. Those in README.md are ours.
 - **Do applications share accounts?** Here they do, so that a second application gives a guesser no
   more tries. Applications with different users have to put a prefix on their account names.
-- **Does a device stop being familiar with age?** SPEC.md doesn't say so, and here it doesn't.
+- **Does a device stop being familiar with age?** SPEC.md doesn't say so, and here it doesn't. So
+  devices only pile up, and about half a million fill the unknown devices' share of 90 MB. Those then
+  get 507 until the limit is raised or devices are forgotten.
 
 ## Rules that must always hold
 1. Strangers can't shut me out: failures from unknown devices never lock out my recognized device.
@@ -39,7 +55,7 @@
   that's restricted, unless all 100 are.
 - Forgetting a device ends its restriction, and its attempts in flight can't make it recognized again.
 - A lift leaves attempts in flight counted, and the forgiven failures still count in their other
-  scores. So with repeated lifts, one source can close an account.
+  scores. They're left out of `why` if that score is restricted again.
 - A restriction can only be looked up while it's in force. Attempts are removed after an hour, and
   successes after five minutes. Lifts are kept for good.
 - If the clock is set back, no failure weighs more than 1, but none fades until the clock catches up

@@ -22,6 +22,7 @@ An attempt is refused if it would take one of its scores over the limit.
 Both settings are lists of `name:token`, separated by commas. Use random tokens, and a different one for each caller.
 It listens on `HOST` and `PORT` (127.0.0.1:8080), answers to the names in `HOSTS`, and saves in `DATA` (data/).
 Its memory limit is `STET_MEMORY`, or the machine's. It warns at startup if that's too small.
+Give `DATA` twelve times that much disk, and keep the log elsewhere, as it has a line for every question. If strangers could fill that disk, recognized devices would get 507 too.
 It speaks plain HTTP, so put TLS in front of it.
 
 ## For applications
@@ -68,6 +69,8 @@ Here a stranger is restricted, and staff look into it and lift it:
 | `GET /devices?account=` | Lists an account's recognized devices |
 | `DELETE /devices?account=`, `DELETE /devices/ID?account=` | Forgets all of them, or one. Applications may call these too, as after a password reset |
 
+A restriction shows its account in lower case, but the `/devices` routes need it as the application spells it, which `why` shows. To search for an IPv6 source, leave off its `/64`.
+
 A lift gets 409 `preview_changed`, and does nothing, if it would now forgive other failures, give another number of `tries` or reopen other sign-ins than were shown. Look again, and send the new `preview`.
 
 Restrictions and lifts come in pages of `?limit=` (50, up to 200). Pass a page's `next` as `?from=`. `GET /healthz` needs no token.
@@ -87,8 +90,9 @@ The numbers are those of the rules in NOTES.md. What's proved *of every route* i
 - Only tested: that an unknown device has all three scores, the limits, that fading is even, how names and addresses are grouped, and races.
 
 **3. The wait is exact**
-- Proved, of the response that's sent: if nothing else changes, the sign-in is refused at every moment before `retry_at`, and its scores have room from then on. `wait_ms` is the time until then, and `exact` is false just if attempts in flight could end it sooner. It lists each restriction behind it and no other, and the same holds of their `ends_at` and `exact`.
+- Proved, of the response that's sent: if nothing else changes, the sign-in is refused at every moment before `retry_at`, and its scores have room from then on. `wait_ms` is the time until then, and `exact` is false just if its scores would have room sooner without the attempts in flight, or one of those could make the device recognized. It lists each restriction behind it and no other, and their `ends_at` and `exact` are right for their own scores.
 - Proved: reporting a failure changes no score. A success takes back its own attempt, and changes no other score but that of a device that it replaces. Removing old attempts leaves every score as full as it would have been from then on. A score has room again within an hour, unless the clock was set back.
+- Only tested: that no report, and no success on another device, changes a wait that was called `exact` (src/waits.tests). One does if all of an account's 100 devices are restricted, since it then replaces one.
 
 **4. A restriction is no wider than the trouble**
 - Proved (src/narrowness.stet): if all the attempts on an account come from one source, the `account` score always has room. If all those from a source are on one account, so does the `source` score. That's for any history from an empty store with no lift in it, so long as the clock isn't set back. Also, a score refuses nobody until it holds as many attempts as its limit.
