@@ -1,15 +1,21 @@
 #!/usr/bin/env python3
-"""Runs the built server: a race on real cores, the largest inputs, and a kill."""
+"""Runs the built server: a race on real cores, the largest inputs, a kill and a bad start."""
 from concurrent.futures import ThreadPoolExecutor
+from pathlib import Path
 from urllib.parse import quote
 
-from service import APP, STAFF, ask, call, report, start
+from service import APP, STAFF, ask, call, launch, report, start
 
 
 def race(count, attempt):
     """Makes the attempts together, and returns those that were allowed."""
     with ThreadPoolExecutor(32) as pool:
         return [answer for answer in pool.map(attempt, range(count)) if answer["allowed"]]
+
+
+def stored():
+    files = [path for path in Path("data").rglob("*") if path.is_file()]
+    return {path: (path.stat().st_mtime_ns, path.read_bytes()) for path in files}
 
 
 server = start()
@@ -49,5 +55,9 @@ try:
     assert call(STAFF, "GET", f"/devices?account={quote(longest)}")["devices"] == []
     server.terminate()
     assert server.wait(30) == 0
+
+    saved = stored()
+    server = launch(STAFF_TOKENS=f"sam:{APP}")
+    assert server.wait(30) == 2 and stored() == saved
 finally:
     server.kill()

@@ -33,11 +33,15 @@ def report(answer, result):
     call(APP, "PUT", f"/attempts/{answer['attempt']}/result", {"result": result})
 
 
-def start(**more_settings):
+def launch(**more_settings):
     settings = {"APP_TOKENS": f"shop:{APP}", "STAFF_TOKENS": f"sam:{STAFF}", "DATA": "data"}
     settings |= more_settings
     with open("server.log", "a") as log:
-        server = subprocess.Popen([os.environ["PROGRAM"]], env=os.environ | settings, stderr=log)
+        return subprocess.Popen([os.environ["PROGRAM"]], env=os.environ | settings, stderr=log)
+
+
+def start(**more_settings):
+    server = launch(**more_settings)
     for _ in range(300):
         try:
             call(APP, "GET", "/healthz")
