@@ -19,7 +19,7 @@ An attempt is refused if it would take one of its scores over the limit.
     stet build
     APP_TOKENS=shop:[REDACTED] STAFF_TOKENS=sam:[REDACTED] tmp/main
 
-Both settings are lists of `name:token`, separated by commas. Use random tokens, and a different one for each caller.
+Both settings are lists of `name:token`, separated by commas. Use random tokens, and a different one for each caller. It refuses to start if a token is in both.
 It listens on `HOST` and `PORT` (127.0.0.1:8080), answers to the names in `HOSTS`, and saves in `DATA` (data/).
 Its memory limit is `STET_MEMORY`, or the machine's. It warns at startup if that's too small.
 Give `DATA` twelve times that much disk, and keep the log elsewhere, as it has a line for every question. If strangers could fill that disk, recognized devices would get 507 too.

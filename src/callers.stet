@@ -1,6 +1,7 @@
 // Who may call: applications, which ask and report, and support staff. Neither does the other's
 // job.
 import error
+import settings
 import server/auth
 import server/config
 import server/http { SignedIn }
@@ -12,10 +13,13 @@ pub const staff_role = 1
 pub data Tokens { apps: config.Tokens, staff: config.Tokens }
 
 pub fn read_tokens() -> Tokens {
-  Tokens {
-    apps: config.tokens_from_env("APP_TOKENS"),
-    staff: config.tokens_from_env("STAFF_TOKENS"),
+  apps = config.tokens_from_env("APP_TOKENS")
+  staff = config.tokens_from_env("STAFF_TOKENS")
+  if apps.overlaps(staff) {
+    fail settings.invalid("STAFF_TOKENS", "has a token that's also in APP_TOKENS")
   }
+
+  Tokens { apps, staff }
 }
 
 pub fn identify(tokens: Tokens, request: http.SignInRequest) -> auth.SignIn<Text> {
