@@ -68,6 +68,22 @@ test "staff find restrictions by account or by source, a page at a time" {
   })
 }
 
+test "staff can search for an IPv6 source with its /64, and no other prefix" {
+  with_server(() => {
+    fail_times(5, "ann", "2001:db8::1")
+    for source in ["2001:db8::", "2001:db8::/64", "2001:DB8::7/64"] {
+      expect kinds("?source={source}") == ["account_and_source"]
+    }
+
+    expect kinds("?source=2001:db8:0:1::/64").is_empty()
+    for source in ["2001:db8::/48", "2001:db8::1/128", "2001:db8::/", "{home}/32", "{home}/64"] {
+      expect sam().get("/restrictions?source={source}").status() == 400
+    }
+
+    expect ask("ann", "2001:db8::/64").status() == 400
+  })
+}
+
 test "applications can't do support's job, nor staff an application's" {
   with_server(() => {
     expect sam().post("/attempts", question("ann", home)).status() == 403
