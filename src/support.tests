@@ -84,6 +84,31 @@ test "staff can search for an IPv6 source with its /64, and no other prefix" {
   })
 }
 
+// Random addresses would hardly ever be in or beside the networks that wrap an IPv4 address.
+table Network | bits: u64 {
+  mapped      | 0
+  nat64       | 0x0064_ff9b_0000_0000
+  six_to_four | 0x2002_c000_0207_0001
+}
+
+type Place = anywhere(addr.Addr) | near(Network, u64)
+
+fn Place.address(self) -> addr.Addr {
+  match self {
+    :anywhere(address) => address
+    :near(network, host) => :v6(network.bits, host)
+  }
+}
+
+test "a restriction is found by the source that it shows" (place: Place) {
+  set_time_limit(120s)
+  with_server(() => {
+    fail_times(5, "ann", "{place.address()}")
+    shown = ask("ann", "{place.address()}").text_at("restrictions.0.source")
+    expect kinds("?source={shown.percent_encode()}") == ["account_and_source"]
+  })
+}
+
 test "applications can't do support's job, nor staff an application's" {
   with_server(() => {
     expect sam().post("/attempts", question("ann", home)).status() == 403
