@@ -62,14 +62,14 @@ Here a stranger is restricted, and staff look into it and lift it:
 
 | Route | What it does |
 |-|-|
-| `GET /restrictions` | Lists those in force, or with `?account=` or `?source=`, those that name one |
+| `GET /restrictions` | Lists those in force, or with `?account=` or `?source=`, those that name one. A source is an address, or a `/64` as it's shown |
 | `GET /restrictions/ID` | Shows when it began and ends, the attempts behind it (`why`), and what a lift `reopens` and what `stays_closed` (`lifting`) |
 | `POST /restrictions/ID/lift` | Forgives the failures in that one score, and records who did it and why. It takes a `reason`, and the `preview` from `lifting` |
 | `GET /lifts` | Lists past lifts, newest first |
 | `GET /devices?account=` | Lists an account's recognized devices |
 | `DELETE /devices?account=`, `DELETE /devices/ID?account=` | Forgets all of them, or one. Applications may call these too, as after a password reset |
 
-A restriction shows its account in lower case, but the `/devices` routes need it as the application spells it, which `why` shows. To search for an IPv6 source, leave off its `/64`.
+A restriction shows its account in lower case, but the `/devices` routes need it as the application spells it, which `why` shows.
 
 A lift gets 409 `preview_changed`, and does nothing, if it would now forgive other failures, give another number of `tries` or reopen other sign-ins than were shown. Look again, and send the new `preview`.
 

@@ -55,6 +55,15 @@ pub fn source_of(address: addr.Addr) -> Source {
   }
 }
 
+// Reads an address, or a source as `source_of` writes it.
+pub fn parse_source(text: Str) -> Source? {
+  prefix = text.strip_suffix("/64") else return source_of(try addr.parse(text))
+  :v6(network, _) = try addr.parse(prefix) else return none
+
+  // The first address won't do, since that of 64:ff9b::/64 wraps an IPv4 one.
+  source_of(:v6(network, u64.max_value()))
+}
+
 // Spellings of an account share a name, so that a guesser gains nothing by typing it differently.
 pub fn name_of(account: Account) -> Name { unicode.name_key(account) }
 

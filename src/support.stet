@@ -1,12 +1,11 @@
 // The routes for support staff.
-import addr
 import error
 import json { Json }
 import server/http { Request, Response, Staff }
 import server/verbs { Verbs }
 import ./lifting { BadLift, Effect, Lift, Order, Reason }
 import ./restriction { Restriction, Why }
-import ./scope { Account, Scope, name_of, source_of }
+import ./scope { Account, Scope, Source, name_of, parse_source }
 import ./state { database }
 
 pub fn add_routes(edit router: http.Router<Text>) {
@@ -20,9 +19,18 @@ pub fn add_routes(edit router: http.Router<Text>) {
 
 type PageSize = Int where 1 <= it <= 200
 
+// A source in a search, which is given by an address or as restrictions show it.
+data Searched { source: Source }
+
+Searched is Shown, FromText {
+  misfit = "must be an IP address or an IPv6 /64, such as 192.0.2.1 or 2001:db8::/64"
+  fn text(self) -> Text { @source }
+  fn read(text: Str) -> Searched? { Searched { source: try parse_source(text) } }
+}
+
 data Search is http.Query {
   account: Account?,
-  source: addr.Addr?,
+  source: Searched?,
   from: Text = "",
   limit: PageSize = 50,
 }
@@ -34,7 +42,7 @@ fn list_restrictions(_: Staff<Text>, request: Request, search: Search) -> Restri
   filter = match (search.account, search.source) {
     (none, none) => Scope {}
     (some(account), none) => Scope { name: name_of(account) }
-    (none, some(address)) => Scope { source: source_of(address) }
+    (none, some(searched)) => Scope { source: searched.source }
     (some(_), some(_)) => fail error.bad_request("Search by account or by source, and not both.")
   }
 

@@ -1,3 +1,4 @@
+import addr
 import json
 import tasks
 import server/scenarios { Reply, anonymous, move_clock }
