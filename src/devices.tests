@@ -165,6 +165,47 @@ test "after a password reset, a sign-in that was in flight recognizes nothing" w
   })
 }
 
+// Returns the account of each device that staff are shown.
+fn spellings(account: Str) -> List<Text> {
+  list = sam().get("/devices?account={account}")
+  List.filled_by(list.int_at("devices.size"), i => list.text_at("devices.{i}.account")).sorted()
+}
+
+test "a password reset forgets the devices of every spelling, in flight or not" with scenarios {
+  with_server(() => {
+    tablet = "tablet-secret-0123456789"
+    thief = "thief-secret-0123456789"
+    sign_in_from(laptop, "ann")
+    sign_in_from(thief, "ANN")
+    sign_in_from(tablet, "anna")
+    in_flight = ask_from(phone, "Ann", home)
+    expect spellings("ann") == ["ANN", "ann"]
+
+    expect shop().delete("/devices?account={each("ann", "aNN")}").status() == 204
+    expect report(in_flight, "success").status() == 204
+    for (device, account) in [(laptop, "ann"), (thief, "ANN"), (phone, "Ann")] {
+      expect not is_recognized(ask_from(device, account, home))
+    }
+
+    expect is_recognized(ask_from(tablet, "anna", home))
+  })
+}
+
+test "a device is listed and forgotten under the name that restrictions show" with scenarios {
+  with_server(() => {
+    sign_in_from(laptop, "Bo")
+    expect not is_recognized(ask_from(laptop, "bo", home))
+    expect spellings("bo") == ["Bo"]
+    id = sam().get("/devices?account=bo").text_at("devices.0.id")
+    in_flight = ask_from(laptop, "Bo", home)
+
+    expect sam().delete("/devices/{id}?account=cy").status() == 404
+    expect sam().delete("/devices/{id}?account=bo").status() == 204
+    expect report(in_flight, "success").status() == 204
+    expect not is_recognized(ask_from(laptop, "Bo", home))
+  })
+}
+
 test "only staff list devices, and no stranger forgets them" with scenarios {
   with_server(() => {
     expect shop().get("/devices?account=ann").status() == 403
