@@ -1,6 +1,7 @@
 // The devices that are recognized for each account.
 import error
 import json { Json }
+import unicode
 import server/http { Request, Response, SignedIn, Staff }
 import server/verbs { Verbs }
 import ./attempt { Attempt }
@@ -34,8 +35,9 @@ spec fn is_at_most_forgotten(attempt: Attempt?, was: Attempt?) -> Bool {
   attempt == was or (was is some(it) and attempt == Attempt { ..it, is_device_forgotten: true })
 }
 
+// A request names the devices of every spelling that shares the account's scores.
 spec fn is_named(key: (Text, Text), account: Text, id: Text?) -> Bool {
-  key.0 == account and (id is none or id == some(key.1))
+  unicode.name_key(key.0) == unicode.name_key(account) and (id is none or id == some(key.1))
 }
 
 spec fn are_others_kept(state: State, was: State, account: Text, id: Text?) -> Bool {

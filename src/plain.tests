@@ -15,10 +15,6 @@ pub fn Who.secret(self) -> Text? {
   if @device == 0 { none } else { "the secret of device {@device}" }
 }
 
-pub fn Who.has_account_of(self, other: Who) -> Bool {
-  @account == other.account and @is_shouted == other.is_shouted
-}
-
 pub table Group      | limit: Int {
   device             | 5
   account_and_source | 5
@@ -128,7 +124,7 @@ pub fn Model.lift(edit self, door: Door, now: Int) {
   }
 }
 
-// Forgets a device, or all of the account's if it's device 0.
+// Forgets a device, or if it's device 0, all of the account's however they spelled it.
 pub fn Model.forget(edit self, whose: Who) {
   @known.retain(door => not is_forgotten(door.who, whose))
   for edit it in @tries {
@@ -139,7 +135,7 @@ pub fn Model.forget(edit self, whose: Who) {
 }
 
 fn is_forgotten(who: Who, whose: Who) -> Bool {
-  who.has_account_of(whose) and (whose.device == 0 or whose.device == who.device)
+  if whose.device == 0 { who.account == whose.account } else { device_door(who) == device_door(whose) }
 }
 
 // What the tests generate. There are few people, so that their steps often meet.

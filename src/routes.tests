@@ -10,7 +10,7 @@ import ./scenes { ask, ask_from, lift_as_shown, report, sam, shop, with_server }
 
 with scenarios
 
-data Device is Json { id: Text, recognized_at: Moment }
+data Device is Json { id: Text, account: Text, recognized_at: Moment }
 data Devices is Json { devices: List<Device> }
 data Restrictions is Json { restrictions: List<Restriction> }
 data Lift is Json { by: Text, restriction: Restriction }
@@ -65,16 +65,18 @@ fn Both.report(edit self, position: Int, is_success: Bool) {
   @model.report(position, is_success, now)
 }
 
+// One device is always asked for under the other spelling.
 fn Both.forget(edit self, whose: Who) {
-  query = "?account={whose.spelling().percent_encode()}"
-  known = @model.known.filter(door => door.who.has_account_of(whose))
-  listed = json.decode<Devices>(sam().get("/devices{query}").body).devices
-  expect listed.size == known.size
+  asked = if whose.device == 0 { whose } else { Who { ..whose, is_shouted: not whose.is_shouted } }
+  query = "?account={asked.spelling().percent_encode()}"
+  known = @model.known.map(door => door.who).filter(who => who.account == whose.account)
+  listed = json.decode<Devices>(sam().get("/devices{query}").body).devices.sorted_by(it => it.recognized_at)
+  expect listed.map(it => it.account) == known.map(who => who.spelling())
 
   var path = "/devices{query}"
   if whose.device != 0 {
-    position = known.find_where(door => door.who.device == whose.device) else return
-    path = "/devices/{listed.sorted_by(it => it.recognized_at)[position].id}{query}"
+    position = known.find(Who { ..whose, source: 0 }) else return
+    path = "/devices/{listed[position].id}{query}"
   }
 
   expect shop().delete(path).status() == 204
