@@ -4,9 +4,6 @@
 - **Should successful sign-ins be limited?** Here they aren't, and each takes memory for five minutes.
   With a limit of 90 MB, 93,000 of them on one account got everyone 507 for four minutes, recognized
   devices included. A limit for each account would stop that, but would refuse right passwords.
-- **Should forgetting cover every spelling of an account?** Here it covers one. So if an application
-  sends names as typed, a thief who signed in as "ANN" stays recognized after "ann" is reset. Covering
-  them all would let "ANN" clear the devices of "ann" where those are two people.
 
 ## Rules that must always hold
 1. Strangers can't shut me out: failures from unknown devices never lock out my recognized device.
@@ -19,6 +16,8 @@
 6. Lifting a restriction reopens just what support was shown, only support can do it, and it's
    on record.
 7. A crash or a restart gives nobody more tries.
+8. Once my account's devices are forgotten, none is recognized under any spelling until it succeeds
+   in a later attempt.
 
 ## Other rules
 - A success takes back its own attempt, and forgives no earlier failure.
@@ -33,10 +32,14 @@
 - A recognized device that's restricted is refused. Without its secret, it's an unknown device.
 - A wait that was stated for a device no longer applies once that device is recognized, forgotten or
   replaced, or the restriction is lifted. Someone else's allowed attempt counts as a new failure.
-- An account keeps 100 devices. Another replaces the one whose last success is oldest, but not one
-  that's restricted, unless all 100 are.
+- Each spelling of an account keeps 100 devices. Another replaces the one whose last success is
+  oldest, but not one that's restricted, unless all 100 are.
 - A device doesn't age. It stays recognized, and takes memory, until it's forgotten or replaced.
 - Forgetting a device ends its restriction, and its attempts in flight can't make it recognized again.
+- A request to forget all devices that doesn't get 204 may have forgotten some, and has to be sent
+  again. It runs out of time, with 500, at about 90,000 devices.
+- `?account=` takes 256 bytes, and a few letters, such as İ, are longer in lower case. If that makes a
+  restriction's account too long to send back, `why` has it as it was spelled.
 - Staff must look before they lift, so a lift that quotes no `preview` gets 400.
 - A lift leaves attempts in flight counted, and the forgiven failures still count in their other
   scores. They're left out of `why` if that score is restricted again.

@@ -35,6 +35,7 @@ Ask, check the password only if `allowed` is true, and report `success` or `fail
     curl -s -H "$APP" -X PUT 127.0.0.1:8080/attempts/$ID/result --json '{"result":"success"}'
 
 - `account` is up to 256 bytes. Send the same spelling for an account each time, and ask about accounts that don't exist too.
+  Spellings that differ only in case, outer spaces or how an accent is typed share their scores, and forgetting the devices of one forgets those of all. So if "Ann" and "ann" are two people in your application, you have to send names that differ by more, such as user ids.
 - `source` is the IPv4 or IPv6 address of whoever is signing in.
 - `device` is optional: a random secret of 16 to 256 bytes that you keep on the device, as in a cookie.
 
@@ -66,10 +67,10 @@ Here a stranger is restricted, and staff look into it and lift it:
 | `GET /restrictions/ID` | Shows when it began and ends, the attempts behind it (`why`), and what a lift `reopens` and what `stays_closed` (`lifting`) |
 | `POST /restrictions/ID/lift` | Forgives the failures in that one score, and records who did it and why. It takes a `reason`, and the `preview` from `lifting` |
 | `GET /lifts` | Lists past lifts, newest first |
-| `GET /devices?account=` | Lists an account's recognized devices |
+| `GET /devices?account=` | Lists an account's recognized devices, each with its `account` as it was spelled |
 | `DELETE /devices?account=`, `DELETE /devices/ID?account=` | Forgets all of them, or one. Applications may call these too, as after a password reset |
 
-A restriction shows its account in lower case, but the `/devices` routes need it as the application spells it, which `why` shows.
+A restriction shows its account in lower case. The `/devices` routes take any spelling, and cover every one that shares the account's scores, attempts in flight included.
 
 A lift gets 409 `preview_changed`, and does nothing, if it would now forgive other failures, give another number of `tries` or reopen other sign-ins than were shown. Look again, and send the new `preview`.
 

@@ -31,8 +31,13 @@ pub spec fn is_only_gain(state: State, was: State, account: Text, id: Text) -> B
   }
 }
 
-spec fn is_at_most_forgotten(attempt: Attempt?, was: Attempt?) -> Bool {
-  attempt == was or (was is some(it) and attempt == Attempt { ..it, is_device_forgotten: true })
+spec fn are_attempts_at_most_forgotten(state: State, was: State) -> Bool {
+  every id: Text {
+    attempt = state.attempts.row(id)
+    attempt == was.attempts.row(id)
+      or (was.attempts.row(id) is some(it)
+        and attempt == Attempt { ..it, is_device_forgotten: true })
+  }
 }
 
 // A request names the devices of every spelling that shares the account's scores.
@@ -45,6 +50,16 @@ spec fn are_others_kept(state: State, was: State, account: Text, id: Text?) -> B
     row = state.devices.row(key)
     row == was.devices.row(key) or (row is none and is_named(key, account, id))
   }
+}
+
+// No device has changed, nor any score, except that some of those that were named are gone.
+spec fn only_named_devices_differ(state: State, was: State, account: Text, id: Text?) -> Bool {
+  state.devices.has_same_origin(was.devices)
+    and are_others_kept(state, was, account, id)
+    and every scope: Scope {
+      state.scores.row(scope) == was.scores.row(scope)
+        or any spelling: Text { went_with_device(state, was, spelling, scope) }
+    }
 }
 
 spec fn brings_none_back(attempt: Attempt?, account: Text, id: Text?) -> Bool {
@@ -67,9 +82,9 @@ pub fn recognize(edit state: State, account: Account, id: Str, now: Moment) {
   state.devices.insert((account, id), Device { recognized_at: now, last_success_at: now })
 }
 
-// Returns the id of the device whose last success is oldest. One that's restricted comes last,
+// Returns the key of the device whose last success is oldest. One that's restricted comes last,
 // since replacing it would change the wait that it was told.
-fn next_to_replace(state: State, account: Account, now: Moment) -> Text {
+fn next_to_replace(state: State, account: Account, now: Moment) -> (Text, Text) {
   known = state.devices.all().under(account).to_list()
   (key, _) = known.min_by((((_, id), device)) => {
     scope = scope_of(account, id)
@@ -77,56 +92,79 @@ fn next_to_replace(state: State, account: Account, now: Moment) -> Text {
     (is_restricted, device.last_success_at)
   }) else panic("there are some")
 
-  key.1
+  key
 }
 
 fn scope_of(account: Account, id: Str) -> Scope { Scope { name: name_of(account), device: id } }
 
+// Returns the keys of an account's devices under every spelling, or just those that have this id.
+fn named(state: State, account: Account, id: Text?) -> List<(Text, Text)> {
+  claim every key in result {
+    is_named(key, account, id) and state.devices.row(key) is not none
+  }
+
+  claim every key: (Text, Text) {
+    if is_named(key, account, id) and state.devices.row(key) is not none { result.has(key) }
+  }
+
+  name = name_of(account)
+  plain = state.devices.all().under(name).keys().filter(key => unicode.name_key(key.0) == name)
+  others = state.devices.all_with_key(it => it.other_spelling_of, name).keys()
+  (plain + others).filter(key => id is none or id == some(key.1))
+}
+
 // Forgets one of an account's devices, or all of them if `id` is none. That goes for attempts in
 // flight too, or one made with the old password could be reported afterward and undo it.
 pub fn forget(edit state: State, account: Account, id: Text?) {
-  claim only_lost_devices_differ(state, old state, account)
-  claim every key: Text {
-    is_at_most_forgotten(state.attempts.row(key), (old state).attempts.row(key))
-  }
+  claim only_named_devices_differ(state, old state, account, id)
+  claim are_attempts_at_most_forgotten(state, old state)
 
-  // The devices that were named are gone, and all others are as they were.
+  // The devices that were named are gone.
   claim every key: (Text, Text) {
     if is_named(key, account, id) { state.devices.row(key) is none }
   }
 
-  claim are_others_kept(state, old state, account, id)
-
   // No attempt that's still to be reported can bring one of them back.
   claim every key: Text { brings_none_back(state.attempts.row(key), account, id) }
 
-  state.times_forgotten += 1
-  keys = state.devices.all().under(account).keys()
-  for done, (_, known) in keys {
-    invariant only_lost_devices_differ(state, old state, account)
-    invariant are_others_kept(state, old state, account, id)
-    invariant every i in 0..done {
-      if is_named(keys[i], account, id) { state.devices.row(keys[i]) is none }
-    }
-
-    if id is none or id == some(known) { remove(edit state, account, known) }
+  unreported = match id {
+    some(device) => state.attempts.all_with_key(it => it.unreported_from, device).keys()
+    none => state.attempts.all_with_key(it => it.unreported_for, name_of(account)).keys()
   }
 
-  unreported = state.attempts.all_with_key(it => it.unreported_for, account).keys()
-  for done, key in unreported {
-    invariant every i in 0..done {
-      brings_none_back(state.attempts.row(unreported[i]), account, id)
-    }
+  forget_these(edit state, account, named(state, account, id), unreported)
+}
 
-    _ = state.attempts.update(key, attempt => {
-      if id is none or id == attempt.sign_in.device { attempt.is_device_forgotten = true }
-    })
+// An account has any number of spellings, so a thief could leave more than one change has time to
+// forget. This is how many devices, and how many attempts, are taken on at once.
+const batch = 100
+
+fn is_over_a_batch(state: State, account: Account) -> Bool {
+  state.devices.count_by(it => it.other_spelling_of, name_of(account)) > batch
+    or state.attempts.count_by(it => it.unreported_for, name_of(account)) > batch
+}
+
+fn forget_a_batch(edit state: State, account: Account) {
+  claim only_named_devices_differ(state, old state, account, none)
+  claim are_attempts_at_most_forgotten(state, old state)
+
+  name = name_of(account)
+  keys = state.devices.all_with_key(it => it.other_spelling_of, name).limit(batch).keys()
+  unreported = state.attempts.all_with_key(it => it.unreported_for, name).limit(batch).keys()
+  forget_these(edit state, account, keys, unreported)
+}
+
+pub fn forget_these(edit state: State, account: Account, keys: [(Text, Text)], unreported: [Text]) {
+  state.times_forgotten += 1
+  for key in keys { remove(edit state, account, key) }
+  for id in unreported {
+    _ = state.attempts.update(id, attempt => { attempt.is_device_forgotten = true })
   }
 }
 
-fn remove(edit state: State, account: Account, id: Str) {
-  state.devices.remove((account, id))
-  state.scores.remove(scope_of(account, id))
+fn remove(edit state: State, account: Account, key: (Text, Text)) {
+  state.devices.remove(key)
+  state.scores.remove(scope_of(account, key.1))
 }
 
 // Applications may forget devices as well as staff, as when a password is reset.
@@ -137,16 +175,17 @@ pub fn add_routes(edit router: http.Router<Text>) {
 }
 
 data Owner is http.Query { account: Account }
-data Listed is Json { id: Text, recognized_at: Moment, last_success_at: Moment }
+data Listed is Json { id: Text, account: Text, recognized_at: Moment, last_success_at: Moment }
 data Devices is Json { devices: List<Listed> }
 
 fn list(_: Staff<Text>, request: Request, owner: Owner) -> Devices {
   database.read(request, state => {
-    known = state.devices.all().under(owner.account).to_list()
+    known = state.devices.get_all(named(state, owner.account, none))
     Devices {
       devices: known.map(((key, device)) => {
         Listed {
           id: key.1,
+          account: key.0,
           recognized_at: device.recognized_at,
           last_success_at: device.last_success_at,
         }
@@ -156,6 +195,14 @@ fn list(_: Staff<Text>, request: Request, owner: Owner) -> Devices {
 }
 
 fn delete_all(caller: SignedIn<Text>, request: Request, owner: Owner) -> Response {
+  while is_over_a_batch(database.state(), owner.account) {
+    database.change(caller, (state, tx) => {
+      tx.allow_when_full()
+      forget_a_batch(edit state, owner.account)
+    })
+  }
+
+  // This takes all that's left, including whatever was recognized between the batches.
   database.write(request, caller, (state, tx) => {
     tx.allow_when_full()
     forget(edit state, owner.account, none)
@@ -165,7 +212,7 @@ fn delete_all(caller: SignedIn<Text>, request: Request, owner: Owner) -> Respons
 
 fn delete_one(caller: SignedIn<Text>, request: Request, id: Str, owner: Owner) -> Response {
   database.write(request, caller, (state, tx) => {
-    if not state.devices.has((owner.account, id)) { fail error.not_found() }
+    if named(state, owner.account, id).is_empty() { fail error.not_found() }
     tx.allow_when_full()
     forget(edit state, owner.account, id)
     http.empty(204)

@@ -206,6 +206,44 @@ test "a device is listed and forgotten under the name that restrictions show" wi
   })
 }
 
+test "the quota of devices goes by exact spelling" {
+  var state = State {}
+  for account in ["ann", "ANN"] {
+    for i in 0..101 {
+      recognize(edit state, account, "{account} {i}", Moment.from_seconds(i))
+    }
+  }
+
+  expect state.devices.count_under("ann") == 100 and state.devices.count_under("ANN") == 100
+}
+
+// test/serve.py has so many that one change couldn't forget them.
+test "a reset of over a batch forgets them all, even as their successes arrive" with scenarios {
+  set_time_limit(120s)
+  with_server(() => {
+    sign_in_from(laptop, "anna")
+    in_flight = List.filled_by(130, i => {
+      (device, account) = ("private window number {i}", ["Ann", "ANN"][i % 2])
+      sign_in_from(device, account)
+      ask_from(device, account, home)
+    })
+
+    replies = simulate(only: [], () => {
+      tasks.map_index(4, i => {
+        if i == 0 {
+          shop().delete("/devices?account=ann")
+        } else {
+          report(in_flight[i * 40], "success")
+        }
+      })
+    })
+
+    expect replies.all(reply => reply.status() == 204)
+    for attempt in in_flight { expect report(attempt, "success").status() == 204 }
+    expect spellings("ann").is_empty() and spellings("anna") == ["anna"]
+  })
+}
+
 test "only staff list devices, and no stranger forgets them" with scenarios {
   with_server(() => {
     expect shop().get("/devices?account=ann").status() == 403

@@ -15,7 +15,7 @@ import ./state { database }
 import ./support
 
 // Only a request to forget devices can do that.
-claim never uses devices.forget except [devices.delete_all, devices.delete_one]
+claim never uses devices.forget_these except [devices.delete_all, devices.delete_one]
 
 fn add_routes(edit router: http.Router<Text>) {
   attempts.add_routes(edit router)

@@ -135,7 +135,11 @@ pub fn Model.forget(edit self, whose: Who) {
 }
 
 fn is_forgotten(who: Who, whose: Who) -> Bool {
-  if whose.device == 0 { who.account == whose.account } else { device_door(who) == device_door(whose) }
+  if whose.device == 0 {
+    who.account == whose.account
+  } else {
+    device_door(who) == device_door(whose)
+  }
 }
 
 // What the tests generate. There are few people, so that their steps often meet.

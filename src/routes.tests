@@ -70,7 +70,8 @@ fn Both.forget(edit self, whose: Who) {
   asked = if whose.device == 0 { whose } else { Who { ..whose, is_shouted: not whose.is_shouted } }
   query = "?account={asked.spelling().percent_encode()}"
   known = @model.known.map(door => door.who).filter(who => who.account == whose.account)
-  listed = json.decode<Devices>(sam().get("/devices{query}").body).devices.sorted_by(it => it.recognized_at)
+  listed = json.decode<Devices>(sam().get("/devices{query}").body).devices
+    .sorted_by(it => it.recognized_at)
   expect listed.map(it => it.account) == known.map(who => who.spelling())
 
   var path = "/devices{query}"

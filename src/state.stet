@@ -1,4 +1,5 @@
 // The stored data, and the rules that every change to it has to pass.
+import unicode
 import server/saved_state { Tx }
 import server/store
 import ./attempt { Attempt }
@@ -17,7 +18,8 @@ pub type State {
   pub scores: store.Table<Scope, Score, store.InMemory, ScoreIndexes> = store.Table(),
   // by id
   pub attempts: store.Table<Text, Attempt, store.InMemory, AttemptIndexes> = store.Table(),
-  pub devices: store.Table<(Text, Text), Device> = store.Table(),  // by account and id
+  // by account, as it was spelled, and id
+  pub devices: store.Table<(Text, Text), Device, store.InMemory, DeviceIndexes> = store.Table(),
   pub lifts: store.Table<Text, Lift> = store.Table(),  // by id, which is in order of time
   pub times_forgotten: Int = 0,  // This tells the rules that a change was asked to forget devices.
 }
@@ -37,18 +39,31 @@ pub ScoreIndexes is store.Indexes<Scope, Score> {
   }
 }
 
+// The unreported attempts here are just those whose success would make a device recognized.
 pub data AttemptIndexes {
   expires: store.Due,
-  unreported_for: store.Index<Text>,   // an account
+  unreported_for: store.Index<Text>,   // an account's name
   unreported_from: store.Index<Text>,  // a device
 }
 
 pub AttemptIndexes is store.Indexes<Text, Attempt> {
   fn add_keys(edit self, _id: Text, attempt: Attempt) {
     @expires.add(attempt.kept_until())
-    if attempt.outcome is not none { return }
-    @unreported_for.add(attempt.sign_in.account)
-    if attempt.sign_in.device is some(device) { @unreported_from.add(device) }
+    if attempt.outcome is not none or attempt.is_device_forgotten { return }
+    device = attempt.sign_in.device else return
+    @unreported_for.add(unicode.name_key(attempt.sign_in.account))
+    @unreported_from.add(device)
+  }
+}
+
+// An entry here takes more memory than its device does. So an account that's spelled just as its
+// name is has none, and its devices are found by their keys.
+pub data DeviceIndexes { other_spelling_of: store.Index<Text> }
+
+pub DeviceIndexes is store.Indexes<(Text, Text), Device> {
+  fn add_keys(edit self, key: (Text, Text), _device: Device) {
+    name = unicode.name_key(key.0)
+    if name != key.0 { @other_spelling_of.add(name) }
   }
 }
 

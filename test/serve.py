@@ -7,10 +7,17 @@ from urllib.parse import quote
 from service import APP, STAFF, ask, call, launch, report, start
 
 
-def race(count, attempt):
+def race(count, attempt, clients=32):
     """Makes the attempts together, and returns those that were allowed."""
-    with ThreadPoolExecutor(32) as pool:
+    with ThreadPoolExecutor(clients) as pool:
         return [answer for answer in pool.map(attempt, range(count)) if answer["allowed"]]
+
+
+def steal(i):
+    """Has a device recognized under one of 100 spellings, and starts another attempt from it."""
+    sign_in = ("Z" * (i % 100)).ljust(256, "z"), f"10.0.{i >> 8}.{i & 255}", f"{i:020}"
+    report(ask(*sign_in), "success")
+    return ask(*sign_in)
 
 
 def stored():
@@ -53,6 +60,13 @@ try:
 
     call(APP, "DELETE", f"/devices?account={quote(longest)}")
     assert call(STAFF, "GET", f"/devices?account={quote(longest)}")["devices"] == []
+
+    # A thief leaves far more devices than one change could forget, each with an attempt in flight.
+    assert len(race(8000, steal, clients=16)) == 8000
+    assert len(call(STAFF, "GET", f"/devices?account={'z' * 256}")["devices"]) == 8000
+    call(APP, "DELETE", f"/devices?account={'z' * 256}")
+    assert call(STAFF, "GET", f"/devices?account={'z' * 256}")["devices"] == []
+
     server.terminate()
     assert server.wait(30) == 0
 
