@@ -1,7 +1,12 @@
 import tasks
 import time
-import server/scenarios { anonymous, checkpoint, move_clock, power_loss, start, stored_rows, wait }
-import ./scenes { ask, client, fail_times, home, is_allowed, question, report, shop, with_server }
+import server/scenarios {
+  Reply, anonymous, checkpoint, move_clock, power_loss, start, stored_rows, wait,
+}
+import ./scenes {
+  ask, ask_from, client, fail_times, home, is_allowed, is_recognized, laptop, question, report,
+  shop, sign_in_from, with_server,
+}
 
 with scenarios
 
@@ -159,6 +164,34 @@ test "attempts and scores are removed once they've faded, and no sooner" {
     expect stored_rows("attempts").size == 3 and stored_rows("scores").size == 3
     wait(2m)
     expect stored_rows("attempts").is_empty() and stored_rows("scores").is_empty()
+  })
+}
+
+// slow/many_successes.py has enough of them to fill the memory.
+test "successes don't pile up in any table, and the newest 1,000 can be repeated" {
+  set_time_limit(120s)
+  with_server(() => {
+    sign_in_from(laptop, "ann")
+    failed = ask("ann", home)
+    expect report(failed, "failure").status() == 204
+    in_flight = ask("ann", home)
+
+    var successes = List<Reply>(), rows = 0
+    for i in 0..1050 {
+      if i == 1000 { rows = stored_rows().size }
+      successes.push(ask_from(laptop, "ann", home))
+      expect report(successes[i], "success").status() == 204
+    }
+
+    expect stored_rows().size == rows
+    power_loss()
+    start([])
+    expect report(successes[50], "success").status() == 204
+    expect shop().delete("/devices?account=ann").status() == 204
+    expect report(successes[49], "success").status() == 404
+    expect not is_recognized(ask_from(laptop, "ann", home))
+    expect report(failed, "failure").status() == 204
+      and report(in_flight, "success").status() == 204
   })
 }
 
