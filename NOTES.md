@@ -1,9 +1,7 @@
 # Notes
 
 ## Open questions
-- **Should successful sign-ins be limited?** Here they aren't, and each takes memory for five minutes.
-  With a limit of 90 MB, 93,000 of them on one account got everyone 507 for four minutes, recognized
-  devices included. A limit for each account would stop that, but would refuse right passwords.
+None.
 
 ## Rules that must always hold
 1. Strangers can't shut me out: failures from unknown devices never lock out my recognized device.
@@ -18,6 +16,7 @@
 7. A crash or a restart gives nobody more tries.
 8. Once my account's devices are forgotten, none is recognized under any spelling until it succeeds
    in a later attempt.
+9. Other people's successes on their recognized devices never shut me out.
 
 ## Other rules
 - A success takes back its own attempt, and forgives no earlier failure.
@@ -46,7 +45,8 @@
 - So repeated lifts may let one source close an account. It takes three, and the preview doesn't
   warn of it.
 - A restriction can only be looked up while it's in force. Attempts are removed after an hour, and
-  successes after five minutes. Lifts are kept for good.
+  successes after five minutes, or once 1,000 more have been reported. Repeating the report of one
+  that's removed gets 404, and changes nothing. Lifts are kept for good.
 - If the clock is set back, no failure weighs more than 1, but none fades until the clock catches up
   with it. Unreported attempts that are dated in the future stay in flight until five minutes past
   their date, and can't be forgiven until then.

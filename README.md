@@ -46,6 +46,7 @@ Either answer has status 200. After any other status, don't check the password.
 
 `exact` is false while attempts in flight could succeed and end the wait sooner, by leaving its scores or by making this device recognized. `restrictions` lists what refused it, narrowest first.
 A report gets 204, or 409 if it's `too_late` or the attempt is `already_reported` with the other result.
+Successes have no limit, but only the newest 1,000 are kept, so repeating the report of an older one gets 404 and changes nothing.
 
 ## For support staff
 
@@ -120,3 +121,4 @@ src/secrets.tests tests that no reply to another application depends on a device
 
     stet prove --thorough && stet test --thorough --scripts
     stet build && PROGRAM=$PWD/tmp/main PORT=8090 slow/full_memory.py
+    PROGRAM=$PWD/tmp/main PORT=8090 slow/many_successes.py

@@ -5,6 +5,9 @@ import ./score { fade_time }
 // An attempt that isn't reported in this time stays a failure.
 pub const report_window = 5m
 
+// Right passwords have no limit, so only this many successes are kept, or they'd fill the memory.
+pub const successes_kept = 1000
+
 pub type Outcome = success | failure
 
 pub data Attempt {
@@ -14,6 +17,7 @@ pub data Attempt {
   allowed_at: Moment,
   outcome: Outcome? = none,
   is_device_forgotten: Bool = false,  // If so, a success doesn't make it recognized.
+  success_number: Int? = none,        // Successes are counted in the order that they're reported.
 }
 
 // Returns the scopes that it was counted toward.
@@ -34,9 +38,19 @@ pub fn Attempt.kept_until(self) -> Moment {
   if @outcome is some(:success) { @report_by() } else { @allowed_at + fade_time }
 }
 
+// Returns whether it's a success, and no longer among those that are kept once there are this many.
+pub fn Attempt.is_crowded_out(self, successes: Int) -> Bool {
+  claim result
+    == (@outcome is some(:success) and @success_number is some(n) and successes - n >= 1000)
+
+  @outcome is some(:success)
+    and @success_number is some(number)
+    and number <= successes - successes_kept
+}
+
 // Returns whether this is the same attempt, apart from being reported or its device forgotten
 // since.
 pub fn Attempt.is_later_form_of(self, was: Attempt) -> Bool {
   is_device_forgotten = was.is_device_forgotten or @is_device_forgotten
-  self == Attempt { ..was, outcome: @outcome, is_device_forgotten }
+  self == Attempt { ..was, outcome: @outcome, success_number: @success_number, is_device_forgotten }
 }

@@ -85,6 +85,8 @@ pub fn recognize(edit state: State, account: Account, id: Str, now: Moment) {
 // Returns the key of the device whose last success is oldest. One that's restricted comes last,
 // since replacing it would change the wait that it was told.
 fn next_to_replace(state: State, account: Account, now: Moment) -> (Text, Text) {
+  claim result.0 == account and state.devices.row(result) is not none
+
   known = state.devices.all().under(account).to_list()
   (key, _) = known.min_by((((_, id), device)) => {
     scope = scope_of(account, id)

@@ -1,5 +1,5 @@
 // Decides sign-in attempts. These functions take a plain State and the time, and use no ports.
-import ./attempt { Attempt, Outcome }
+import ./attempt { Attempt, Outcome, successes_kept }
 import ./devices { is_only_gain, went_with_device }
 import ./scope { Scope, SignIn }
 import ./score { Mark, filtering_leaves_a_part }
@@ -104,8 +104,18 @@ pub fn report(edit state: State, app: Str, id: Str, outcome: Outcome, now: Momen
       and it.app == app
       and (it.outcome == some(outcome) or (it.outcome is none and now <= it.allowed_at + 5m)))
   claim if succeeds and asked is some(it) {
-    state.attempts.row(id) == Attempt { ..it, outcome }
-      and state.attempts.differs_only_at(was.attempts, id)
+    state.attempts.row(id) is some(reported)
+      and reported == Attempt { ..it, outcome, success_number: reported.success_number }
+  }
+
+  // No other attempt changes, except that a success may push out one that has 1,000 newer ones.
+  claim every other: Text {
+    if other != id and state.attempts.row(other) != was.attempts.row(other) {
+      outcome is :success
+        and state.attempts.row(other) is none
+        and was.attempts.row(other) is some(it)
+        and it.is_crowded_out(state.successes)
+    }
   }
 
   claim if asked?.outcome is not none { identical(state, was) }
@@ -143,13 +153,30 @@ pub fn report(edit state: State, app: Str, id: Str, outcome: Outcome, now: Momen
 
   if outcome is :success {
     remove_marks(edit state, attempt, mark => mark.attempt == id)
+    prove every scope: Scope {
+      state.score(scope).exact_level(now) <= was.score(scope).exact_level(now)
+    }
+
     if attempt.sign_in.device is some(device) and not attempt.is_device_forgotten {
       devices.recognize(edit state, attempt.sign_in.account, device, now)
     }
+
+    attempt.success_number = count_success(edit state)
   }
 
   attempt.outcome = outcome
   state.attempts.put(id, attempt)
+}
+
+// Returns the number for a new success, and drops the old one that it takes the place of.
+fn count_success(edit state: State) -> Int {
+  state.successes += 1
+  if state.attempts.find(it => it.success_number, state.successes - successes_kept)
+      is some((id, _)) {
+    state.attempts.remove(id)
+  }
+
+  state.successes
 }
 
 // Removes an attempt whose time is up, and the marks in its scores that have faded, as its own

@@ -2,7 +2,7 @@
 import unicode
 import server/saved_state { Tx }
 import server/store
-import ./attempt { Attempt }
+import ./attempt { Attempt, successes_kept }
 import ./callers { staff_role }
 import ./lifting { Lift }
 import ./scope { Scope, SignIn }
@@ -22,6 +22,7 @@ pub type State {
   pub devices: store.Table<(Text, Text), Device, store.InMemory, DeviceIndexes> = store.Table(),
   pub lifts: store.Table<Text, Lift> = store.Table(),  // by id, which is in order of time
   pub times_forgotten: Int = 0,  // This tells the rules that a change was asked to forget devices.
+  pub successes: Int = 0,  // how many have been reported
 }
 
 pub State is store.Tables
@@ -42,6 +43,7 @@ pub ScoreIndexes is store.Indexes<Scope, Score> {
 // The unreported attempts here are just those whose success would make a device recognized.
 pub data AttemptIndexes {
   expires: store.Due,
+  success_number: store.Index<Int>,
   unreported_for: store.Index<Text>,   // an account's name
   unreported_from: store.Index<Text>,  // a device
 }
@@ -49,6 +51,10 @@ pub data AttemptIndexes {
 pub AttemptIndexes is store.Indexes<Text, Attempt> {
   fn add_keys(edit self, _id: Text, attempt: Attempt) {
     @expires.add(attempt.kept_until())
+    if attempt.outcome is some(:success) and attempt.success_number is some(number) {
+      @success_number.add_unique(number)
+    }
+
     if attempt.outcome is not none or attempt.is_device_forgotten { return }
     device = attempt.sign_in.device else return
     @unreported_for.add(unicode.name_key(attempt.sign_in.account))
@@ -133,7 +139,7 @@ pub fn State.settled_score(self, scope: Scope, now: Moment) -> Score {
 
 pub State is saved_state.Stored {
   fn rules(before: State, after: State, edit tx: Tx) {
-    State { scores, attempts, devices, lifts, times_forgotten } = after
+    State { scores, attempts, devices, lifts, times_forgotten, successes } = after
 
     // This is about growth, since a clock that's set back can put a score over its limit.
     within_limits = scores.all_changes(before.scores, (scope, _, _) => {
@@ -180,7 +186,7 @@ pub State is saved_state.Stored {
           and attempt.allowed_at == tx.now
           and attempt.was_recognized == before.recognizes(attempt.sign_in)
         (some(was), some(attempt)) => attempt.is_later_form_of(was)
-        (some(was), none) => tx.now >= was.kept_until()
+        (some(was), none) => tx.now >= was.kept_until() or was.is_crowded_out(successes)
         (none, none) => true
       }
     })
@@ -206,6 +212,23 @@ pub State is saved_state.Stored {
 
     kept_reports = tx.keeps_rule("an attempt is reported once, and in time", reports_are_final)
     proved require kept_reports
+
+    // So the successes that are kept all have different numbers, from among the last 1,000.
+    is_counted = successes == before.successes or has_new_success(before, after, _ => true)
+    successes_take_turns = is_counted
+      and attempts.all_changes(before.attempts, (_, old_attempt, new_attempt) => {
+        attempt = new_attempt else return true
+        if old_attempt?.outcome is not none or attempt.outcome is not some(:success) {
+          return attempt.success_number == old_attempt?.success_number
+        }
+
+        successes == before.successes + 1
+          and attempt.success_number == some(successes)
+          and attempts.count_by(it => it.success_number, successes - successes_kept) == 0
+      })
+
+    kept_turns = tx.keeps_rule("a success takes the place of an old one", successes_take_turns)
+    proved require kept_turns
 
     devices_are_earned = devices.all_changes(before.devices, (key, _, device) => {
       device is none or has_new_success(before, after, attempt => attempt.recognizes(key.0, key.1))

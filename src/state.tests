@@ -47,9 +47,11 @@ fn force_attempts(edit state: State, count: Int, at: Moment = start) {
 fn set_outcome(edit state: State, is_success: Bool) {
   expect state.attempts.update("0", it => {
     it.outcome = if is_success { :success } else { :failure }
+    if is_success { it.success_number = 1 }
   })
 
   if is_success {
+    state.successes = 1
     for scope in state.scopes_for(ann()) { state.scores.remove(scope) }
   }
 }
@@ -188,6 +190,38 @@ test "an attempt isn't removed early" {
   expect not passes(before, state => state.attempts.remove("0"), now: start + 1h - 1ms)
 }
 
+test "a success is only removed early once it has 1,000 newer ones" {
+  var before = after_attempts(1)
+  is_success = each(true, false)
+  set_outcome(edit before, is_success)
+  for scope in before.scopes_for(ann()) { before.scores.remove(scope) }
+  before.successes = each(1000, 1001)
+  is_passed = passes(before, state => state.attempts.remove("0"))
+  expect is_passed == (is_success and before.successes == 1001)
+}
+
+type Slip = old_one_kept | not_numbered | not_counted | counted_twice
+
+test "a success takes the place of an old one" {
+  var before = after_attempts(2)
+  lockout.report(edit before, "shop", "0", :success, start)
+  oldest = before.attempts.get("0") else panic("it's kept")
+  before.successes = 1000
+  expect passes(before, state => lockout.report(edit state, "shop", "1", :success, start))
+  expect not passes(before, state => state.successes += 1)
+
+  slip = each(Slip.all)
+  expect not passes(before, state => {
+    lockout.report(edit state, "shop", "1", :success, start)
+    match slip {
+      :old_one_kept => state.attempts.put("0", oldest)
+      :not_numbered => _ = state.attempts.update("1", it => { it.success_number = none })
+      :not_counted => state.successes -= 1
+      :counted_twice => state.successes += 1
+    }
+  })
+}
+
 test "an attempt that succeeds or is removed leaves no mark" {
   is_removed = each(true, false)
   broken = broken_by(
@@ -216,7 +250,7 @@ test "an attempt is reported once, and in time" {
   expect passes(before, state => set_outcome(edit state, true), now: start + 5m)
   expect not passes(before, state => set_outcome(edit state, true), now: start + 5m + 1ms)
   set_outcome(edit before, false)
-  expect not passes(before, state => set_outcome(edit state, true))
+  expect broken_by(before, state => set_outcome(edit state, true)).contains("reported once")
 }
 
 test "only its own success makes a device recognized" {
