@@ -1,7 +1,7 @@
 import addr
 import json
 import tasks
-import server/scenarios { Reply, anonymous, move_clock }
+import server/scenarios { Reply, anonymous, move_clock, stored_rows }
 import ./scenes {
   ask, ask_from, fail_times, home, is_allowed, laptop, lift_as_shown, question, report, sam, shop,
   sign_in_from, with_server,
@@ -13,6 +13,12 @@ with scenarios
 fn path_of(refusal: Reply) -> Text { "/restrictions/{refusal.text_at("restrictions.0.id")}" }
 
 fn look_at(refusal: Reply) -> Reply { sam().get(path_of(refusal)) }
+
+fn is_refused(lift: Reply, why: Str) -> Bool {
+  lift.status() == 409
+    and lift.text_at("error") == "preview_changed"
+    and lift.text_at("message").contains(why)
+}
 
 fn kinds(query: Str) -> List<Text> {
   list = sam().get("/restrictions{query}")
@@ -258,5 +264,73 @@ test "a lift that races with a report gives the tries that were shown, or none" 
 
     tries = List.filled_by(5, _ => ask("ann", home)).count(is_allowed)
     expect (replies[0].status(), tries) is (200, 4) | (409, 0)
+  })
+}
+
+test "a guess between the look and the lift stays counted, and doesn't hold it up" {
+  with_server(() => {
+    guesser = "203.0.113.9"
+    fail_times(5, "ann", guesser)
+    move_clock(11m)
+    shown = look_at(ask("ann", guesser))
+    expect shown.int_at("lifting.tries") == 5
+    move_clock(1m)
+    fail_times(1, "ann", guesser)
+    move_clock(1m)
+
+    lifted = lift_as_shown(shown)
+    expect lifted.status() == 200 and lifted.int_at("effect.tries") == 4
+    fail_times(4, "ann", guesser)
+    expect 707_000 < ask("ann", guesser).int_at("wait_ms") <= 708_000  // until 24:48 from the start
+    expect is_refused(lift_as_shown(shown), "has been lifted since")
+  })
+}
+
+test "a failure that's reported between the look and the lift stays counted" {
+  with_server(() => {
+    fail_times(4, "ann", home)
+    fifth = ask("ann", home)
+    shown = look_at(ask("ann", home))
+    expect report(fifth, "failure").status() == 204
+
+    lifted = lift_as_shown(shown)
+    expect lifted.status() == 200 and lifted.int_at("effect.tries") == 4
+    fail_times(4, "ann", home)
+    expect not is_allowed(ask("ann", home))
+  })
+}
+
+test "a source can be lifted while it goes on guessing" {
+  with_server(() => {
+    for i in 0..50 { fail_times(1, "user{i}", home) }
+    move_clock(1m)
+    shown = look_at(ask("ann", home))
+    move_clock(12s)
+    fail_times(1, "bo", home)
+    move_clock(72s)
+    fail_times(1, "cy", home)
+    move_clock(36s)
+
+    lifted = lift_as_shown(shown)
+    expect lifted.status() == 200 and lifted.int_at("effect.tries") == 48
+    expect lifted.int_at("effect.reopens.size") == 52
+  })
+}
+
+test "an account isn't lifted with a preview from before one of its sources was" {
+  with_server(() => {
+    for i in 0..4 { fail_times(5, "ann", "198.51.100.{i}") }
+    shown = look_at(ask("ann", home))
+    expect shown.int_at("lifting.stays_closed.size") == 4
+    move_clock(1m)
+    expect lift_as_shown(look_at(ask("ann", "198.51.100.2"))).status() == 200
+
+    rows = stored_rows()
+    expect is_refused(lift_as_shown(shown), "was shown as staying closed")
+    expect stored_rows() == rows
+    lifted = lift_as_shown(look_at(ask("ann", home)))
+    expect lifted.int_at("effect.reopens.size") == 1
+    expect lifted.text_at("effect.reopens.0.source") == "198.51.100.2"
+    for i in 0..4 { expect is_allowed(ask("ann", "198.51.100.{i}")) == (i == 2) }
   })
 }
