@@ -1,15 +1,17 @@
 // Compares the functions that decide with the plain model.
 import ./attempt { Outcome }
 import ./devices
-import ./lifting
+import ./lifting { BadLift, Order }
 import ./lockout
-import ./plain { Attack, Ending, Model, Person, Who }
+import ./plain { Attack, Ending, Look, Model, Person, Who }
 import ./restriction
-import ./scope { SignIn }
+import ./scope { Scope, SignIn }
 import ./state { State }
 
+data Seen { look: Look, scope: Scope, preview: Text }
+
 // The model and the real state, which take each step together. An attempt's id is its position.
-data Both { ms: Int = 0, model: Model = Model {}, state: State = State {} }
+data Both { ms: Int = 0, model: Model = Model {}, state: State = State {}, looks: List<Seen> = [] }
 
 fn Both.now(self) -> Moment { Moment.from_ms(@ms) }
 
@@ -48,16 +50,40 @@ fn Both.report(edit self, position: Int, is_success: Bool) {
   @model.report(position, is_success, @ms)
 }
 
-// Lifts the widest or the narrowest restriction on a sign-in.
-fn Both.lift(edit self, who: Who, is_widest: Bool) {
+// Looks at the widest or the narrowest restriction on a sign-in, and returns whether it has any.
+fn Both.look(edit self, who: Who, is_widest: Bool) -> Bool {
   closed = @model.closed(who, @ms)
-  if closed.is_empty() { return }
+  if closed.is_empty() { return false }
   position = if is_widest { closed.size - 1 } else { 0 }
   now = @now()
   id = restriction.against(@state, sign_in_of(who), now)[position].id
   scope = restriction.scope_of(@state, id) else panic("it can't be found by its id")
-  lifting.forgive(edit @state, scope, now)
-  @model.lift(closed[position], @ms)
+  preview = lifting.effect(@state, scope, now).preview
+  @looks.insert(0, Seen { look: @model.look(closed[position], @ms), scope, preview })
+  true
+}
+
+// Lifts the restriction from one look with the preview from another. They count from the latest.
+fn Both.lift(edit self, lifted: u8, quoted: u8) {
+  target = @looks[Int(lifted) % @looks.size]
+  seen = @looks[Int(quoted) % @looks.size]
+  now = @now()
+  order = Order { by: "sam", reason: "a call", preview: seen.preview }
+  expected = @model.lift_status(target.look.door, seen.look, @ms)
+  done = lifting.lift(
+    edit @state,
+    "{@model.lifted.size}",
+    target.scope,
+    order,
+    now,
+  ) catch BadLift(problem) {
+    expect expected == if problem is :not_in_force { 404 } else { 409 }
+    return
+  }
+
+  expect expected == 200
+  @model = @model.after_lift(seen.look)
+  expect done.effect.tries == @model.tries_left(seen.look.door, @ms)
 }
 
 fn Both.forget(edit self, whose: Who) {
@@ -78,6 +104,9 @@ type Step =
   | report_oldest(Bool)
   | report_any(u8, Bool)
   | lift(Person, Bool)
+  | look(Person, Bool)
+  | lift_as_seen(u8, u8?)
+  | steady_guessing(Person, Attack, Ending, u8)
   | forget(Person)
   | pass(u8)
   | tidy
@@ -101,7 +130,16 @@ fn Both.take_step(edit self, step: Step) {
     :report_any(n, is_success) => if not @model.tries.is_empty() {
       @report(Int(n) % @model.tries.size, is_success)
     }
-    :lift(person, is_widest) => @lift(person.who(), is_widest)
+    :lift(person, is_widest) => if @look(person.who(), is_widest) { @lift(0, 0) }
+    :look(person, is_widest) => _ = @look(person.who(), is_widest)
+    :lift_as_seen(back, other) => if not @looks.is_empty() { @lift(back, other else back) }
+    :steady_guessing(person, attack, ending, pause) => {
+      @take_step(:burst(person, attack, ending))
+      if not @look(person.who(), true) { return }
+      @take_step(:pass(pause))
+      @take_step(:burst(person, attack, ending))
+      @lift(0, 0)
+    }
     :forget(person) => @forget(person.who())
     :pass(n) => @ms += Int(n) * n * 61  // from 61 ms to over an hour
     :tidy => @tidy()

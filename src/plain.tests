@@ -42,7 +42,7 @@ pub fn Try.is_in_flight(self, now: Int) -> Bool {
 }
 
 // `known` has the recognized devices, in the order that they became so.
-pub data Model { tries: List<Try> = [], known: List<Door> = [] }
+pub data Model { tries: List<Try> = [], known: List<Door> = [], lifted: List<Door> = [] }
 
 pub fn Model.is_recognized(self, who: Who) -> Bool { @known.has(device_door(who)) }
 
@@ -118,10 +118,57 @@ pub fn Model.report(edit self, position: Int, is_success: Bool, now: Int) {
   if it.who.device != 0 and it.may_recognize { _ = @known.push_unique(device_door(it.who)) }
 }
 
-pub fn Model.lift(edit self, door: Door, now: Int) {
-  for edit it in @tries {
-    if not it.is_in_flight(now) { it.counts_in.retain(other => other != door) }
+// What staff saw of a door: the positions of the tries that a lift would forgive, how many lifts
+// there had been of any door, and who would stay shut out until when.
+pub data Look { door: Door, failures: List<Int>, lifts: Int, shut_out: List<(Who, Int)> = [] }
+
+// Returns who made the tries that count in a door. Each account and source is there once, as it was
+// last spelled.
+pub fn Model.behind(self, door: Door, now: Int) -> List<Who> {
+  var found = Map<(Int, Int), Who>()
+  for it in @counted(door, now) {
+    device = if door.group is :device { it.who.device } else { 0 }
+    found[(it.who.account, it.who.source)] = Who { ..it.who, device }
   }
+
+  found.values()
+}
+
+pub fn Model.look(self, door: Door, now: Int) -> Look {
+  var look = Look { door, failures: [], lifts: @lifted.size }
+  for position, it in @tries {
+    if it.counts_in.has(door) and not it.is_in_flight(now) { look.failures.push(position) }
+  }
+
+  lifted = @after_lift(look)
+  for who in @behind(door, now) {
+    opens = lifted.opens_at(lifted.doors(who), now)
+    if opens > now { look.shut_out.push((who, opens)) }
+  }
+
+  look
+}
+
+pub fn Model.after_lift(self, look: Look) -> Model {
+  var after = copy self
+  for position in look.failures {
+    after.tries[position].counts_in.retain(it => it != look.door)
+  }
+
+  after.lifted.push(look.door)
+  after
+}
+
+// Returns the status that a lift of this door gets.
+pub fn Model.lift_status(self, door: Door, look: Look, now: Int) -> Int {
+  if @tries_left(door, now) > 0 { return 404 }
+  if look.door != door or @lifted[look.lifts..].has(door) { return 409 }
+  lifted = @after_lift(look)
+  if look.shut_out.any(((who, until)) => until > now and lifted.closed(who, now).is_empty()) {
+    return 409
+  }
+
+  200
 }
 
 // Forgets a device, or if it's device 0, all of the account's however they spelled it.

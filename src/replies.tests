@@ -1,6 +1,6 @@
 // What the plain model says that replies should hold, apart from their ids and wording.
 import json { Json }
-import ./plain { Door, Model, Who, time_to_report }
+import ./plain { Door, Look, Model, Who, time_to_report }
 
 pub data Restriction is Json {
   kind: Text,
@@ -90,23 +90,15 @@ pub fn explanation_of(model: Model, door: Door, now: Int) -> Explanation? {
   Explanation {
     restriction: restriction_on(model, door, now),
     why: Why { limit: door.group.limit, score, attempts },
-    lifting: effect_of(model, door, now),
+    lifting: effect_of(model, model.look(door, now), now),
   }
 }
 
-pub fn effect_of(model: Model, door: Door, now: Int) -> Effect {
-  var lifted = copy model
-  lifted.lift(door, now)
-
-  // Each account and source is listed once, as it was last spelled.
-  var behind = Map<(Int, Int), Who>()
-  for it in model.counted(door, now) {
-    device = if door.group is :device { it.who.device } else { 0 }
-    behind[(it.who.account, it.who.source)] = Who { ..it.who, device }
-  }
-
+pub fn effect_of(model: Model, look: Look, now: Int) -> Effect {
+  door = look.door
+  lifted = model.after_lift(look)
   var effect = Effect { tries: lifted.tries_left(door, now), reopens: [], stays_closed: [] }
-  for _, who in behind {
+  for who in model.behind(door, now) {
     (account, source) = (who.spelling(), address(who))
     opens = lifted.opens_at(lifted.doors(who), now)
     if opens == now {
@@ -117,13 +109,4 @@ pub fn effect_of(model: Model, door: Door, now: Int) -> Effect {
   }
 
   effect
-}
-
-// A lift only goes ahead if this is what it was when staff looked.
-pub data Promise { forgiven: List<Int>, tries: Int, reopens: List<Reopened> }
-
-pub fn promise_of(model: Model, door: Door, now: Int) -> Promise {
-  forgiven = model.counted(door, now).filter(it => not it.is_in_flight(now)).map(it => it.at)
-  effect = effect_of(model, door, now)
-  Promise { forgiven, tries: effect.tries, reopens: effect.reopens }
 }

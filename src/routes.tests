@@ -4,7 +4,7 @@ import server/scenarios { Reply, checkpoint, kill, move_clock, power_loss, start
 import ./plain { Attack, Door, Ending, Model, Person, Who, time_to_report }
 import ./replies {
   Answer, Effect, Explanation, Restriction, address, answer_to, closed_doors, effect_of,
-  explanation_of, promise_of, restriction_on,
+  explanation_of, restriction_on,
 }
 import ./scenes { ask, ask_from, lift_as_shown, report, sam, shop, with_server }
 
@@ -118,7 +118,7 @@ fn Both.lift(edit self, choice: u8, meanwhile: Meanwhile) {
   (door, id) = in_force[Int(choice) % in_force.size]
   (shown, looked_at) = @look(door, id)
   if shown.status() == 404 { return }
-  promise = promise_of(@model, door, looked_at)
+  look = @model.look(door, looked_at)
 
   match meanwhile {
     :nothing => {}
@@ -127,6 +127,11 @@ fn Both.lift(edit self, choice: u8, meanwhile: Meanwhile) {
     }
     :retry => @take_step(:retry(false))
     :pass(pause) => move_clock(pause.length)
+    :guessing(pause) => {
+      move_clock(pause.length)
+      for who in @model.behind(door, looked_at) { @attempt(who, :failure) }
+    }
+    :other_lift => @lift(choice +% 1, :nothing)
     :restart(stop) => restart(stop)
   }
 
@@ -134,15 +139,15 @@ fn Both.lift(edit self, choice: u8, meanwhile: Meanwhile) {
   reply = lift_as_shown(shown)
   var got = LiftReply { status: reply.status() }
   if got.status == 200 { got.lifted = json.decode<Lifted>(reply.body) }
-  now = moment_of(sent, got, time => {
-    if @model.tries_left(door, time) > 0 { return LiftReply { status: 404 } }
-    if promise_of(@model, door, time) != promise { return LiftReply { status: 409 } }
+  _ = moment_of(sent, got, time => {
+    status = @model.lift_status(door, look, time)
+    if status != 200 { return LiftReply { status } }
     lift = Lift { by: "sam", restriction: restriction_on(@model, door, time) }
-    LiftReply { status: 200, lifted: Lifted { lift, effect: effect_of(@model, door, time) } }
+    LiftReply { status: 200, lifted: Lifted { lift, effect: effect_of(@model, look, time) } }
   })
 
   if got.lifted is some(lifted) {
-    @model.lift(door, now)
+    @model = @model.after_lift(look)
     @lifts.push(lifted.lift)
   }
 }
@@ -174,7 +179,14 @@ fn restart(stop: Stop) {
 }
 
 // What happens between a look and a lift.
-type Meanwhile = nothing | reports(Bool) | retry | pass(Pause) | restart(Stop)
+type Meanwhile =
+  | nothing
+  | reports(Bool)
+  | retry
+  | pass(Pause)
+  | guessing(Pause)
+  | other_lift
+  | restart(Stop)
 
 type Step =
   | once(Person, Ending)
@@ -277,6 +289,8 @@ test "the server agrees with it on a lift, whatever comes between that and the l
     :retry,
     :pass(:minute),
     :pass(:too_late),
+    :guessing(:after_burst),
+    :other_lift,
     :restart(:power_loss),
   )
 
