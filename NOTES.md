@@ -11,8 +11,8 @@ None.
 4. A restriction is no wider than the trouble: without help from staff, one source alone can't close
    my account, and one account alone can't close my network.
 5. Only a successful sign-in to my account makes a device recognized for it.
-6. Lifting a restriction reopens just what support was shown, only support can do it, and it's
-   on record.
+6. A lift forgives only failures that support was shown, and lets in nobody who they were told would
+   still be shut out. Only support can do it, and it's on record.
 7. A crash or a restart gives nobody more tries.
 8. Once my account's devices are forgotten, none is recognized under any spelling until it succeeds
    in a later attempt.
@@ -40,6 +40,10 @@ None.
 - `?account=` takes 256 bytes, and a few letters, such as İ, are longer in lower case. If that makes a
   restriction's account too long to send back, `why` has it as it was spelled.
 - Staff must look before they lift, so a lift that quotes no `preview` gets 400.
+- A preview doesn't expire, and any member of staff may quote it. A lift is recorded even if there's
+  nothing left for it to forgive.
+- A lift "lets in" a sign-in if that's allowed straight after it. One that stays closed, though for
+  less time than was shown, doesn't stop the lift, and `effect` has its new time.
 - A lift leaves attempts in flight counted, and the forgiven failures still count in their other
   scores. They're left out of `why` if that score is restricted again.
 - So repeated lifts may let one source close an account. It takes three, and the preview doesn't

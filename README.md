@@ -66,14 +66,19 @@ Here a stranger is restricted, and staff look into it and lift it:
 |-|-|
 | `GET /restrictions` | Lists those in force, or with `?account=` or `?source=`, those that name one. A source is an address, or a `/64` as it's shown |
 | `GET /restrictions/ID` | Shows when it began and ends, the attempts behind it (`why`), and what a lift `reopens` and what `stays_closed` (`lifting`) |
-| `POST /restrictions/ID/lift` | Forgives the failures in that one score, and records who did it and why. It takes a `reason`, and the `preview` from `lifting` |
+| `POST /restrictions/ID/lift` | Forgives the failures that were shown, in that one score, and records who did it and why. It takes a `reason`, and the `preview` from `lifting` |
 | `GET /lifts` | Lists past lifts, newest first |
 | `GET /devices?account=` | Lists an account's recognized devices, each with its `account` as it was spelled |
 | `DELETE /devices?account=`, `DELETE /devices/ID?account=` | Forgets all of them, or one. Applications may call these too, as after a password reset |
 
 A restriction shows its account in lower case. The `/devices` routes take any spelling, and cover every one that shares the account's scores, attempts in flight included.
 
-A lift gets 409 `preview_changed`, and does nothing, if it would now forgive other failures, give another number of `tries` or reopen other sign-ins than were shown. Look again, and send the new `preview`.
+A lift forgives just the failures that its preview would have forgiven. Attempts that were in flight at the look, or came later, stay counted, and the reply's `effect` says what the lift really did. New guesses, reported failures and passing time never make a preview stale. A restriction that isn't in force gets 404. Otherwise a lift gets 409 `preview_changed`, does nothing, and says why, just when:
+- the preview isn't one for this restriction;
+- this restriction has been lifted since the look; or
+- it would let in a sign-in that was shown as staying closed until a time that's still to come.
+
+Then look again, and send the new `preview`. It's a few hundred hex digits for a small restriction, and up to 100 KB for a source.
 
 Restrictions and lifts come in pages of `?limit=` (50, up to 200). Pass a page's `next` as `?from=`. `GET /healthz` needs no token.
 

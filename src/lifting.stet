@@ -1,8 +1,9 @@
 // Lifting a restriction, and showing beforehand what that would reopen.
 import json { Json }
-import ./lockout
+import ./lockout { are_open }
+import ./preview { Preview, Promise }
 import ./restriction { Restriction }
-import ./scope { Scope, SignIn, digest }
+import ./scope { Account, Scope, SignIn, Source }
 import ./score { Mark, Score, filtering_leaves_a_part, full_weight }
 import ./state { State }
 
@@ -15,23 +16,41 @@ pub data Lift is Json { by: Text, at: Moment, reason: Reason, restriction: Restr
 pub data Order { by: Text, reason: Reason, preview: Text }
 pub data Lifted is Json { lift: Lift, effect: Effect }
 
-// This score has kept just its attempts in flight, and no other score has changed.
-spec fn is_forgiven(state: State, was: State, scope: Scope, now: Moment) -> Bool {
-  in_flight = was.score(scope).marks.filter(mark => was.may_succeed(mark, now))
-  state.score(scope).marks == in_flight
+// This score has lost just those of the failures that aren't in flight, and no other has changed.
+spec fn is_forgiven(state: State, was: State, scope: Scope, failures: [Text], now: Moment) -> Bool {
+  left = was.score(scope).marks
+    .filter(mark => not failures.has(mark.attempt) or was.may_succeed(mark, now))
+  state.score(scope).marks == left
     and state.score(scope).is_part_of(was.score(scope))
     and state.scores.differs_only_at(was.scores, scope)
 }
 
-// Forgives the failures in one score and no other, so reopening an account leaves a guesser's own
-// source closed. Attempts in flight still count, or a lift would let more of them run at once.
-pub fn forgive(edit state: State, scope: Scope, now: Moment) {
-  claim is_forgiven(state, old state, scope, now)
+// Forgives failures in one score and no other, so reopening an account leaves a guesser's own
+// source closed. One that was never reported is in flight again if the clock is set back, and then
+// it stays, or a lift would let more attempts run at once.
+fn forgive(edit state: State, scope: Scope, failures: [Text], now: Moment) {
+  claim is_forgiven(state, old state, scope, failures, now)
 
   was = state.score(scope)
-  left = Score { marks: was.marks.filter(mark => state.is_in_flight(mark, now)) }
-  proof filtering_leaves_a_part(was, left, mark => state.may_succeed(mark, now))
+  left = Score {
+    marks: was.marks.filter(
+      mark => not failures.has(mark.attempt) or state.is_in_flight(mark, now)
+    ),
+  }
+
+  proof filtering_leaves_a_part(
+    was,
+    left,
+    mark => not failures.has(mark.attempt) or state.may_succeed(mark, now),
+  )
   state.set_score(scope, left)
+}
+
+// A look and a lift both ask their questions of this copy, so they can't differ from a real lift.
+fn dry_run(state: State, scope: Scope, failures: [Text], now: Moment) -> State {
+  var lifted = copy state
+  forgive(edit lifted, scope, failures, now)
+  lifted
 }
 
 // This many more attempts would fit in the score, and one more than that wouldn't.
@@ -40,21 +59,36 @@ spec fn has_tries(marks: [Mark], scope: Scope, now: Moment, tries: Int) -> Bool 
   (tries == 0 or 0 < tries * full_weight <= room) and room < (tries + 1) * full_weight
 }
 
-pub type BadLift = not_in_force | preview_changed
+// Everyone who was shown as staying closed until a time that's still to come is refused.
+spec fn keeps_promises(state: State, scope: Scope, seen: Preview, now: Moment) -> Bool {
+  every promise in seen.promises {
+    if promise.until > now {
+      not are_open(state, state.scopes_for(promise.sign_in(scope)), now)
+    }
+  }
+}
 
-// Lifts a restriction on record, if that would still do what the given preview showed. Reports and
-// new attempts can arrive while staff are reading, and so can the end of another restriction.
+pub type BadLift = not_in_force | wrong_preview | lifted_since | would_let_in
+
+// Lifts a restriction on record, by forgiving the failures that the given preview showed. Whatever
+// has arrived or been reported since then stays counted.
 pub fn lift(edit state: State, id: Str, scope: Scope, order: Order, now: Moment) -> Lifted {
   spec was = old state
   spec is_in_force = not was.score(scope).is_open(scope.limit(), now)
-  claim succeeds == (is_in_force and effect(was, scope, now).preview == order.preview)
+  claim succeeds
+    == (is_in_force
+      and preview.read(order.preview) is some(seen)
+      and seen.restriction == scope.id()
+      and seen.times_lifted == was.times_lifted(scope)
+      and keeps_promises(dry_run(was, scope, seen.failures, now), scope, seen, now))
   claim if fails { identical(state, was) }
   claim identical(state.devices, was.devices) and identical(state.attempts, was.attempts)
 
-  // It does what a look would show at this moment, and gives as many tries as it says.
-  claim if succeeds {
-    result.effect == effect(was, scope, now)
-      and is_forgiven(state, was, scope, now)
+  // It forgives just what was shown, lets in nobody who was to stay closed, and gives as many tries
+  // as it says.
+  claim if succeeds and preview.read(order.preview) is some(seen) {
+    is_forgiven(state, was, scope, seen.failures, now)
+      and keeps_promises(state, scope, seen, now)
       and has_tries(state.score(scope).marks, scope, now, result.effect.tries)
   }
 
@@ -67,17 +101,28 @@ pub fn lift(edit state: State, id: Str, scope: Scope, order: Order, now: Moment)
   }
 
   found = restriction.on(state, scope, now) else fail BadLift.not_in_force
-  current = effect(state, scope, now)
-  if current.preview != order.preview { fail BadLift.preview_changed }
+  seen = preview.read(order.preview) else fail BadLift.wrong_preview
+  if seen.restriction != scope.id() { fail BadLift.wrong_preview }
+  if seen.times_lifted != state.times_lifted(scope) { fail BadLift.lifted_since }
 
+  lifted = dry_run(state, scope, seen.failures, now)
+  if seen.promises.any(it => it.until > now and lockout.allows(lifted, it.sign_in(scope), now)) {
+    fail BadLift.would_let_in
+  }
+
+  done = Effect { ..compare(state, lifted, scope, now), preview: order.preview }
   record = Lift { by: order.by, at: now, reason: order.reason, restriction: found }
-  forgive(edit state, scope, now)
+  forgive(edit state, scope, seen.failures, now)
   state.lifts.insert(id, record)
-  Lifted { lift: record, effect: current }
+  Lifted { lift: record, effect: done }
 }
 
 pub data Reopened is Json { account: Text, source: Text }
-pub data StillClosed is Json { account: Text, source: Text, until: Moment, by: List<Text> }
+pub data StillClosed is Json { account: Account, source: Source, until: Moment, by: List<Text> }
+
+fn StillClosed.promise(self) -> Promise {
+  Promise { account: @account, source: @source, until: @until }
+}
 
 // `reopens` and `stays_closed` divide up the sign-ins whose attempts led to the restriction.
 pub data Effect is Json {
@@ -88,15 +133,43 @@ pub data Effect is Json {
   preview: Text,  // what a lift has to quote
 }
 
-// This lifts the restriction on a copy of the state and asks again, so it can't differ from a lift.
+// Returns what staff are shown of a lift at this moment.
 pub fn effect(state: State, scope: Scope, now: Moment) -> Effect {
-  spec left = state.score(scope).marks.filter(mark => state.may_succeed(mark, now))
-  claim has_tries(left, scope, now, result.tries)
+  // The preview holds just the failures that count and aren't in flight, and all that stays closed.
+  claim preview.read(result.preview) is some(seen)
+    and seen.restriction == scope.id()
+    and seen.times_lifted == state.times_lifted(scope)
+    and seen.failures
+      == state.score(scope).marks
+        .filter(mark => not state.may_succeed(mark, now))
+        .filter(mark => mark.weight(now) > 0)
+        .map(mark => mark.attempt)
+    and seen.promises == result.stays_closed.map(it => it.promise())
+  claim preview.read(result.preview) is some(seen)
+    and has_tries(
+      dry_run(state, scope, seen.failures, now).score(scope).marks,
+      scope,
+      now,
+      result.tries,
+    )
 
-  var lifted = copy state
+  settled = state.settled_score(scope, now).marks
+  failures = settled.filter(mark => mark.weight(now) > 0).map(mark => mark.attempt)
+  shown = compare(state, dry_run(state, scope, failures, now), scope, now)
+  promises = shown.stays_closed.map(it => it.promise())
+  seen = Preview {
+    restriction: scope.id(),
+    times_lifted: state.times_lifted(scope),
+    failures,
+    promises,
+  }
 
-  // allow(lost-edit): this is a dry run.
-  forgive(edit lifted, scope, now)
+  Effect { ..shown, preview: seen.quote() }
+}
+
+// Returns the effect of going from one state to the other, with no preview.
+fn compare(state: State, lifted: State, scope: Scope, now: Moment) -> Effect {
+  claim has_tries(lifted.score(scope).marks, scope, now, result.tries)
 
   room = scope.limit() * full_weight - lifted.score(scope).level(now)
   tries = max(room, 0) / full_weight
@@ -112,16 +185,7 @@ pub fn effect(state: State, scope: Scope, now: Moment) -> Effect {
     }
   }
 
-  forgiven = state.settled_score(scope, now).marks.filter(mark => mark.weight(now) > 0)
-  preview = preview_of(scope, forgiven, tries, reopens)
-  Effect { covers: covers(scope), tries, reopens, stays_closed, preview }
-}
-
-// Stands for what a lift forgives and reopens. It leaves out how long the rest stays closed, which
-// a guesser could keep changing by trying other accounts.
-fn preview_of(scope: Scope, forgiven: [Mark], tries: Int, reopens: [Reopened]) -> Text {
-  failures = json.encode(forgiven.map(mark => mark.attempt))
-  digest([scope.id(), failures, "{tries}", json.encode(reopens)])
+  Effect { covers: covers(scope), tries, reopens, stays_closed, preview: "" }
 }
 
 // Returns one sign-in for each account and source among the attempts that count in a scope.

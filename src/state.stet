@@ -20,9 +20,10 @@ pub type State {
   pub attempts: store.Table<Text, Attempt, store.InMemory, AttemptIndexes> = store.Table(),
   // by account, as it was spelled, and id
   pub devices: store.Table<(Text, Text), Device, store.InMemory, DeviceIndexes> = store.Table(),
-  pub lifts: store.Table<Text, Lift> = store.Table(),  // by id, which is in order of time
+  // by id, which is in order of time
+  pub lifts: store.Table<Text, Lift, store.InMemory, LiftIndexes> = store.Table(),
   pub times_forgotten: Int = 0,  // This tells the rules that a change was asked to forget devices.
-  pub successes: Int = 0,  // how many have been reported
+  pub successes: Int = 0,        // how many have been reported
 }
 
 pub State is store.Tables
@@ -73,6 +74,12 @@ pub DeviceIndexes is store.Indexes<(Text, Text), Device> {
   }
 }
 
+pub data LiftIndexes { scope: store.Index<Scope> }
+
+pub LiftIndexes is store.Indexes<Text, Lift> {
+  fn add_keys(edit self, _id: Text, lift: Lift) { @scope.add(lift.restriction.scope()) }
+}
+
 pub const database = saved_state.Database<State>.new()
 
 pub fn State.recognizes(self, sign_in: SignIn) -> Bool {
@@ -89,6 +96,8 @@ pub fn State.score(self, scope: Scope) -> Score { @scores.get(scope) else Score 
 pub fn State.set_score(edit self, scope: Scope, take score: Score) {
   if score.marks.is_empty() { @scores.remove(scope) } else { @scores.put(scope, score) }
 }
+
+pub fn State.times_lifted(self, scope: Scope) -> Int { @lifts.count_by(it => it.scope, scope) }
 
 pub fn State.attempt_of(self, mark: Mark) -> Attempt {
   @attempts.get(mark.attempt) else panic("an attempt is kept for as long as its marks")

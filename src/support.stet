@@ -13,8 +13,13 @@ pub fn add_routes(edit router: http.Router<Text>) {
 
   router.read("GET /restrictions", list_restrictions)
   router.read("GET /restrictions/:id", explain)
-  router.write("POST /restrictions/:id/lift", lift)
   router.read("GET /lifts", list_lifts)
+
+  // A source's score can hold 136 attempts, and with the longest names their preview takes 100 KB.
+  router.with(
+    http.Options { max_body: 262_144 },
+    group => group.write("POST /restrictions/:id/lift", lift),
+  )
 }
 
 type PageSize = Int where 1 <= it <= 200
@@ -76,12 +81,18 @@ fn lift(staff: Staff<Text>, request: Request, id: Str, wanted: LiftRequest) -> R
     lifted = lifting.lift(edit state, tx.new_id(), scope, order, tx.now) catch BadLift(problem) {
       fail match problem {
         :not_in_force => error.not_found()
-        :preview_changed => error.conflict("Look at it again first.", code: "preview_changed")
+        :wrong_preview => stale("That isn't a preview of this restriction.")
+        :lifted_since => stale("This restriction has been lifted since you looked.")
+        :would_let_in => stale("It would now let in a sign-in that was shown as staying closed.")
       }
     }
 
     http.json_of(200, lifted)
   })
+}
+
+fn stale(why: Literal) -> error.Error {
+  error.conflict("{why} Look at it again.", code: "preview_changed")
 }
 
 data Paging is http.Query { from: Text = "", limit: PageSize = 50 }

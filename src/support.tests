@@ -191,9 +191,56 @@ test "a lift has to quote a preview of that restriction" {
     path = "{path_of(ask("ann", home))}/lift"
     other = look_at(ask("bo", home)).text_at("lifting.preview")
     expect sam().post(path, `{"reason":"a call"}`).status() == 400
-    body = json.object().put("reason", "a call").put("preview", each("", other)).finish()
-    expect sam().post(path, body).status() == 409
+    own = look_at(ask("ann", home)).text_at("lifting.preview")
+    middle = own.size / 2
+    mistyped = own[..middle] + (if own[middle] == '0' { "1" } else { "0" }) + own[middle + 1..]
+    for preview in ["", other, own[1..], mistyped, "0".repeat(32), "€".repeat(20)] {
+      body = json.object().put("reason", "a call").put("preview", preview).finish()
+      expect is_refused(sam().post(path, body), "isn't a preview of this restriction")
+    }
+
     expect not is_allowed(ask("ann", home))
+  })
+}
+
+test "an attempt that's in flight again after the clock is set back isn't forgiven" {
+  with_server(() => {
+    fail_times(3, "ann", home)
+    for _ in 0..2 { _ = ask("ann", home) }
+    move_clock(6m)
+    shown = look_at(ask("ann", home))
+    move_clock(-6m)
+    expect shown.int_at("lifting.tries") == 5 and lift_as_shown(shown).int_at("effect.tries") == 3
+  })
+}
+
+test "the largest preview can be quoted" {
+  set_time_limit(120s)
+  with_server(() => {
+    // It guesses as fast as it may for an hour, at accounts whose names are as long as can be.
+    guesser = "2001:dbff:ffff:ffff::1"
+    var accounts = List<Text>()
+    for _ in 0..58 {
+      move_clock(1m)
+      loop {
+        account = "{accounts.size}".pad_end(256, 'a')
+        if not is_allowed(ask(account, guesser)) { break }
+        accounts.push(account)
+      }
+    }
+
+    // Others then close each of those accounts.
+    for i, account in accounts {
+      for n in 0..20 { _ = ask(account, "10.0.{i}.{n}") }
+    }
+
+    // That took a while, so some of those scores have room for one more.
+    for i, account in accounts { _ = ask(account, "10.1.{i}.0") }
+    _ = ask("ann", guesser)
+    shown = look_at(ask("ann", guesser))
+    expect shown.int_at("lifting.stays_closed.size") > 120
+    expect shown.text_at("lifting.preview").size > 65_536
+    expect lift_as_shown(shown, reason: "\u{1}".repeat(1000)).status() == 200
   })
 }
 
@@ -210,9 +257,7 @@ test "attempts that were in flight at the look aren't forgiven unseen" {
       move_clock(6m)
     }
 
-    refused = lift_as_shown(shown)
-    expect refused.status() == 409 and refused.text_at("error") == "preview_changed"
-    expect sam().get("/lifts").int_at("lifts.size") == 0
+    expect lift_as_shown(shown).int_at("effect.tries") == 0 and not is_allowed(ask("ann", guesser))
     again = look_at(ask("ann", guesser))
     expect again.int_at("lifting.tries") == 5
     expect lift_as_shown(again).json_at("effect") == again.json_at("lifting")
@@ -253,7 +298,7 @@ test "guesses at other accounts don't hold up a lift" {
   })
 }
 
-test "a lift that races with a report gives the tries that were shown, or none" {
+test "a lift that races with a report gives the tries that were shown" {
   with_server(() => {
     fail_times(4, "ann", home)
     fifth = ask("ann", home)
@@ -263,7 +308,7 @@ test "a lift that races with a report gives the tries that were shown, or none" 
     })
 
     tries = List.filled_by(5, _ => ask("ann", home)).count(is_allowed)
-    expect (replies[0].status(), tries) is (200, 4) | (409, 0)
+    expect (replies[0].status(), tries) == (200, 4)
   })
 }
 
