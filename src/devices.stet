@@ -156,6 +156,7 @@ fn forget_a_batch(edit state: State, account: Account) {
   forget_these(edit state, account, keys, unreported)
 }
 
+// This is only public so that main.stet can say who may reach it.
 pub fn forget_these(edit state: State, account: Account, keys: [(Text, Text)], unreported: [Text]) {
   state.times_forgotten += 1
   for key in keys { remove(edit state, account, key) }
