@@ -25,6 +25,15 @@ Its memory limit is `STET_MEMORY`, or the machine's. It warns at startup if that
 Give `DATA` twelve times that much disk, and keep the log elsewhere, as it has a line for every question. If strangers could fill that disk, recognized devices would get 507 too.
 It speaks plain HTTP, so put TLS in front of it.
 
+Devices don't age, so allow memory for all of them. With `STET_MEMORY=90M` and nothing else stored, about this many fit before unknown devices get 507. Scale that to your limit, and leave room for an hour's failures.
+
+| Account names of | In lower case | With capitals, outer spaces or separately typed accents |
+|-|-|-|
+| 20 bytes | 880,000 | 300,000 |
+| 256 bytes | 135,000 | 48,000 |
+
+Devices in the last column have an index, which is built at each start. If your data is from a build that didn't forget other spellings, check it against that column before you upgrade.
+
 ## For applications
 
 Ask, check the password only if `allowed` is true, and report `success` or `failure` within five minutes:
@@ -88,7 +97,7 @@ The numbers are those of the rules in NOTES.md. What's proved *of every route* i
 
 **1. Strangers can't shut me out**
 - Proved of every route: an unknown device's attempt adds nothing to a recognized device's score. A device stays recognized unless the change is marked as a request to forget devices, or records a success on its account when that has 100. That mark counts for nothing in a change that allows or reports an attempt.
-- Proved: only the two `DELETE` routes call the function that forgets, and it removes just the devices that it's given. An unknown device's attempt and its failure never change whether a recognized device is allowed. The memory limit for strangers never turns a recognized device away.
+- Proved: only the two `DELETE` routes reach the function that forgets, and forgetting removes no devices but those of the account's spellings, or just those with the id that's given. An unknown device's attempt and its failure never change whether a recognized device is allowed. The memory limit for strangers never turns a recognized device away.
 - Only tested: which device is replaced, and that the store still has room for recognized devices once strangers have filled their share (slow/full_memory.py).
 
 **2. Parallel tries gain nothing**
@@ -107,21 +116,28 @@ The numbers are those of the rules in NOTES.md. What's proved *of every route* i
 
 **5. Only a success makes a device recognized**
 - Proved of every route: a device is added only as a success is recorded for it on that very account, and not if the attempt is marked as forgotten.
-- Proved: forgetting marks every unreported attempt from the devices that it's given.
-- Only tested: that it marks no others, and how a device's id is made from its secret.
+- Only tested: how a device's id is made from its secret.
 
-**6. A lift reopens just what was shown**
+**6. A lift forgives only what was shown**
 - Proved of every route: a lift forgives nothing unless the same change records it for that very score, and it never forgives an attempt in flight. The record has its maker's name and the time, and is never altered or removed.
-- Proved: a lift goes ahead just if the restriction is in force, and a look at that moment would give the `preview` that it quotes. It changes that score alone, and leaves it as many `tries` as it says. The routes for restrictions and lifts are for staff only.
+- Proved: a `preview` reads back as the restriction's id, the failures that counted and weren't in flight at the look, and all that was shown in `stays_closed`. A lift forgives just those failures, in that score alone, and leaves it as many `tries` as it says. Straight after it, every sign-in that was to stay closed until later is still refused. It's refused itself, and changes nothing, just if that wouldn't be so, the restriction isn't in force, or the preview has another id or count of lifts. The routes for restrictions and lifts are for staff only.
 - Checked at run time, on every change: only staff can record a lift.
-- Only tested: that the `preview` changes whenever the failures to be forgiven, `tries` or `reopens` do, what's in `reopens`, `stays_closed` and `why`, the lists, and who else may call what.
+- Only tested: that each lift adds to that count, that guesses, reported failures and time never make a preview stale, what's in `reopens`, `stays_closed` and `why`, the lists, and who else may call what.
 
 **7. A crash gives nobody more tries**
 - Only tested: shutdowns, kills, power losses and a failing disk in simulation, and a kill of the built server.
 
+**8. Forgotten devices stay forgotten**
+- Proved: forgetting leaves none of the named devices under any spelling, and marks every unreported attempt from them, which by rule 5 then recognizes nothing. Which spellings go together is the library's `unicode.name_key`.
+- Only tested: that it marks no other attempts, and that the batches for a crowded account come to an end.
+
+**9. Other people's successes don't shut me out**
+- Proved of every route: each success gets the next number, and the same change removes the success whose number is 1,000 less. No attempt is removed before its time, except a success whose number is at least 1,000 behind the latest.
+- Only tested: that successes leave nothing else behind, and that 200,000 of them get nobody 507 at 90 MB (slow/many_successes.py).
+
 It's also checked at run time that an attempt which succeeds or is removed is left in no score.
 
-src/routes.tests compares the server's answers, what staff are shown and what their lifts do with a plain model (src/plain.tests). Its steps include restarts, second spellings, late reports and forgetting one device.
+src/routes.tests compares the server's answers, what staff are shown and what their lifts do with a plain model (src/plain.tests). Its steps include restarts, second spellings, late reports, forgetting one device, and guesses and other lifts between a look and its lift.
 src/secrets.tests tests that no reply to another application depends on a device's secret or a lift's reason. That isn't proved, and it leaves out how long a reply takes.
 
     stet prove --thorough && stet test --thorough --scripts
