@@ -8,6 +8,7 @@ None.
 2. Parallel tries gain nothing: an attempt counts from when it's allowed, reported or not.
 3. The wait that I'm told is exact: unless new failures arrive, I'm refused until then, and no longer.
    If it says `"exact": false`, an attempt in flight may end it early by succeeding, but never late.
+   It's the wait for signing in without a live pass.
 4. A restriction is no wider than the trouble: without help from staff, one source alone can't close
    my account, and one account alone can't close my network.
 5. Only a successful sign-in to my account makes a device recognized for it.
@@ -17,6 +18,10 @@ None.
 8. Once my account's devices are forgotten, none is recognized under any spelling until it succeeds
    in a later attempt.
 9. Other people's successes on their recognized devices never shut me out.
+10. No stranger without my code can use up my pass, or keep me out while it's live.
+11. A pass gives five tries at most, even in parallel or across a crash, and only on its own account,
+    with its code, while it's live.
+12. Only support can issue or revoke a pass, and it's on record.
 
 ## Other rules
 - A success takes back its own attempt, and forgives no earlier failure.
@@ -55,4 +60,15 @@ None.
   with it. Unreported attempts that are dated in the future stay in flight until five minutes past
   their date, and can't be forgiven until then.
 - An attempt that can't be saved isn't allowed, and gets 507. Unknown devices get that once 60% of
-  the memory limit is in use. Recognized devices go on to 77%, and then get it too.
+  the memory limit is in use. Recognized devices and passes go on to 77%, and then get it too.
+- Only ASCII spaces and hyphens are ignored in a code, and O isn't read as 0, nor I as 1. An empty
+  `pass` is an `unknown` code, and a null is no code.
+- A code can't be shown twice, so a `POST /passes` that repeats an idempotency key gets 409
+  `already_done`, and issues nothing. If the reply was lost, issue another pass.
+- A pass that a new one revokes is revoked in the name of whoever issued that. One that had already
+  ended isn't revoked, so its attempts in flight can still make a device recognized.
+- A success with a pass makes a device recognized for the spelling in the attempt, and not the one in
+  the pass. If the pass is revoked, it doesn't move a recognized device's `last_success_at` either.
+- A pass's record shows an IPv6 source as its /64, and `succeeded` is false until a success is reported.
+- If the clock is set back to before a pass expired, it's live again with the tries that it had left,
+  unless the account has had a newer pass. Then it stays `expired`.
