@@ -74,10 +74,13 @@ pub DeviceIndexes is store.Indexes<(Text, Text), Device> {
   }
 }
 
-pub data LiftIndexes { scope: store.Index<Scope> }
+pub data LiftIndexes { scope: store.Index<Scope>, name: store.Index<Text> }
 
 pub LiftIndexes is store.Indexes<Text, Lift> {
-  fn add_keys(edit self, _id: Text, lift: Lift) { @scope.add(lift.restriction.scope()) }
+  fn add_keys(edit self, _id: Text, lift: Lift) {
+    @scope.add(lift.restriction.scope())
+    if lift.restriction.account is some(name) { @name.add(name) }
+  }
 }
 
 pub const database = saved_state.Database<State>.new()

@@ -95,13 +95,21 @@ fn stale(why: Literal) -> error.Error {
   error.conflict("{why} Look at it again.", code: "preview_changed")
 }
 
-data Paging is http.Query { from: Text = "", limit: PageSize = 50 }
+// Which records to list: one account's, or everybody's.
+data History is http.Query { account: Account?, from: Text = "", limit: PageSize = 50 }
 data Lifts is Json { lifts: List<Lift>, next: Text? }
 
-fn list_lifts(_: Staff<Text>, request: Request, paging: Paging) -> Lifts {
+fn list_lifts(_: Staff<Text>, request: Request, history: History) -> Lifts {
   database.read(request, state => {
-    newest_first = state.lifts.all().reversed()
-    page = newest_first.page(paging.from, paging.limit, (_, record) => some(copy record))
+    page = match history.account {
+      none =>
+        state.lifts.all().reversed().page(history.from, history.limit, (_, it) => some(copy it))
+      some(account) => state.lifts
+        .all_with_key(it => it.name, name_of(account))
+        .reversed()
+        .page(history.from, history.limit, (_, it) => some(copy it))
+    }
+
     Lifts { lifts: page.items, next: page.next }
   })
 }

@@ -379,3 +379,31 @@ test "an account isn't lifted with a preview from before one of its sources was"
     for i in 0..4 { expect is_allowed(ask("ann", "198.51.100.{i}")) == (i == 2) }
   })
 }
+
+fn lifted_kinds(query: Str) -> List<Text> {
+  list = sam().get("/lifts{query}")
+  List.filled_by(list.int_at("lifts.size"), i => list.text_at("lifts.{i}.restriction.kind"))
+}
+
+test "staff find the lifts that name an account, newest first and a page at a time" {
+  with_server(() => {
+    for account in ["ann", "bo"] {
+      fail_times(5, account, home)
+      expect lift_as_shown(look_at(ask(account, home))).status() == 200
+    }
+
+    for i in 0..40 { fail_times(1, "user{i}", home) }
+    expect lift_as_shown(look_at(ask("ann", home))).status() == 200
+    expect lifted_kinds("?account=ANN") == ["account_and_source"]
+    expect sam().get("/lifts?account=ANN").text_at("lifts.0.restriction.account") == "ann"
+    expect lifted_kinds("?account=cy").is_empty()
+    expect lifted_kinds("") == ["source", "account_and_source", "account_and_source"]
+
+    sign_in_from(laptop, "Ann")
+    for _ in 0..5 { _ = report(ask_from(laptop, "Ann", home), "failure") }
+    expect lift_as_shown(look_at(ask_from(laptop, "Ann", home))).status() == 200
+    expect lifted_kinds("?account=ann&limit=1") == ["device"]
+    next = sam().get("/lifts?account=ann&limit=1").text_at("next")
+    expect lifted_kinds("?account=Ann&from={next}") == ["account_and_source"]
+  })
+}
