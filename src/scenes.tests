@@ -7,7 +7,8 @@ pub const home = "192.0.2.1"
 
 pub fn with_server(scene: fn()) {
   apps = "APP_TOKENS=shop:shop-token-0123456789,mail:mail-token-0123456789"
-  scenarios.run(main.main, settings: [apps, "STAFF_TOKENS=sam:sam-token-0123456789"], scene)
+  staff = "STAFF_TOKENS=sam:sam-token-0123456789,kim:kim-token-0123456789"
+  scenarios.run(main.main, settings: [apps, staff], scene)
 }
 
 pub fn client(name: Str) -> TestClient {
@@ -59,3 +60,12 @@ pub fn sign_in_from(device: Str, account: Str) {
 }
 
 pub fn is_recognized(reply: Reply) -> Bool { reply.json_at("recognized") == "true" }
+
+pub fn issue_for(
+  account: Str,
+  minutes: Int? = none,
+  reason: Str = "Ann called, ticket 12",
+) -> Reply {
+  body = json.object().put("account", account).put("reason", reason).put("minutes", minutes)
+  sam().post("/passes", body.finish())
+}

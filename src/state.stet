@@ -5,6 +5,7 @@ import server/store
 import ./attempt { Attempt, successes_kept }
 import ./callers { staff_role }
 import ./lifting { Lift }
+import ./pass { Pass, Revocation }
 import ./scope { Scope, SignIn }
 import ./score { Mark, Score, full_weight }
 
@@ -22,6 +23,8 @@ pub type State {
   pub devices: store.Table<(Text, Text), Device, store.InMemory, DeviceIndexes> = store.Table(),
   // by id, which is in order of time
   pub lifts: store.Table<Text, Lift, store.InMemory, LiftIndexes> = store.Table(),
+  // by id, which is in order of time
+  pub passes: store.Table<Text, Pass, store.InMemory, PassIndexes> = store.Table(),
   pub times_forgotten: Int = 0,  // This tells the rules that a change was asked to forget devices.
   pub successes: Int = 0,        // how many have been reported
 }
@@ -80,6 +83,22 @@ pub LiftIndexes is store.Indexes<Text, Lift> {
   fn add_keys(edit self, _id: Text, lift: Lift) {
     @scope.add(lift.restriction.scope())
     if lift.restriction.account is some(name) { @name.add(name) }
+  }
+}
+
+// Each of these has an account's name, and `code` has a code's hash as well.
+pub data PassIndexes {
+  name: store.Index<Text>,
+  newest_for: store.Index<Text>,
+  code: store.Index<(Text, Text)>,
+}
+
+pub PassIndexes is store.Indexes<Text, Pass> {
+  fn add_keys(edit self, _id: Text, pass: Pass) {
+    name = unicode.name_key(pass.account)
+    @name.add(name)
+    @code.add_unique((name, pass.code_hash))
+    if pass.is_newest { @newest_for.add_unique(name) }  // So at most one is live.
   }
 }
 
@@ -151,7 +170,7 @@ pub fn State.settled_score(self, scope: Scope, now: Moment) -> Score {
 
 pub State is saved_state.Stored {
   fn rules(before: State, after: State, edit tx: Tx) {
-    State { scores, attempts, devices, lifts, times_forgotten, successes } = after
+    State { scores, attempts, devices, lifts, passes, times_forgotten, successes } = after
 
     // This is about growth, since a clock that's set back can put a score over its limit.
     within_limits = scores.all_changes(before.scores, (scope, _, _) => {
@@ -274,6 +293,23 @@ pub State is saved_state.Stored {
 
     only_staff = tx.role == staff_role or lifts.all_changes(before.lifts, (_, _, _) => false)
     tx.guard_rule("only staff can lift a restriction", only_staff)
+
+    passes_are_kept = passes.all_changes(before.passes, (_, old_pass, new_pass) => {
+      pass = new_pass else return false
+      match old_pass {
+        none => pass.by == tx.user_id and pass.at == tx.now and pass.revoked is none
+        some(was) => pass.is_later_form_of(was, Revocation { by: tx.user_id, at: tx.now })
+      }
+    })
+
+    kept_passes = tx.keeps_rule("a pass is issued and revoked on record, for good", passes_are_kept)
+    proved require kept_passes
+
+    staff_decide = tx.role == staff_role or passes.all_changes(before.passes, (_, was, pass) => {
+      was is not none and pass?.revoked == was?.revoked and pass?.is_newest == was?.is_newest
+    })
+
+    tx.guard_rule("only staff can issue or revoke a pass", staff_decide)
   }
 }
 

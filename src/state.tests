@@ -1,6 +1,7 @@
 // Each test breaks a rule on purpose, so that it's noticed if the rule is weakened or removed.
 import ./devices
 import ./lockout
+import ./passes { Wanted, issue, revoke }
 import ./restriction
 
 const start = Moment.epoch()
@@ -338,4 +339,49 @@ test "a lift is recorded by staff, in their own name, for good" {
   before.lifts.put("1", lift)
   expect not passes(before, state => state.lifts.remove("1"), staff_role)
   expect not passes(before, state => state.lifts.put("1", Lift { ..lift, reason: "x" }), staff_role)
+}
+
+const code = "0123ABCDWXYZ"
+
+// Issues a pass for Ann, whose id is "p".
+fn issue_pass(edit state: State, by: Str = "sam", at: Moment = start) {
+  _ = issue(edit state, "p", by, Wanted { account: "Ann", reason: "a call" }, code, at)
+}
+
+fn with_pass() -> State {
+  var state = State {}
+  issue_pass(edit state)
+  state
+}
+
+test "a pass is issued and revoked by staff, in their own name" {
+  role = each(0, staff_role)
+  by = each("sam", "kim")
+  at = each(start, start + 1m)
+  is_right = role == staff_role and by == "sam" and at == start
+  expect passes(State {}, state => issue_pass(edit state, by, at), role) == is_right
+  expect passes(with_pass(), state => revoke(edit state, "p", by, at), role) == is_right
+}
+
+type Tampering = removed | account | code | extended | unrevoked | revoked_again | made_newest
+
+test "a pass stays on record as it was issued and revoked" {
+  var before = with_pass()
+  revoke(edit before, "p", "kim", start)
+  _ = before.passes.update("p", it => { it.is_newest = false })
+  tampering = each(Tampering.all)
+  broken = broken_by(before, state => {
+    if tampering is :removed { state.passes.remove("p") }
+    _ = state.passes.update("p", it => match tampering {
+      :removed => {}
+      :account => it.account = "bo"
+      :code => it.code_hash = ""
+      :extended => it.expires_at += 1m
+      :unrevoked => it.revoked = none
+      :revoked_again => it.revoked = Revocation { by: "sam", at: start }
+      :made_newest => it.is_newest = true
+    })
+  })
+
+  expect broken.contains("on record, for good")
 }

@@ -1,0 +1,79 @@
+// Issuing and revoking passes, and their record.
+import json { Json }
+import ./lifting { Reason }
+import ./pass { Code, Minutes, Pass, Revocation, Status, hash_of }
+import ./scope { Account, name_of }
+import ./state { State }
+
+// What a member of staff asked for.
+pub data Wanted is Json { account: Account, reason: Reason, minutes: Minutes? = none }
+
+const usual_minutes = 15
+
+// Issues a pass, and revokes the account's live one.
+pub fn issue(edit state: State, id: Str, by: Str, wanted: Wanted, code: Code, now: Moment) -> Pass {
+  name = name_of(wanted.account)
+  if state.passes.find(it => it.newest_for, name) is some((last_id, last)) {
+    if last.status(now) is :live { revoke(edit state, last_id, by, now) }
+    _ = state.passes.update(last_id, it => { it.is_newest = false })
+  }
+
+  pass = Pass {
+    account: wanted.account,
+    code_hash: hash_of(name, code),
+    by,
+    at: now,
+    reason: wanted.reason,
+    expires_at: now + 1m * (wanted.minutes else usual_minutes),
+  }
+
+  state.passes.insert(id, pass)
+  pass
+}
+
+// Revokes a pass of any status. Repeating that does nothing.
+pub fn revoke(edit state: State, id: Str, by: Str, now: Moment) {
+  var pass = state.passes.get(id) else panic("the caller has found it")
+  if pass.revoked is not none { return }
+  pass.revoked = Revocation { by, at: now }
+  state.passes.put(id, pass)
+}
+
+pub data Tried is Json { at: Moment, app: Text, source: Text, succeeded: Bool, device: Text? }
+
+// What staff are shown of a pass.
+pub data Record is Json {
+  id: Text,
+  account: Text,
+  by: Text,
+  at: Moment,
+  reason: Text,
+  expires_at: Moment,
+  status: Status,
+  revoked_by: Text?,
+  revoked_at: Moment?,
+  attempts: List<Tried>,
+}
+
+pub fn record(id: Str, pass: Pass, now: Moment) -> Record {
+  Record {
+    id,
+    account: pass.account,
+    by: pass.by,
+    at: pass.at,
+    reason: pass.reason,
+    expires_at: pass.expires_at,
+    status: pass.status(now),
+    revoked_by: pass.revoked?.by,
+    revoked_at: pass.revoked?.at,
+    attempts: pass.tries.map(it => {
+      Tried {
+        at: it.at,
+        app: it.app,
+        source: it.source,
+        succeeded: it.succeeded,
+        device: it.device,
+      }
+    }),
+  }
+}
