@@ -18,10 +18,13 @@ pub data Attempt {
   outcome: Outcome? = none,
   is_device_forgotten: Bool = false,  // If so, a success doesn't make it recognized.
   success_number: Int? = none,        // Successes are counted in the order that they're reported.
+  pass: Text? = none,                 // the id of the pass that allowed it
 }
 
 // Returns the scopes that it was counted toward.
-pub fn Attempt.scopes(self) -> List<Scope> { @sign_in.scopes(@was_recognized) }
+pub fn Attempt.scopes(self) -> List<Scope> {
+  if @pass is none { @sign_in.scopes(@was_recognized) } else { [] }
+}
 
 pub fn Attempt.report_by(self) -> Moment { @allowed_at + report_window }
 

@@ -10,6 +10,8 @@ import server/verbs { Verbs }
 import ./attempt { Outcome, report_window }
 import ./callers { Application }
 import ./lockout { BadReport, are_open, is_allowed_at_best }
+import ./pass { Code }
+import ./passes { Verdict }
 import ./restriction { Restriction, is_open_or_listed }
 import ./scope { Account, DeviceSecret, SignIn }
 import ./state { State, database }
@@ -26,8 +28,15 @@ pub fn add_routes(edit router: http.Router<Text>) {
   })
 }
 
-data Question is Json { account: Account, source: addr.Addr, device: DeviceSecret? }
-data Allowed is Json { allowed: Bool = true, recognized: Bool, attempt: Text, report_by: Moment }
+data Question is Json { account: Account, source: addr.Addr, device: DeviceSecret?, pass: Code? }
+
+data Allowed is Json {
+  allowed: Bool = true,
+  recognized: Bool,
+  attempt: Text,
+  report_by: Moment,
+  pass: Verdict?,
+}
 
 // If it isn't `exact`, attempts in flight may succeed and end the wait sooner.
 data Refused is Json {
@@ -37,6 +46,7 @@ data Refused is Json {
   wait_ms: Int,
   exact: Bool,
   restrictions: List<Restriction>,
+  pass: Verdict?,
 }
 
 // The store refuses additions at 75% of the memory limit, and its reserve ends at 77%. So unknown
@@ -49,9 +59,11 @@ fn answer(app: Application, request: Request, question: Question) -> Response {
 
   // A stored "allowed" would be a try that isn't counted, so every request is decided afresh.
   database.write(request, rules.caller(app.caller).ignore_idempotency_key(), (state, tx) => {
-    if state.recognizes(sign_in) { tx.allow_when_full() }  // Strangers may have filled the store.
+    // Strangers may have filled the store.
+    has_pass = passes.verdict(state, sign_in, question.pass, tx.now) is some(:accepted)
+    if has_pass or state.recognizes(sign_in) { tx.allow_when_full() }
     id = tx.new_id()
-    decide(edit state, tx.user_id, id, sign_in, tx.now, is_memory_short)
+    decide(edit state, tx.user_id, id, sign_in, question.pass, tx.now, is_memory_short)
   })
 }
 
@@ -61,41 +73,55 @@ fn decide(
   app: Str,
   id: Str,
   sign_in: SignIn,
+  code: Code?,
   now: Moment,
   is_memory_short: Bool,
 ) -> Response {
   spec was = old state
   spec has_room = are_open(was, was.scopes_for(sign_in), now)
-  claim fails == (has_room and is_memory_short and not was.recognizes(sign_in))
-  claim if succeeds and has_room {
-    identical(result, http.json_of(200, permission(was, id, sign_in, now)))
+  spec told = passes.verdict(was, sign_in, code, now)
+  spec has_pass = told is some(:accepted)
+  claim fails == (not has_pass and has_room and is_memory_short and not was.recognizes(sign_in))
+  claim if succeeds and (has_pass or has_room) {
+    identical(result, http.json_of(200, permission(was, id, sign_in, told, now)))
       and state.attempts.row(id)?.sign_in == some(sign_in)
   }
 
-  claim if succeeds and not has_room {
-    identical(state, was) and identical(result, http.json_of(200, refusal(was, sign_in, now)))
+  claim if succeeds and not has_pass and not has_room {
+    identical(state, was) and identical(result, http.json_of(200, refusal(was, sign_in, told, now)))
+  }
+
+  pass = passes.verdict(state, sign_in, code, now)
+  if passes.take_try(edit state, app, id, sign_in, code, now) {
+    return http.json_of(200, permission(state, id, sign_in, pass, now))
   }
 
   if not lockout.ask(edit state, app, id, sign_in, now) {
-    return http.json_of(200, refusal(state, sign_in, now))
+    return http.json_of(200, refusal(state, sign_in, pass, now))
   }
 
   if is_memory_short and not state.recognizes(sign_in) {
     fail error.new(507, "The memory that's left is for recognized devices.", code: "memory")
   }
 
-  http.json_of(200, permission(state, id, sign_in, now))
+  http.json_of(200, permission(state, id, sign_in, pass, now))
 }
 
-fn permission(state: State, id: Str, sign_in: SignIn, now: Moment) -> Allowed {
+fn permission(state: State, id: Str, sign_in: SignIn, pass: Verdict?, now: Moment) -> Allowed {
   claim result.allowed and result.attempt == id and result.report_by == now + 5m
+  claim result.pass == pass
 
-  Allowed { recognized: state.recognizes(sign_in), attempt: id, report_by: now + report_window }
+  Allowed {
+    recognized: state.recognizes(sign_in),
+    attempt: id,
+    report_by: now + report_window,
+    pass,
+  }
 }
 
-fn refusal(state: State, sign_in: SignIn, now: Moment) -> Refused {
+fn refusal(state: State, sign_in: SignIn, pass: Verdict?, now: Moment) -> Refused {
   spec scopes = state.scopes_for(sign_in)
-  claim not result.allowed
+  claim not result.allowed and result.pass == pass
 
   // If nothing else happens, the sign-in is refused until `retry_at`, and no longer.
   claim every time: Moment {
@@ -124,6 +150,7 @@ fn refusal(state: State, sign_in: SignIn, now: Moment) -> Refused {
     wait_ms: retry_at.ms() - now.ms(),
     exact: soonest >= retry_at,
     restrictions: restriction.against(state, sign_in, now),
+    pass,
   }
 }
 

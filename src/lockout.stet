@@ -1,6 +1,7 @@
 // Decides sign-in attempts. These functions take a plain State and the time, and use no ports.
 import ./attempt { Attempt, Outcome, successes_kept }
 import ./devices { is_only_gain, went_with_device }
+import ./passes
 import ./scope { Scope, SignIn }
 import ./score { Mark, filtering_leaves_a_part }
 import ./state { State }
@@ -58,8 +59,8 @@ pub fn soonest_opens_at(state: State, sign_in: SignIn, now: Moment) -> Moment {
   opens
 }
 
-// Returns whether the attempt is allowed. If so, it counts as a failure from now on, so parallel
-// tries can't get ahead of their reports.
+// Returns whether the attempt is allowed without a pass. If so, it counts as a failure from now on,
+// so parallel tries can't get ahead of their reports.
 pub fn ask(edit state: State, app: Str, id: Str, sign_in: SignIn, now: Moment) -> Bool {
   claim result == allows(old state, sign_in, now)
   claim if not result { identical(state, old state) }
@@ -161,6 +162,7 @@ pub fn report(edit state: State, app: Str, id: Str, outcome: Outcome, now: Momen
       devices.recognize(edit state, attempt.sign_in.account, device, now)
     }
 
+    if attempt.pass is some(pass) { passes.note_success(edit state, pass, id) }
     attempt.success_number = count_success(edit state)
   }
 

@@ -1,7 +1,8 @@
 // A pass, by which support lets one person past the restrictions on an account.
 import clock
+import ./attempt { Attempt }
 import ./lifting { Reason }
-import ./scope { Account, DeviceId, Source, digest }
+import ./scope { Account, DeviceId, SignIn, Source, digest }
 
 pub type Minutes = Int where 1 <= it <= 60
 
@@ -30,6 +31,11 @@ pub data Try {
   source: Source,
   device: DeviceId?,
   succeeded: Bool = false,
+}
+
+pub fn Try.new(id: Str, attempt: Attempt) -> Try {
+  SignIn { source, device, .. } = attempt.sign_in
+  Try { attempt: id, at: attempt.allowed_at, app: attempt.app, source, device }
 }
 
 pub data Revocation { by: Text, at: Moment }

@@ -1,8 +1,9 @@
-// Issuing and revoking passes, and their record.
+// Issuing, using and revoking passes, and their record.
 import json { Json }
+import ./attempt { Attempt }
 import ./lifting { Reason }
-import ./pass { Code, Minutes, Pass, Revocation, Status, hash_of }
-import ./scope { Account, name_of }
+import ./pass { Code, Minutes, Pass, Revocation, Status, Try, hash_of }
+import ./scope { Account, SignIn, name_of }
 import ./state { State }
 
 // What a member of staff asked for.
@@ -36,6 +37,53 @@ pub fn revoke(edit state: State, id: Str, by: Str, now: Moment) {
   var pass = state.passes.get(id) else panic("the caller has found it")
   if pass.revoked is not none { return }
   pass.revoked = Revocation { by, at: now }
+  state.passes.put(id, pass)
+}
+
+// Returns this account's pass with this code, and its id.
+fn find(state: State, sign_in: SignIn, code: Code?) -> (Text, Pass)? {
+  state.passes.find(it => it.code, (sign_in.name, hash_of(sign_in.name, try code)))
+}
+
+// What an application is told of the code that it sent.
+pub type Verdict = accepted | revoked | used | spent | expired | unknown
+
+pub fn verdict(state: State, sign_in: SignIn, code: Code?, now: Moment) -> Verdict? {
+  if code is none { return none }
+  (_, pass) = find(state, sign_in, code) else return :unknown
+  match pass.status(now) {
+    :live => :accepted
+    :revoked => :revoked
+    :used => :used
+    :spent => :spent
+    :expired => :expired
+  }
+}
+
+// Returns whether the code is that of the account's live pass. If so, the attempt is allowed, and
+// takes one of its tries for good.
+pub fn take_try(
+  edit state: State,
+  app: Str,
+  id: Str,
+  sign_in: SignIn,
+  code: Code?,
+  now: Moment,
+) -> Bool {
+  (pass_id, pass) = find(state, sign_in, code) else return false
+  if pass.status(now) is not :live { return false }
+  was_recognized = state.recognizes(sign_in)
+  attempt = Attempt { app, sign_in, was_recognized, allowed_at: now, pass: pass_id }
+  state.passes.put(pass_id, Pass { ..pass, tries: pass.tries + [Try(id, attempt)] })
+  state.attempts.insert(id, attempt)
+  true
+}
+
+// Records that one of a pass's attempts succeeded, which ends the pass.
+pub fn note_success(edit state: State, id: Str, attempt: Str) {
+  var pass = state.passes.get(id) else panic("a pass is kept for good")
+  position = pass.tries.find_where(it => it.attempt == attempt) else panic("it took a try")
+  pass.tries[position].succeeded = true
   state.passes.put(id, pass)
 }
 

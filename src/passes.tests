@@ -1,9 +1,14 @@
+import json
 import tasks
 import time
 import server/scenarios {
-  Reply, anonymous, checkpoint, count_writes_containing, move_clock, stored_rows,
+  Reply, anonymous, checkpoint, count_writes_containing, kill, main_host, move_clock, power_loss,
+  start, stored_rows, wait,
 }
-import ./scenes { client, issue_for, sam, shop, with_server }
+import ./scenes {
+  ask, ask_from, ask_with, client, fail_times, home, is_allowed, is_recognized, issue_for, laptop,
+  phone, report, sam, shop, sign_in_from, with_server,
+}
 
 with scenarios
 
@@ -120,7 +125,165 @@ test "a code is shown once, and never saved or logged, even for an idempotency k
     again = staff.post("/passes", body)
     expect again.status() == 409 and again.text_at("error") == "already_done"
     expect statuses() == ["live"]
+    expect ask_with(code + " ".repeat(53), phone).status() == 400
+    expect report(ask_with(code, phone, "bo"), "failure").status() == 204
+    expect report(ask_with(code, phone), "success").status() == 204
     expect not again.contains(code) and not sam().get("/passes").contains(code)
     expect count_writes_containing(code) == 0 and since.places_reached(code).is_empty()
+  })
+}
+
+const tablet = "tablet-secret-0123456789"
+
+// Closes Ann's account for three minutes, lets one of them pass, and returns when it opens.
+fn attack() -> Moment {
+  for host in 1..=4 { fail_times(5, "ann", "203.0.113.{host}") }
+  move_clock(1m)
+  refusal = ask_from(phone, "ann", home)
+  expect 119_000 < refusal.int_at("wait_ms") <= 120_000 and not refusal.body.contains("pass")
+  time_at(refusal, "retry_at")
+}
+
+// A call takes time to arrive, so only a clock that's stopped gives it an exact moment.
+fn stop_clock_at(to: Moment) {
+  main_host().set_clock_speed(0)
+  move_clock(to - Moment.from_ms(checkpoint().at))
+}
+
+fn is_accepted(reply: Reply) -> Bool { is_allowed(reply) and reply.text_at("pass") == "accepted" }
+
+fn is_refused(reply: Reply, until: Moment, pass: Str) -> Bool {
+  not is_allowed(reply)
+    and time_at(reply, "retry_at") == until
+    and reply.json_at("exact") == "true"
+    and reply.text_at("pass") == pass
+}
+
+test "a pass lets in a new phone, and its success ends the pass and stays on record" {
+  with_server(() => {
+    opens = attack()
+    code = issue_for("ann").text_at("code")
+    expect time_at(ask_from(phone, "ann", home), "retry_at") == opens
+    first = ask_with(code, phone)
+    expect is_accepted(first) and not is_recognized(first)
+    expect report(first, "success").status() == 204
+
+    second = ask_from(phone, "ann", home)
+    expect is_allowed(second) and is_recognized(second) and not second.body.contains("pass")
+    expect is_refused(ask_with(code, tablet), opens, "used")
+
+    wait(119m)
+    expect stored_rows("attempts").is_empty() and statuses() == ["used"]
+    tried = json.object()
+      .put("at", time_at(first, "report_by") - 5m)
+      .put("app", "shop")
+      .put("source", home)
+      .put("succeeded", true)
+      .put("device", sam().get("/devices?account=ann").text_at("devices.0.id"))
+    expect sam().get("/passes").json_at("passes.0.attempts") == "[{tried.finish()}]"
+  })
+}
+
+test "a pass gives five of 30 parallel attempts a try, and they count in no score" {
+  set_time_limit(120s)
+  with_server(() => {
+    opens = attack()
+    path = "/restrictions/{ask("ann", home).text_at("restrictions.0.id")}"
+    code = issue_for("ann").text_at("code")
+    replies = simulate(only: [], () => tasks.map_index(30, _ => ask_with(code, none)))
+    expect replies.count(is_accepted) == 5
+    expect replies.count(it => is_refused(it, opens, "spent")) == 25
+    for it in replies.filter(is_accepted) { expect report(it, "failure").status() == 204 }
+
+    kill()
+    start([])
+    expect statuses() == ["spent"] and sam().get(path).int_at("why.attempts.size") == 20
+    expect not sam().get("/restrictions").contains(home)
+    stop_clock_at(opens)
+    later = ask_with(code, none)
+    expect is_allowed(later) and later.text_at("pass") == "spent"
+    expect sam().get(path).int_at("why.attempts.size") == 21
+  })
+}
+
+test "whatever fails, a pass gives no sixth try" {
+  with_server(() => {
+    code = issue_for("ann").text_at("code")
+    for _ in 0..4 { expect is_accepted(ask_with(code, phone)) }
+    fifth = simulate(() => ask_with(code, phone))
+    sixth = ask_with(code, phone)
+    expect not (fifth.end is :status(200) and is_accepted(sixth))
+    power_loss()
+    start([])
+    expect ask_with(code, phone).text_at("pass") == "spent"
+  })
+}
+
+test "wrong codes don't use up a pass, and nor does its code on another account" {
+  set_time_limit(120s)
+  with_server(() => {
+    opens = attack()
+    code = issue_for("Ann").text_at("code")
+    for i in 0..1000 {
+      expect is_refused(ask_with(i.zero_pad(12), none), opens, "unknown")
+    }
+
+    for odd in ["", "-".repeat(64), "é".repeat(32)] {
+      expect is_refused(ask_with(odd, none), opens, "unknown")
+    }
+
+    expect ask_with("0".repeat(65), none).status() == 400
+    for _ in 0..5 {
+      other = ask_with(code, none, "bo")
+      expect other.text_at("pass") == "unknown" and report(other, "failure").status() == 204
+    }
+
+    expect 719_000 < ask_with(code, none, "bo").int_at("wait_ms") <= 720_000
+    typed = "{code[..4]}-{code[4..8]}-{code[8..]}".lower_ascii()
+    expect is_accepted(ask_with(typed, none, " ANN ", "203.0.113.1", app: "mail"))
+    listed = sam().get("/passes")
+    expect listed.int_at("passes.0.attempts.size") == 1 and not listed.body.contains("device")
+    expect listed.text_at("passes.0.attempts.0.source") == "203.0.113.1"
+    expect listed.text_at("passes.0.attempts.0.app") == "mail"
+  })
+}
+
+test "an attempt in a pass's last millisecond can still succeed once it has expired" {
+  with_server(() => {
+    opens = attack()
+    issued = issue_for("ann", minutes: 1)
+    expires_at = time_at(issued, "pass.expires_at")
+    stop_clock_at(expires_at - 1ms)
+    last = ask_with(issued.text_at("code"), phone)
+    expect is_accepted(last) and time_at(last, "report_by") == expires_at - 1ms + 5m
+    stop_clock_at(expires_at)
+    late = ask_with(issued.text_at("code"), tablet)
+    expect is_refused(late, opens, "expired")
+      and late.int_at("wait_ms") == (opens - expires_at).ms()
+
+    move_clock(2m)
+    expect report(last, "success").status() == 204
+    expect is_recognized(ask_from(phone, "ann", home)) and statuses() == ["used"]
+  })
+}
+
+test "a pass lets in a restricted device, and outlasts a password reset" {
+  with_server(() => {
+    sign_in_from(laptop, "ann")
+    for _ in 0..5 { _ = report(ask_from(laptop, "ann", home), "failure") }
+    opens = ask_from(laptop, "ann", home).text_at("retry_at")
+    move_clock(1m)
+    code = issue_for("ann").text_at("code")
+    first = ask_with(code, laptop)
+    expect is_accepted(first) and is_recognized(first) and report(first, "failure").status() == 204
+    expect ask_from(laptop, "ann", home).text_at("restrictions.0.ends_at") == opens
+
+    in_flight = ask_with(code, phone, "Ann")
+    expect shop().delete("/devices?account=ann").status() == 204
+    second = ask_with(code, laptop)
+    expect is_accepted(second) and not is_recognized(second)
+    for it in [in_flight, second] { expect report(it, "success").status() == 204 }
+    expect is_recognized(ask_from(laptop, "ann", home))
+    expect not is_recognized(ask_from(phone, "Ann", home))
   })
 }

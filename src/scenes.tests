@@ -69,3 +69,14 @@ pub fn issue_for(
   body = json.object().put("account", account).put("reason", reason).put("minutes", minutes)
   sam().post("/passes", body.finish())
 }
+
+pub fn ask_with(
+  code: Text?,
+  device: Text?,
+  account: Str = "ann",
+  source: Str = home,
+  app: Str = "shop",
+) -> Reply {
+  body = json.object().put("account", account).put("source", source).put("device", device)
+  client(app).post("/attempts", body.put("pass", code).finish())
+}

@@ -5,7 +5,7 @@ import server/store
 import ./attempt { Attempt, successes_kept }
 import ./callers { staff_role }
 import ./lifting { Lift }
-import ./pass { Pass, Revocation }
+import ./pass { Pass, Revocation, Try }
 import ./scope { Scope, SignIn }
 import ./score { Mark, Score, full_weight }
 
@@ -204,7 +204,9 @@ pub State is saved_state.Stored {
 
     all_counted = attempts.all_changes(before.attempts, (id, old_attempt, new_attempt) => {
       attempt = new_attempt else return true
-      old_attempt is not none or before.scopes_for(attempt.sign_in)
+      if old_attempt is not none { return true }
+      if attempt.pass is some(pass) { return takes_a_try(before, after, pass, id, tx.now) }
+      before.scopes_for(attempt.sign_in)
         .all(scope => { after.score(scope).marks.last()?.attempt == some(id) })
     })
 
@@ -305,6 +307,29 @@ pub State is saved_state.Stored {
     kept_passes = tx.keeps_rule("a pass is issued and revoked on record, for good", passes_are_kept)
     proved require kept_passes
 
+    tries_are_its_own = passes.all_changes(before.passes, (id, old_pass, new_pass) => {
+      pass = new_pass else return true
+      was = old_pass else return pass.tries.is_empty()
+      if pass.tries.size != was.tries.size {
+        return pass.tries.last() is some(it) and takes_a_try(before, after, id, it.attempt, tx.now)
+      }
+
+      every i in 0..was.tries.size { is_same_try(after, id, was.tries[i], pass.tries[i]) }
+    })
+
+    kept_tries = tx.keeps_rule("only its own attempts use up a pass, for good", tries_are_its_own)
+    proved require kept_tries
+
+    successes_end_passes = attempts.all_changes(before.attempts, (_, old_attempt, new_attempt) => {
+      attempt = new_attempt else return true
+      id = attempt.pass else return true
+      if old_attempt?.outcome is not none or attempt.outcome is not some(:success) { return true }
+      passes.get(id) is some(pass) and pass.tries.any(it => it.succeeded)
+    })
+
+    kept_ends = tx.keeps_rule("a success ends its pass", successes_end_passes)
+    proved require kept_ends
+
     staff_decide = tx.role == staff_role or passes.all_changes(before.passes, (_, was, pass) => {
       was is not none and pass?.revoked == was?.revoked and pass?.is_newest == was?.is_newest
     })
@@ -317,7 +342,9 @@ pub State is saved_state.Stored {
 // scope. It doesn't call `scopes_for`, so that a slip there would break the rule.
 fn is_new_attempt_in(before: State, after: State, scope: Scope, mark: Mark, now: Moment) -> Bool {
   attempt = after.attempts.get(mark.attempt) else return false
-  if before.attempts.has(mark.attempt) or mark.at != now { return false }
+  if before.attempts.has(mark.attempt) or mark.at != now or attempt.pass is not none {
+    return false
+  }
 
   SignIn { account, name, source, device } = attempt.sign_in
   if device is some(id) and before.devices.has((account, id)) {
@@ -325,6 +352,28 @@ fn is_new_attempt_in(before: State, after: State, scope: Scope, mark: Mark, now:
   }
 
   scope == Scope { name, source } or scope == Scope { name } or scope == Scope { source }
+}
+
+// Returns whether a change allows this attempt by its account's live pass, and adds just that to
+// the pass's tries.
+fn takes_a_try(before: State, after: State, pass_id: Str, id: Str, now: Moment) -> Bool {
+  attempt = after.attempts.get(id) else return false
+  was = before.passes.get(pass_id) else return false
+  pass = after.passes.get(pass_id) else return false
+  not before.attempts.has(id)
+    and attempt.pass == some(pass_id)
+    and attempt.sign_in.name == unicode.name_key(was.account)
+    and was.status(now) is :live
+    and pass.tries == was.tries + [Try(id, attempt)]
+}
+
+// Returns whether a pass's try is as it was, or else just records that its attempt has succeeded.
+fn is_same_try(after: State, pass_id: Str, was: Try, tried: Try) -> Bool {
+  if tried == was { return true }
+  attempt = after.attempts.get(was.attempt) else return false
+  tried == Try { ..was, succeeded: true }
+    and attempt.pass == some(pass_id)
+    and attempt.outcome is some(:success)
 }
 
 // Returns whether a change has a reason to take a mark out of a score.

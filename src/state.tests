@@ -1,7 +1,7 @@
 // Each test breaks a rule on purpose, so that it's noticed if the rule is weakened or removed.
 import ./devices
 import ./lockout
-import ./passes { Wanted, issue, revoke }
+import ./passes { Wanted, issue, revoke, take_try }
 import ./restriction
 
 const start = Moment.epoch()
@@ -384,4 +384,75 @@ test "a pass stays on record as it was issued and revoked" {
   })
 
   expect broken.contains("on record, for good")
+}
+
+// Returns a state with this many attempts in flight by a pass, whose ids count from 0.
+fn after_tries(count: Int) -> State {
+  var state = with_pass()
+  for i in 0..count {
+    expect take_try(edit state, "shop", "{i}", ann(), code, start)
+  }
+
+  state
+}
+
+// Adds an attempt as a pass does, but without looking at the pass.
+fn force_try(edit state: State, sign_in: SignIn, at: Moment = start) {
+  attempt = Attempt { app: "shop", sign_in, was_recognized: false, allowed_at: at, pass: "p" }
+  expect state.passes.update("p", it => it.tries.push(Try("new", attempt)))
+  state.attempts.put("new", attempt)
+}
+
+test "a pass only allows an attempt on its own account, while it's live" {
+  var before = after_tries(4)
+  expect passes(before, state => force_try(edit state, ann()))
+  expect not passes(before, state => force_try(edit state, SignIn("bo", :v4(1))))
+  expect not passes(before, state => force_try(edit state, ann(), start + 15m), now: start + 15m)
+  expect not passes(after_tries(5), state => force_try(edit state, ann()))
+
+  if each(true, false) {
+    revoke(edit before, "p", "sam", start)
+  } else {
+    lockout.report(edit before, "shop", "0", :success, start)
+  }
+
+  expect not passes(before, state => force_try(edit state, ann()))
+}
+
+test "an attempt by a pass takes a try, and counts in no score" {
+  expect not passes(with_pass(), state => {
+    force_try(edit state, ann())
+    _ = state.passes.update("p", it => it.tries.clear())
+  })
+
+  expect not passes(with_pass(), state => {
+    force_try(edit state, ann())
+    add_mark(edit state, Scope { name: "ann" }, "new")
+  })
+}
+
+type Miscount = given_back | strangers_try | false_success | other_source
+
+test "only its own attempts use up a pass, for good" {
+  miscount = each(Miscount.all)
+  broken = broken_by(after_tries(1), state => {
+    expect lockout.ask(edit state, "shop", "1", ann(), start)
+    _ = state.passes.update("p", it => match miscount {
+      :given_back => it.tries.clear()
+      :strangers_try => it.tries.push(Try { ..it.tries[0], attempt: "1" })
+      :false_success => it.tries[0].succeeded = true
+      :other_source => it.tries[0].source = "192.0.2.9"
+    })
+  })
+
+  expect broken.contains("only its own attempts use up a pass")
+}
+
+test "a success ends its pass" {
+  broken = broken_by(after_tries(1), state => {
+    lockout.report(edit state, "shop", "0", :success, start)
+    _ = state.passes.update("p", it => { it.tries[0].succeeded = false })
+  })
+
+  expect broken.contains("a success ends its pass")
 }
