@@ -16,7 +16,7 @@ pub data Attempt {
   was_recognized: Bool,  // when it was allowed
   allowed_at: Moment,
   outcome: Outcome? = none,
-  is_device_forgotten: Bool = false,  // If so, a success doesn't make it recognized.
+  is_device_forgotten: Bool = false,  // or its pass revoked. Then a success doesn't recognize it.
   success_number: Int? = none,        // Successes are counted in the order that they're reported.
   pass: Text? = none,                 // the id of the pass that allowed it
 }

@@ -32,12 +32,16 @@ pub fn issue(edit state: State, id: Str, by: Str, wanted: Wanted, code: Code, no
   pass
 }
 
-// Revokes a pass of any status. Repeating that does nothing.
+// Revokes a pass of any status, so that its attempts in flight make no device recognized. Repeating
+// that does nothing.
 pub fn revoke(edit state: State, id: Str, by: Str, now: Moment) {
   var pass = state.passes.get(id) else panic("the caller has found it")
   if pass.revoked is not none { return }
   pass.revoked = Revocation { by, at: now }
   state.passes.put(id, pass)
+  for tried in pass.tries {
+    _ = state.attempts.update(tried.attempt, attempt => { attempt.is_device_forgotten = true })
+  }
 }
 
 // Returns this account's pass with this code, and its id.

@@ -287,3 +287,47 @@ test "a pass lets in a restricted device, and outlasts a password reset" {
     expect not is_recognized(ask_from(phone, "Ann", home))
   })
 }
+
+test "an attempt in flight makes no device recognized once its pass is revoked" {
+  with_server(() => {
+    opens = attack()
+    issued = issue_for("ann")
+    code = issued.text_at("code")
+    in_flight = ask_with(code, phone)
+    hopeful = ask_from(phone, "ann", home)
+    expect time_at(hopeful, "retry_at") == opens and hopeful.json_at("exact") == "false"
+
+    for _ in 0..2 { expect sam().delete(path_of(issued)).status() == 204 }
+    expect is_refused(ask_with(code, phone), opens, "revoked")
+    expect report(in_flight, "success").status() == 204
+    expect not is_recognized(ask_from(phone, "ann", home))
+    expect sam().get("/passes").json_at("passes.0.attempts.0.succeeded") == "true"
+
+    for _ in 0..2 { _ = issue_for("ann") }
+    expect statuses("?account=ANN") == ["live", "revoked", "revoked"]
+  })
+}
+
+test "a new pass stops the live one's attempts from recognizing a device, but not a spent one's" {
+  with_server(() => {
+    tries = each(4, 5)
+    code = issue_for("ann").text_at("code")
+    in_flight = List.filled_by(tries, _ => ask_with(code, phone))
+    _ = issue_for("Ann")
+    expect report(in_flight[0], "success").status() == 204
+    expect is_recognized(ask_from(phone, "ann", home)) == (tries == 5)
+    expect statuses() == ["live", if tries == 5 { "used" } else { "revoked" }]
+  })
+}
+
+test "revoking a used pass leaves its device recognized, and lets it add no other" {
+  with_server(() => {
+    issued = issue_for("ann")
+    in_flight = ask_with(issued.text_at("code"), tablet)
+    expect report(ask_with(issued.text_at("code"), phone), "success").status() == 204
+    expect sam().delete(path_of(issued)).status() == 204 and statuses() == ["revoked"]
+    expect report(in_flight, "success").status() == 204
+    expect is_recognized(ask_from(phone, "ann", home))
+    expect not is_recognized(ask_from(tablet, "ann", home))
+  })
+}

@@ -330,6 +330,15 @@ pub State is saved_state.Stored {
     kept_ends = tx.keeps_rule("a success ends its pass", successes_end_passes)
     proved require kept_ends
 
+    revoked_in_flight = passes.all_changes(before.passes, (_, old_pass, new_pass) => {
+      pass = new_pass else return true
+      if pass.revoked is none or old_pass?.revoked is not none { return true }
+      pass.tries.all(it => attempts.get(it.attempt)?.is_device_forgotten != some(false))
+    })
+
+    kept_revoked = tx.keeps_rule("a revoked pass makes no device recognized", revoked_in_flight)
+    proved require kept_revoked
+
     staff_decide = tx.role == staff_role or passes.all_changes(before.passes, (_, was, pass) => {
       was is not none and pass?.revoked == was?.revoked and pass?.is_newest == was?.is_newest
     })

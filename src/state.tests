@@ -456,3 +456,13 @@ test "a success ends its pass" {
 
   expect broken.contains("a success ends its pass")
 }
+
+test "a revoked pass makes no device recognized" {
+  expect passes(after_tries(2), state => revoke(edit state, "p", "sam", start), staff_role)
+  broken = broken_by(after_tries(2), state => {
+    revoke(edit state, "p", "sam", start)
+    _ = state.attempts.update(each("0", "1"), it => { it.is_device_forgotten = false })
+  })
+
+  expect broken.contains("a revoked pass makes no device recognized")
+}
