@@ -33,6 +33,7 @@ pub data Try {
   counts_in: List<Door>,
   is_success: Bool? = none,
   may_recognize: Bool = true,
+  pass: Int? = none,
 }
 
 pub fn Try.weight(self, now: Int) -> Int { max(@at + hour - now, 0) }
@@ -41,8 +42,16 @@ pub fn Try.is_in_flight(self, now: Int) -> Bool {
   @is_success is none and now - @at <= time_to_report
 }
 
+// A pass's position stands for both its id and its code.
+pub data Pass { whose: Who, expires_at: Int, is_revoked: Bool = false }
+
 // `known` has the recognized devices, in the order that they became so.
-pub data Model { tries: List<Try> = [], known: List<Door> = [], lifted: List<Door> = [] }
+pub data Model {
+  tries: List<Try> = [],
+  known: List<Door> = [],
+  lifted: List<Door> = [],
+  passes: List<Pass> = [],
+}
 
 pub fn Model.is_recognized(self, who: Who) -> Bool { @known.has(device_door(who)) }
 
@@ -98,7 +107,37 @@ pub fn Model.is_wait_exact(self, who: Who, now: Int) -> Bool {
   hopeful.opens_at(hopeful.doors(who), now) == @opens_at(@doors(who), now)
 }
 
-pub fn Model.ask(edit self, who: Who, now: Int) -> Bool {
+pub fn Model.tries_by(self, pass: Int) -> List<Try> { @tries.filter(it => it.pass == some(pass)) }
+
+pub fn Model.status(self, pass: Int, now: Int) -> Text {
+  if @passes[pass].is_revoked { return "revoked" }
+  if @tries_by(pass).any(it => it.is_success == some(true)) { return "used" }
+  if @tries_by(pass).size == 5 { return "spent" }
+  if now >= @passes[pass].expires_at { "expired" } else { "live" }
+}
+
+pub fn Model.issue(edit self, whose: Who, minutes: Int, now: Int) {
+  for pass in 0..@passes.size {
+    if @verdict(whose, pass, now) == "accepted" { @revoke(pass) }
+  }
+
+  @passes.push(Pass { whose, expires_at: now + minutes * 60_000 })
+}
+
+pub fn Model.revoke(edit self, pass: Int) { @passes[pass].is_revoked = true }
+
+// Returns what an answer says of a code.
+pub fn Model.verdict(self, who: Who, code: Int, now: Int) -> Text {
+  if @passes.get(code)?.whose.account != some(who.account) { return "unknown" }
+  if @status(code, now) == "live" { "accepted" } else { @status(code, now) }
+}
+
+pub fn Model.ask(edit self, who: Who, now: Int, code: Int? = none) -> Bool {
+  if code is some(pass) and @verdict(who, pass, now) == "accepted" {
+    @tries.push(Try { who, at: now, counts_in: [], pass })
+    return true
+  }
+
   if not @closed(who, now).is_empty() { return false }
   @tries.push(Try { who, at: now, counts_in: @doors(who) })
   true
@@ -115,6 +154,7 @@ pub fn Model.report(edit self, position: Int, is_success: Bool, now: Int) {
   it.is_success = is_success
   if not is_success { return }
   it.counts_in = []
+  if it.pass is some(pass) and @passes[pass].is_revoked { return }
   if it.who.device != 0 and it.may_recognize { _ = @known.push_unique(device_door(it.who)) }
 }
 

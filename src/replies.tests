@@ -19,6 +19,7 @@ pub data Answer is Json {
   wait_ms: Int? = none,
   exact: Bool? = none,
   restrictions: List<Restriction> = [],
+  pass: Text? = none,
 }
 
 pub fn address(who: Who) -> Text { "192.0.2.{who.source}" }
@@ -35,11 +36,13 @@ pub fn restriction_on(model: Model, door: Door, now: Int) -> Restriction {
   }
 }
 
-pub fn answer_to(model: Model, who: Who, now: Int) -> Answer {
+pub fn answer_to(model: Model, who: Who, code: Int?, now: Int) -> Answer {
   recognized = model.is_recognized(who)
   closed = model.closed(who, now)
-  if closed.is_empty() {
-    return Answer { allowed: true, recognized, report_by: Moment.from_ms(now + time_to_report) }
+  pass = code.map(it => model.verdict(who, it, now))
+  if closed.is_empty() or pass == some("accepted") {
+    report_by = Moment.from_ms(now + time_to_report)
+    return Answer { allowed: true, recognized, report_by, pass }
   }
 
   opens = model.opens_at(closed, now)
@@ -50,6 +53,7 @@ pub fn answer_to(model: Model, who: Who, now: Int) -> Answer {
     wait_ms: opens - now,
     exact: model.is_wait_exact(who, now),
     restrictions: closed.map(door => restriction_on(model, door, now)),
+    pass,
   }
 }
 
@@ -109,4 +113,19 @@ pub fn effect_of(model: Model, look: Look, now: Int) -> Effect {
   }
 
   effect
+}
+
+pub data Tried is Json { at: Moment, source: Text, succeeded: Bool }
+pub data Record is Json { account: Text, expires_at: Moment, status: Text, attempts: List<Tried> }
+
+pub fn record_of(model: Model, pass: Int, now: Int) -> Record {
+  Record {
+    account: model.passes[pass].whose.spelling(),
+    expires_at: Moment.from_ms(model.passes[pass].expires_at),
+    status: model.status(pass, now),
+    attempts: model.tries_by(pass).map(it => {
+      succeeded = it.is_success == some(true)
+      Tried { at: Moment.from_ms(it.at), source: address(it.who), succeeded }
+    }),
+  }
 }

@@ -1,12 +1,12 @@
 // Compares the real server's replies with the plain model, through restarts.
 import json { Json }
 import server/scenarios { Reply, checkpoint, kill, move_clock, power_loss, start, wait }
-import ./plain { Attack, Door, Ending, Model, Person, Who, time_to_report }
+import ./plain { Attack, Door, Ending, Few, Model, Person, Who, time_to_report }
 import ./replies {
-  Answer, Effect, Explanation, Restriction, address, answer_to, closed_doors, effect_of,
-  explanation_of, restriction_on,
+  Answer, Effect, Explanation, Record, Restriction, address, answer_to, closed_doors, effect_of,
+  explanation_of, record_of, restriction_on,
 }
-import ./scenes { ask, ask_from, lift_as_shown, report, sam, shop, with_server }
+import ./scenes { ask_with, issue_for, lift_as_shown, report, sam, shop, with_server }
 
 with scenarios
 
@@ -16,6 +16,7 @@ data Restrictions is Json { restrictions: List<Restriction> }
 data Lift is Json { by: Text, restriction: Restriction }
 data Lifts is Json { lifts: List<Lift> }
 data Lifted is Json { lift: Lift, effect: Effect }
+data Passes is Json { passes: List<Record> }
 data LiftReply { status: Int, lifted: Lifted? = none }
 
 // The server reads its clock at some moment during a call. This returns the first, from `sent` on,
@@ -33,17 +34,16 @@ data Both {
   model: Model = Model {},
   allowed: List<Reply> = [],  // the reply that allowed each of the model's tries
   lifts: List<Lift> = [],
+  issued: List<Reply> = [],  // the reply that issued each of its passes
 }
 
-fn Both.attempt(edit self, who: Who, ending: Ending) {
+// A code that's no pass's position is a wrong one.
+fn Both.attempt(edit self, who: Who, ending: Ending, code: Int? = none) {
+  typed = code.map(pass => @issued.get(pass)?.text_at("code") else "0123ABCDWXYZ")
   sent = checkpoint().at
-  reply = match who.secret() {
-    some(secret) => ask_from(secret, who.spelling(), address(who))
-    none => ask(who.spelling(), address(who))
-  }
-
-  now = moment_of(sent, json.decode<Answer>(reply.body), time => answer_to(@model, who, time))
-  if not @model.ask(who, now) { return }
+  reply = ask_with(typed, who.secret(), who.spelling(), address(who))
+  now = moment_of(sent, json.decode<Answer>(reply.body), time => answer_to(@model, who, code, time))
+  if not @model.ask(who, now, code) { return }
   @allowed.push(reply)
   if ending is not :silence { @report(@allowed.size - 1, ending is :success) }
 }
@@ -152,9 +152,27 @@ fn Both.lift(edit self, choice: u8, meanwhile: Meanwhile) {
   }
 }
 
+fn Both.issue(edit self, whose: Who, minutes: Int) {
+  sent = checkpoint().at
+  reply = issue_for(whose.spelling(), minutes)
+  now = moment_of(sent, reply.text_at("pass.at"), time => "{Moment.from_ms(time)}")
+  @model.issue(whose, minutes, now)
+  @issued.push(reply)
+}
+
+fn Both.revoke(edit self, pass: Int) {
+  issued = @issued.get(pass) else return
+  expect sam().delete("/passes/{issued.text_at("pass.id")}").status() == 204
+  @model.revoke(pass)
+}
+
 fn Both.check_what_staff_see(self) {
   for (door, id) in @list() { _ = @look(door, id) }
   expect json.decode<Lifts>(sam().get("/lifts").body).lifts == @lifts.reversed()
+  sent = checkpoint().at
+  _ = moment_of(sent, json.decode<Passes>(sam().get("/passes").body).passes.reversed(), time => {
+    List.filled_by(@issued.size, pass => record_of(@model, pass, time))
+  })
 }
 
 table Pause   | length: Duration {
@@ -188,6 +206,9 @@ type Meanwhile =
   | other_lift
   | restart(Stop)
 
+type Minutes = Int where 1 <= it <= 60
+
+// Codes and passes count back from the newest.
 type Step =
   | once(Person, Ending)
   | burst(Person, Attack, Ending)
@@ -197,6 +218,11 @@ type Step =
   | lift(u8, Meanwhile)
   | forget(Person)
   | forget_last
+  | issue(Person, Minutes)
+  | rescue(Minutes, Ending)  // The last to try is issued a pass, and uses it.
+  | with_code(Few, Person, Ending)
+  | again_with_code(Few, Ending)
+  | revoke(Few)
   | pass(Pause)
   | tidy
   | restart(Stop)
@@ -205,6 +231,7 @@ type Steps = List<Step> where it.size <= 16
 
 fn Both.take_step(edit self, step: Step) {
   last = @model.tries.last()?.who else Who { device: 1 }
+  newest = @issued.size - 1
   match step {
     :once(person, ending) => @attempt(person.who(), ending)
     :burst(person, attack, ending) => for who in attack.sign_ins(person.who()) {
@@ -226,6 +253,14 @@ fn Both.take_step(edit self, step: Step) {
     :lift(choice, meanwhile) => @lift(choice, meanwhile)
     :forget(person) => @forget(person.who())
     :forget_last => @forget(last)
+    :issue(person, minutes) => @issue(person.who(), minutes)
+    :rescue(minutes, ending) => {
+      @issue(last, minutes)
+      @attempt(last, ending, newest + 1)
+    }
+    :with_code(back, person, ending) => @attempt(person.who(), ending, newest - back)
+    :again_with_code(back, ending) => for _ in 0..6 { @attempt(last, ending, newest - back) }
+    :revoke(back) => @revoke(newest - back)
     :pass(pause) => move_clock(pause.length)
     :tidy => wait(3s)
     :restart(stop) => restart(stop)
@@ -300,5 +335,33 @@ test "the server agrees with it on a lift, whatever comes between that and the l
     :lift(each(u8(0), u8(1)), meanwhile),
     :restart(:power_loss),
     :burst(guesser, :many_sources, :failure),
+  ])
+}
+
+test "the server agrees with it on a pass, whatever comes between an attempt and its success" {
+  phone = Person { account: 0, is_shouted: false, source: 0, device: 1 }
+  tablet = Person { ..phone, is_shouted: true, device: 2 }
+  meanwhile: Step = each(
+    :revoke(0),
+    :issue(tablet, 1),
+    :forget(phone),
+    :forget(Person { ..tablet, device: 0 }),
+    :pass(:minute),
+    :pass(:too_late),
+    :restart(:power_loss),
+    :with_code(0, Person { ..phone, account: 1 }, :silence),
+  )
+
+  play([
+    :burst(Person { ..phone, device: 0 }, :many_sources, :failure),
+    :issue(tablet, 1),
+    :with_code(0, phone, :silence),
+    meanwhile,
+    :once(phone, :silence),
+    :report(0, true),
+    :once(phone, :silence),
+    :with_code(0, tablet, :failure),
+    :again_with_code(0, :silence),
+    :report(0, true),
   ])
 }

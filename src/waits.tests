@@ -1,8 +1,10 @@
 // Holds the service to its word: a wait that's called exact stays as it was stated, whatever is
-// reported and whichever other device signs in. The account is at or near its quota of devices.
+// reported and whichever other device signs in, with a pass or without. The account is at or near
+// its quota of devices.
 import ./attempt { Outcome }
 import ./devices
 import ./lockout
+import ./passes { Wanted }
 import ./plain { Ending, Few }
 import ./scope { SignIn }
 import ./state { State }
@@ -61,13 +63,30 @@ fn Story.attempt(edit self, sign_in: SignIn, ending: Ending) {
   @promises.retain(it => ending is :success and it.sign_in.device != sign_in.device)
 }
 
-type Step = once(Visitor, Ending) | burst(Visitor, Ending) | report(u8, Bool) | pass(u8)
+// This is no new failure, as it counts in no score. A new pass revokes the live one.
+fn Story.attempt_with_new_pass(edit self, sign_in: SignIn, ending: Ending) {
+  id = "{@attempts}"
+  _ = passes.issue(edit @state, id, "sam", Wanted { account: "ann", reason: "a call" }, id, @now)
+  expect passes.take_try(edit @state, "shop", id, sign_in, id, @now)
+  if ending is not :silence { @report(@attempts, ending is :success) }
+  @attempts += 1
+  @promises.retain(it => ending is :failure or it.sign_in.device != sign_in.device)
+}
+
+type Step =
+  | once(Visitor, Ending)
+  | burst(Visitor, Ending)
+  | with_new_pass(Visitor, Ending)
+  | report(u8, Bool)
+  | pass(u8)
+
 type Steps = List<Step> where it.size <= 30
 
 fn Story.take_step(edit self, step: Step) {
   match step {
     :once(visitor, ending) => @attempt(visitor.sign_in(), ending)
     :burst(visitor, ending) => for _ in 0..6 { @attempt(visitor.sign_in(), ending) }
+    :with_new_pass(visitor, ending) => @attempt_with_new_pass(visitor.sign_in(), ending)
     :report(n, is_success) => if @attempts > 0 { @report(Int(n) % @attempts, is_success) }
     :pass(seconds) => @now += 1s * seconds
   }
