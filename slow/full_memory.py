@@ -1,5 +1,6 @@
 #!/usr/bin/env python3
-"""Signs in from recognized devices while strangers fill the built server's memory, and after.
+"""Signs in from recognized devices while strangers fill the built server's memory, and after, and
+then with a pass.
 
 It takes a minute or two:  stet build && PROGRAM=$PWD/tmp/main PORT=8090 slow/full_memory.py
 """
@@ -10,13 +11,13 @@ from concurrent.futures import ThreadPoolExecutor
 from pathlib import Path
 
 sys.path.insert(0, str(Path(__file__).resolve().parent.parent / "test"))
-from service import StoreFull, ask, report, start
+from service import STAFF, StoreFull, ask, call, is_on_disk, issue, report, start
 
 # This is the least that the server asks for. With less, it warns at startup that it may stop any
 # request once it's full, and it does.
 MEMORY = f"{8 * os.path.getsize(os.environ['PROGRAM']) // 1_000_000 + 1}M"
 
-HOME, LAPTOP = "192.0.2.1", "laptop-secret-0123456789"
+HOME, LAPTOP, PHONE = "192.0.2.1", "laptop-secret-0123456789", "phone-secret-0123456789"
 CLIENTS, BATCH = 16, 500
 OWNERS = [f"{i}".ljust(256, "o") for i in range(CLIENTS)]
 
@@ -52,6 +53,18 @@ def keep_signing_in(account):
         sign_in(account, "success")
 
 
+def let_in_with_a_pass(account):
+    revoked = issue(account)
+    call(STAFF, "DELETE", f"/passes/{revoked['pass']['id']}")
+    code = issue(account)["code"]
+    answer = ask(account, HOME, PHONE, code)
+    assert answer["allowed"] and answer["pass"] == "accepted", answer
+    report(answer, "success")
+    answer = ask(account, HOME, PHONE)
+    assert answer["allowed"] and answer["recognized"], answer
+    assert not is_on_disk(revoked["code"]) and not is_on_disk(code)
+
+
 folder = tempfile.TemporaryDirectory()
 os.chdir(folder.name)
 server = start(STET_MEMORY=MEMORY)
@@ -77,6 +90,7 @@ try:
         sign_in("ann", "failure")
     assert not ask("ann", HOME, LAPTOP)["allowed"]
     assert not ask("ann", HOME)["allowed"]
+    let_in_with_a_pass("ann")
 finally:
     server.kill()
     server.wait()

@@ -3,8 +3,8 @@ import json
 import server/scenarios { Reply, anonymous }
 import server/two_worlds
 import ./scenes {
-  ask, ask_from, client, fail_times, home, is_allowed, laptop, lift_as_shown, phone, question,
-  report, sam, sign_in_from, with_server,
+  ask, ask_from, client, fail_times, home, is_allowed, issue_for, laptop, lift_as_shown, phone,
+  question, report, sam, sign_in_from, with_server,
 }
 
 with scenarios
@@ -60,5 +60,21 @@ test "a lift's reason reaches no application" {
     for i in 0..6 {
       expect is_allowed(mail.post("/attempts", question("ann", home))) == (i < 5)
     }
+  })
+}
+
+test "a pass's reason reaches no application" {
+  set_time_limit(120s)
+  two_worlds.run(with_server, worlds => {
+    _ = worlds.secretly_either(
+      owner: sam(),
+      outsiders: [client("mail"), anonymous()],
+      () => issue_for("ann", reason: "She's in hospital"),
+      () => issue_for("ann", reason: "She's on holidays"),
+    )
+
+    guess = json.object().put("account", "ann").put("source", home).put("pass", "0123ABCDWXYZ")
+    expect client("mail").post("/attempts", guess.finish()).text_at("pass") == "unknown"
+    worlds.also_get(["/passes?account=ann"])
   })
 }

@@ -4,7 +4,7 @@ from concurrent.futures import ThreadPoolExecutor
 from pathlib import Path
 from urllib.parse import quote
 
-from service import APP, STAFF, ask, call, launch, report, start
+from service import APP, STAFF, ask, call, is_on_disk, issue, launch, report, start
 
 
 def race(count, attempt, clients=32):
@@ -43,12 +43,20 @@ try:
         report(ask(longest, "192.0.2.9", f"{i:0256}"), "success")
     assert len(call(STAFF, "GET", f"/devices?account={quote(longest)}")["devices"]) == 100
 
+    # Ann's account is closed, and strangers guess at her code while she uses it.
+    code = issue("Ann")["code"]
+    codes = [code if i % 4 == 3 else f"{i:012}" for i in range(200)]
+    assert len(race(200, lambda i: ask("ann", f"198.51.100.{i}", None, codes[i]))) == 5
+
     before = ask("cy", "2001:db8::1")
     server.kill()
     server.wait()
     server = start()
     assert ask("cy", "2001:db8::1")["retry_at"] == before["retry_at"]
     assert len(call(STAFF, "GET", "/restrictions?limit=200")["restrictions"]) == 4
+    sixth = ask("ann", "192.0.2.1", None, code)
+    assert not sixth["allowed"] and sixth["pass"] == "spent"
+    assert is_on_disk("Ann called") and not is_on_disk(code)
 
     path = f"/restrictions/{before['restrictions'][0]['id']}"
     shown = call(STAFF, "GET", path)
@@ -57,6 +65,15 @@ try:
     assert call(STAFF, "POST", f"{path}/lift", order)["effect"] == shown["lifting"]
     assert ask("cy", "2001:db8::1")["allowed"]
     assert len(call(STAFF, "GET", "/lifts")["lifts"]) == 1
+
+    # This fills the largest page with the largest passes.
+    for _ in range(201):
+        issued = issue(longest, "\x01" * 1000)
+        typed = issued["code"].ljust(64, "-")
+        assert len(race(5, lambda i: ask(longest, f"2001:db8:{i}::", laptop, typed))) == 5
+        call(STAFF, "DELETE", f"/passes/{issued['pass']['id']}")
+    page = call(STAFF, "GET", f"/passes?account={quote(longest)}&limit=200")
+    assert [len(record["attempts"]) for record in page["passes"]] == [5] * 200 and page["next"]
 
     call(APP, "DELETE", f"/devices?account={quote(longest)}")
     assert call(STAFF, "GET", f"/devices?account={quote(longest)}")["devices"] == []

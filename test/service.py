@@ -4,6 +4,7 @@ import json
 import os
 import subprocess
 import time
+from pathlib import Path
 
 APP, STAFF = "app-token-0123456789", "staff-token-0123456789"
 
@@ -21,16 +22,27 @@ def call(token, method, path, body=None):
     connection.close()
     if response.status == 507:
         raise StoreFull(method, path, text)
-    assert response.status in (200, 204), (method, path, response.status, text)
+    assert response.status in (200, 201 if path == "/passes" else 204), (method, path, response.status, text)
     return json.loads(text) if response.getheader("content-type", "").endswith("json") else None
 
 
-def ask(account, source, device=None):
-    return call(APP, "POST", "/attempts", {"account": account, "source": source, "device": device})
+def ask(account, source, device=None, code=None):
+    question = {"account": account, "source": source, "device": device, "pass": code}
+    return call(APP, "POST", "/attempts", question)
 
 
 def report(answer, result):
     call(APP, "PUT", f"/attempts/{answer['attempt']}/result", {"result": result})
+
+
+def issue(account, reason="Ann called, ticket 12"):
+    return call(STAFF, "POST", "/passes", {"account": account, "reason": reason})
+
+
+def is_on_disk(text):
+    """Returns whether the text is in the data or the log."""
+    files = [Path("server.log"), *(path for path in Path("data").rglob("*") if path.is_file())]
+    return any(text.encode() in path.read_bytes() for path in files)
 
 
 def launch(**more_settings):
