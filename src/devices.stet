@@ -31,7 +31,7 @@ pub spec fn is_only_gain(state: State, was: State, account: Text, id: Text) -> B
   }
 }
 
-spec fn are_attempts_at_most_forgotten(state: State, was: State) -> Bool {
+pub spec fn are_attempts_at_most_forgotten(state: State, was: State) -> Bool {
   every id: Text {
     attempt = state.attempts.row(id)
     attempt == was.attempts.row(id)

@@ -141,6 +141,16 @@ pub fn report(edit state: State, app: Str, id: Str, outcome: Outcome, now: Momen
     }
   }
 
+  // A pass only changes when one of its own attempts succeeds.
+  claim if succeeds
+      and outcome is :success
+      and asked?.outcome is none
+      and asked?.pass is some(pass) {
+    passes.is_noted(state, was, pass, id)
+  } else {
+    identical(state.passes, was.passes)
+  }
+
   // No report makes a score fuller.
   claim every scope: Scope {
     state.score(scope).exact_level(now) <= was.score(scope).exact_level(now)

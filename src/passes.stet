@@ -1,6 +1,7 @@
 // Issuing, using and revoking passes, and their record.
 import json { Json }
 import ./attempt { Attempt }
+import ./devices { are_attempts_at_most_forgotten }
 import ./lifting { Reason }
 import ./pass { Code, Minutes, Pass, Revocation, Status, Try, hash_of }
 import ./scope { Account, SignIn, name_of }
@@ -35,6 +36,16 @@ pub fn issue(edit state: State, id: Str, by: Str, wanted: Wanted, code: Code, no
 // Revokes a pass of any status, so that its attempts in flight make no device recognized. Repeating
 // that does nothing.
 pub fn revoke(edit state: State, id: Str, by: Str, now: Moment) {
+  spec was = old state
+  claim are_attempts_at_most_forgotten(state, was) and state.passes.differs_only_at(was.passes, id)
+  claim if was.passes.row(id)?.revoked is not none { identical(state, was) }
+  claim if was.passes.row(id) is some(it) and it.revoked is none {
+    state.passes.row(id) == Pass { ..it, revoked: Revocation { by, at: now } }
+      and every tried in it.tries {
+        state.attempts.row(tried.attempt)?.is_device_forgotten != some(false)
+      }
+  }
+
   var pass = state.passes.get(id) else panic("the caller has found it")
   if pass.revoked is not none { return }
   pass.revoked = Revocation { by, at: now }
@@ -83,8 +94,25 @@ pub fn take_try(
   true
 }
 
+// This pass records that this attempt succeeded, and nothing else about any pass has changed.
+pub spec fn is_noted(state: State, was: State, id: Text, attempt: Text) -> Bool {
+  state.passes.differs_only_at(was.passes, id)
+    and was.passes.row(id) is some(before)
+    and state.passes.row(id) is some(pass)
+    and pass == Pass { ..before, tries: pass.tries }
+    and pass.tries.size == before.tries.size
+    and pass.tries.any(it => it.attempt == attempt and it.succeeded)
+    and every i in 0..pass.tries.size {
+      tried = before.tries[i]
+      pass.tries[i] == tried
+        or (tried.attempt == attempt and pass.tries[i] == Try { ..tried, succeeded: true })
+    }
+}
+
 // Records that one of a pass's attempts succeeded, which ends the pass.
 pub fn note_success(edit state: State, id: Str, attempt: Str) {
+  claim is_noted(state, old state, id, attempt)
+
   var pass = state.passes.get(id) else panic("a pass is kept for good")
   position = pass.tries.find_where(it => it.attempt == attempt) else panic("it took a try")
   pass.tries[position].succeeded = true
