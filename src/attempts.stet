@@ -11,7 +11,7 @@ import ./attempt { Outcome, report_window }
 import ./callers { Application }
 import ./lockout { BadReport, are_open, is_allowed_at_best }
 import ./pass { Code }
-import ./passes { Verdict }
+import ./passes { Verdict, lets_in }
 import ./restriction { Restriction, is_open_or_listed }
 import ./scope { Account, DeviceSecret, SignIn }
 import ./state { State, database }
@@ -89,6 +89,25 @@ fn decide(
 
   claim if succeeds and not has_pass and not has_room {
     identical(state, was) and identical(result, http.json_of(200, refusal(was, sign_in, told, now)))
+  }
+
+  // Whatever strangers have done, and however short memory is, a live pass's code gets in.
+  claim every key: Text {
+    if lets_in(was.passes.row(key), sign_in, code, now) { succeeds and has_pass }
+  }
+
+  // Nobody without its code uses up a pass.
+  claim every key: Text {
+    state.passes.row(key) == was.passes.row(key) or lets_in(was.passes.row(key), sign_in, code, now)
+  }
+
+  // An attempt by a pass counts in no score, and one with any other code counts as usual.
+  claim if has_pass {
+    identical(state.scores, was.scores) and state.attempts.row(id)?.pass is not none
+  }
+
+  claim if succeeds and not has_pass and has_room {
+    every scope in was.scopes_for(sign_in) { state.score(scope).marks.last()?.attempt == some(id) }
   }
 
   pass = passes.verdict(state, sign_in, code, now)

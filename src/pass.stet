@@ -56,9 +56,20 @@ const max_tries = 5
 
 pub type Status = revoked | used | spent | expired | live
 
+// This has the ticket's own number, so that a slip in `status` would break its claim.
+pub spec fn Pass.is_live(self, now: Moment) -> Bool {
+  @revoked is none
+    and @tries.size < 5
+    and now < @expires_at
+    and @is_newest
+    and every tried in @tries { not tried.succeeded }
+}
+
 // An older pass stays expired if the clock is set back, or its account could have two that are
 // live.
 pub fn Pass.status(self, now: Moment) -> Status {
+  claim (result is :live) == @is_live(now)
+
   if @revoked is not none { return :revoked }
   if @tries.any(it => it.succeeded) { return :used }
   if @tries.size >= max_tries { return :spent }

@@ -1,5 +1,6 @@
 // Issuing, using and revoking passes, and their record.
 import json { Json }
+import unicode
 import ./attempt { Attempt }
 import ./devices { are_attempts_at_most_forgotten }
 import ./lifting { Reason }
@@ -12,8 +13,26 @@ pub data Wanted is Json { account: Account, reason: Reason, minutes: Minutes? = 
 
 const usual_minutes = 15
 
+// This is a live pass, on the sign-in's account, and this is its code.
+pub spec fn lets_in(pass: Pass?, sign_in: SignIn, code: Code?, now: Moment) -> Bool {
+  pass is some(it)
+    and it.is_live(now)
+    and unicode.name_key(it.account) == sign_in.name
+    and code is some(typed)
+    and it.code_hash == hash_of(sign_in.name, typed)
+}
+
 // Issues a pass, and revokes the account's live one.
 pub fn issue(edit state: State, id: Str, by: Str, wanted: Wanted, code: Code, now: Moment) -> Pass {
+  claim state.passes.row(id) == result
+    and result.account == wanted.account
+    and result.reason == wanted.reason
+    and result.code_hash == hash_of(unicode.name_key(wanted.account), code)
+    and result.expires_at == now + 1m * (wanted.minutes else 15)
+    and result.is_newest
+    and result.revoked is none
+    and result.tries.is_empty()
+
   name = name_of(wanted.account)
   if state.passes.find(it => it.newest_for, name) is some((last_id, last)) {
     if last.status(now) is :live { revoke(edit state, last_id, by, now) }
@@ -64,6 +83,10 @@ fn find(state: State, sign_in: SignIn, code: Code?) -> (Text, Pass)? {
 pub type Verdict = accepted | revoked | used | spent | expired | unknown
 
 pub fn verdict(state: State, sign_in: SignIn, code: Code?, now: Moment) -> Verdict? {
+  claim (result is none) == (code is none)
+  claim (result is some(:accepted))
+    == any id: Text { lets_in(state.passes.row(id), sign_in, code, now) }
+
   if code is none { return none }
   (_, pass) = find(state, sign_in, code) else return :unknown
   match pass.status(now) {
@@ -85,6 +108,16 @@ pub fn take_try(
   code: Code?,
   now: Moment,
 ) -> Bool {
+  spec was = old state
+  claim result == (verdict(was, sign_in, code, now) is some(:accepted))
+  claim if not result { identical(state, was) }
+  claim identical(state.scores, was.scores) and identical(state.devices, was.devices)
+
+  // No pass changes but the one whose code was given.
+  claim every key: Text {
+    state.passes.row(key) == was.passes.row(key) or lets_in(was.passes.row(key), sign_in, code, now)
+  }
+
   (pass_id, pass) = find(state, sign_in, code) else return false
   if pass.status(now) is not :live { return false }
   was_recognized = state.recognizes(sign_in)
