@@ -3,16 +3,21 @@
 import ./attempt { Outcome }
 import ./devices
 import ./lockout
+import ./pass { Code }
+import ./passes { Wanted }
 import ./scope { Account, Name, Scope, SignIn, Source }
 import ./score { full_weight, never_rises }
 import ./state { State }
 
-// Everything that can change a score, apart from a lift.
+// Everything that can change a score or an attempt, apart from a lift.
 pub type Event =
   | ask(app: Text, id: Text, sign_in: SignIn)
   | report(app: Text, id: Text, outcome: Outcome)
   | expire(id: Text)
   | forget(account: Account, device: Text?)
+  | issue(id: Text, staff: Text, wanted: Wanted, code: Code)
+  | revoke(id: Text, staff: Text)
+  | use_pass(app: Text, id: Text, sign_in: SignIn, code: Code)
 
 // An account and a source, and the score of one of them that's being watched.
 pub data Pair { name: Name, source: Source, watches_account: Bool }
@@ -37,9 +42,10 @@ fn Pair.is_joined_in(self, event: Event) -> Bool {
   event is :ask(_, _, sign_in) and @is_joined_by(sign_in)
 }
 
+// A pass may be used from anywhere, as its attempts count in no score.
 spec fn has_no_others(state: State, pair: Pair) -> Bool {
   every id: Text {
-    if state.attempts.row(id) is some(it) { not pair.is_joined_by(it.sign_in) }
+    if state.attempts.row(id) is some(it) and it.pass is none { not pair.is_joined_by(it.sign_in) }
   }
 }
 
@@ -81,6 +87,10 @@ fn apply(edit state: State, pair: Pair, event: Event, now: Moment) {
     }
     :expire(id) => lockout.expire(edit state, id, now)
     :forget(account, device) => devices.forget(edit state, account, device)
+    :issue(id, staff, wanted, code) => _ = passes.issue(edit state, id, staff, wanted, code, now)
+    :revoke(id, staff) => passes.revoke(edit state, id, staff, now)
+    :use_pass(app, id, sign_in, code) =>
+      _ = passes.take_try(edit state, app, id, sign_in, code, now)
   }
 }
 
