@@ -13,6 +13,7 @@ After failures it closes the narrowest door that fits, and the owner's familiar 
 An attempt adds 1 to its scores as soon as it's allowed, and that fades evenly to 0 over an hour.
 Reporting a success takes it back, and makes the device recognized for that account.
 An attempt is refused if it would take one of its scores over the limit.
+Support can give the owner a [pass](#passes), whose attempts are never refused and count in no score.
 
 ## Running it
 
@@ -47,13 +48,14 @@ Ask, check the password only if `allowed` is true, and report `success` or `fail
   Spellings that differ only in case, outer spaces or how an accent is typed share their scores, and forgetting the devices of one forgets those of all. So if "Ann" and "ann" are two people in your application, you have to send names that differ by more, such as user ids.
 - `source` is the IPv4 or IPv6 address of whoever is signing in.
 - `device` is optional: a random secret of 16 to 256 bytes that you keep on the device, as in a cookie.
+- `pass` is optional: a code that support gave to whoever is signing in, of up to 64 bytes (see [Passes](#passes)).
 
 Either answer has status 200. After any other status, don't check the password.
 
     {"allowed":true,"recognized":false,"attempt":"…","report_by":"…"}
     {"allowed":false,"recognized":false,"retry_at":"…","wait_ms":719950,"exact":true,"restrictions":[…]}
 
-`exact` is false while attempts in flight could succeed and end the wait sooner, by leaving its scores or by making this device recognized. `restrictions` lists what refused it, narrowest first.
+The wait is for signing in without a live pass. `exact` is false while attempts in flight could succeed and end the wait sooner, by leaving its scores or by making this device recognized. `restrictions` lists what refused it, narrowest first.
 A report gets 204, or 409 if it's `too_late` or the attempt is `already_reported` with the other result.
 Successes have no limit, but only the newest 1,000 are kept, so repeating the report of an older one gets 404 and changes nothing.
 
@@ -76,7 +78,10 @@ Here a stranger is restricted, and staff look into it and lift it:
 | `GET /restrictions` | Lists those in force, or with `?account=` or `?source=`, those that name one. A source is an address, or a `/64` as it's shown |
 | `GET /restrictions/ID` | Shows when it began and ends, the attempts behind it (`why`), and what a lift `reopens` and what `stays_closed` (`lifting`) |
 | `POST /restrictions/ID/lift` | Forgives the failures that were shown, in that one score, and records who did it and why. It takes a `reason`, and the `preview` from `lifting` |
-| `GET /lifts` | Lists past lifts, newest first |
+| `GET /lifts` | Lists past lifts, newest first, or with `?account=` in any spelling, those whose restriction names it |
+| `POST /passes` | Issues a pass. It takes an `account`, a `reason`, and optionally `minutes` (15, from 1 to 60) |
+| `GET /passes` | Lists passes and their attempts, newest first, or with `?account=` in any spelling, that account's |
+| `DELETE /passes/ID` | Revokes a pass of any status |
 | `GET /devices?account=` | Lists an account's recognized devices, each with its `account` as it was spelled |
 | `DELETE /devices?account=`, `DELETE /devices/ID?account=` | Forgets all of them, or one. Applications may call these too, as after a password reset |
 
@@ -89,7 +94,42 @@ A lift forgives just the failures that its preview would have forgiven. Attempts
 
 Then look again, and send the new `preview`. It's a few hundred hex digits for a small restriction, and up to 100 KB for a source.
 
-Restrictions and lifts come in pages of `?limit=` (50, up to 200). Pass a page's `next` as `?from=`. `GET /healthz` needs no token.
+Restrictions, lifts and passes come in pages of `?limit=` (50, up to 200). Pass a page's `next` as `?from=`. `GET /healthz` needs no token.
+
+## Passes
+
+A lift reopens an account to everybody, and a pass lets in one person. Here strangers close Ann's account, staff issue her a pass, and she signs in on a new phone:
+
+    APP='authorization: Bearer [REDACTED]'
+    STAFF='authorization: Bearer [REDACTED]'
+    for i in $(seq 20); do
+      curl -s -o /dev/null -H "$APP" 127.0.0.1:8080/attempts --json '{"account":"ann","source":"198.51.100.'$i'"}'
+    done
+    PHONE='"account":"ann","source":"192.0.2.1","device":"the-new-phones-random-cookie"'
+    curl -s -H "$APP" 127.0.0.1:8080/attempts --json "{$PHONE}"  # refused
+    CODE=$(curl -s -H "$STAFF" 127.0.0.1:8080/passes \
+      --json '{"account":"ann","reason":"Ann called, ticket 13"}' | grep -o '"code":"[0-9A-Z]*"' | cut -d'"' -f4)
+    ID=$(curl -s -H "$APP" 127.0.0.1:8080/attempts --json "{$PHONE,\"pass\":\"$CODE\"}" | grep -o '[0-9a-f]\{32\}')
+    curl -s -H "$APP" -X PUT 127.0.0.1:8080/attempts/$ID/result --json '{"result":"success"}'
+    curl -s -H "$APP" 127.0.0.1:8080/attempts --json "{$PHONE}"  # allowed and recognized
+    curl -s -H "$STAFF" '127.0.0.1:8080/passes?account=ann'      # used
+
+Issuing gets 201, with the record as `pass`, and a `code` of 12 digits and capitals to read over the phone. Only that reply has the code. Case, spaces and hyphens don't matter when it's sent back.
+A pass covers every spelling of its account, and a new one revokes the account's live one.
+
+With the live pass's code, an attempt is allowed whatever is restricted, and the answer has `"pass":"accepted"`. It takes one of five tries for good, and is reported as usual. A success ends the pass, and makes the device recognized.
+With any other code, the attempt is decided and counted as if it had none, and the answer's `pass` is that pass's `status`, or `unknown` if the account has no pass with that code.
+
+| `status`, the first that's true | When |
+|-|-|
+| `revoked` | Staff revoked it, as `revoked_by` and `revoked_at` show. Its attempts in flight can be reported, but make no device recognized |
+| `used` | One of its attempts succeeded |
+| `spent` | Five were allowed |
+| `expired` | From `expires_at` on |
+| `live` | Otherwise, even if the account's devices have been forgotten |
+
+Revoking a pass doesn't forget a device that it has already made recognized. If staff were tricked, they should also send `DELETE /devices/ID?account=` with the `device` from the pass's `attempts`.
+Passes are kept for good. Once one is saved, a build from before passes won't open the data.
 
 ## What's proved, and what isn't
 
@@ -101,17 +141,17 @@ The numbers are those of the rules in NOTES.md. What's proved *of every route* i
 - Only tested: which device is replaced, and that the store still has room for recognized devices once strangers have filled their share (slow/full_memory.py).
 
 **2. Parallel tries gain nothing**
-- Proved of every route: a new attempt is added to each of its scores as it's allowed. A score only grows when it has room, and by one attempt at a time. An attempt stays in a score until it fades out or succeeds, that score is lifted, or that score's device is removed. Its result is recorded only in time, and never changed.
-- Proved: an attempt is allowed just when all its scores have room, unless it's a stranger's and memory is short. A refusal changes nothing. A score that has room holds fewer than twice its limit from the last half hour.
+- Proved of every route: a new attempt is added to each of its scores as it's allowed, or else takes one of a pass's tries. A score only grows when it has room, and by one attempt at a time. An attempt stays in a score until it fades out or succeeds, that score is lifted, or that score's device is removed. Its result is recorded only in time, and never changed.
+- Proved: an attempt without a live pass is allowed just when all its scores have room, unless it's a stranger's and memory is short. A refusal changes nothing. A score that has room holds fewer than twice its limit from the last half hour.
 - Only tested: that an unknown device has all three scores, the limits, that fading is even, how names and addresses are grouped, and races.
 
 **3. The wait is exact**
-- Proved, of the response that's sent: if nothing else changes, the sign-in is refused at every moment before `retry_at`, and its scores have room from then on. `wait_ms` is the time until then, and `exact` is false just if its scores would have room sooner without the attempts in flight, or one of those could make the device recognized. It lists each restriction behind it and no other, and their `ends_at` and `exact` are right for their own scores.
+- Proved, of the response that's sent: if nothing else changes, the sign-in is refused without a live pass at every moment before `retry_at`, and its scores have room from then on. `wait_ms` is the time until then, and `exact` is false just if its scores would have room sooner without the attempts in flight, or one of those could make the device recognized. It lists each restriction behind it and no other, and their `ends_at` and `exact` are right for their own scores.
 - Proved: reporting a failure changes no score. A success takes back its own attempt, and changes no other score but that of a device that it replaces. Removing old attempts leaves every score as full as it would have been from then on. A score has room again within an hour, unless the clock was set back.
-- Only tested: that no report, and no success on another device, changes a wait that was called `exact` (src/waits.tests). One does if all of an account's 100 devices are restricted, since it then replaces one.
+- Only tested: that no report, and no success on another device, with a pass or without, changes a wait that was called `exact` (src/waits.tests). One does if all of an account's 100 devices are restricted, since it then replaces one.
 
 **4. A restriction is no wider than the trouble**
-- Proved (src/narrowness.stet): if all the attempts on an account come from one source, the `account` score always has room. If all those from a source are on one account, so does the `source` score. That's for any history from an empty store with no lift in it, so long as the clock isn't set back. Also, a score refuses nobody until it holds as many attempts as its limit.
+- Proved (src/narrowness.stet): if all the attempts on an account, apart from those by a pass, come from one source, the `account` score always has room. If all those from a source are on one account, so does the `source` score. That's for any history from an empty store with no lift in it, so long as the clock isn't set back. Also, a score refuses nobody until it holds as many attempts as its limit.
 - Only tested: that three sources can't close an account, nor nine accounts a source.
 
 **5. Only a success makes a device recognized**
@@ -135,10 +175,26 @@ The numbers are those of the rules in NOTES.md. What's proved *of every route* i
 - Proved of every route: each success gets the next number, and the same change removes the success whose number is 1,000 less. No attempt is removed before its time, except a success whose number is at least 1,000 behind the latest.
 - Only tested: that successes leave nothing else behind, and that 200,000 of them get nobody 507 at 90 MB (slow/many_successes.py).
 
+**10. No stranger can use up my pass, or keep me out**
+- Proved: an attempt with the code of its account's live pass is allowed, whatever is restricted and even if strangers have used their share of memory, and changes no score. Deciding an attempt changes no pass but a live one of that account whose code it has. A report changes a pass only by noting the success of one of its own attempts.
+- Proved of every route: a pass's tries only grow by a new attempt that's marked as that pass's. Its account, code and expiry never change.
+- Only tested: that codes are random, how a typed one is tidied and hashed, that none reaches the data or the log, and that the store has room for passes once strangers have filled their share (slow/full_memory.py).
+
+**11. A pass gives five tries at most**
+- Proved of every route: an attempt is marked as a pass's only on that pass's account, while it's live, and takes a try in the same change. A try is never given back. A success ends its pass, and revoking a pass marks its attempts as forgotten, so that by rule 5 they recognize nothing.
+- Proved: a pass is live just if it's the account's newest, unrevoked and unexpired, with fewer than five tries and no success. The answer says `accepted` just if the attempt has such a pass's code, and with any other code it's decided and counted as usual. A new pass expires after the minutes that were asked for, or 15.
+- Only tested: races and crashes, that a new pass revokes the live one, that revoking marks no other attempts, and which status an ended pass shows.
+
+**12. Only support can issue or revoke a pass**
+- Proved of every route: a pass is issued and revoked in the name of whoever made the change, with its time. That's never altered, and no pass is removed.
+- Proved: the `/passes` routes are for staff only.
+- Checked at run time, on every change: only staff can issue or revoke a pass.
+- Only tested: the list, and what it shows of each pass.
+
 It's also checked at run time that an attempt which succeeds or is removed is left in no score.
 
-src/routes.tests compares the server's answers, what staff are shown and what their lifts do with a plain model (src/plain.tests). Its steps include restarts, second spellings, late reports, forgetting one device, and guesses and other lifts between a look and its lift.
-src/secrets.tests tests that no reply to another application depends on a device's secret or a lift's reason. That isn't proved, and it leaves out how long a reply takes.
+src/routes.tests compares the server's answers, what staff are shown and what their lifts do with a plain model (src/plain.tests). Its steps include restarts, second spellings, late reports, forgetting one device, passes, and guesses and other lifts between a look and its lift.
+src/secrets.tests tests that no reply to another application depends on a device's secret, or on the reason for a lift or a pass. That isn't proved, and it leaves out how long a reply takes.
 
     stet prove --thorough && stet test --thorough --scripts
     stet build && PROGRAM=$PWD/tmp/main PORT=8090 slow/full_memory.py
