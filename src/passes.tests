@@ -331,3 +331,22 @@ test "revoking a used pass leaves its device recognized, and lets it add no othe
     expect not is_recognized(ask_from(tablet, "ann", home))
   })
 }
+
+test "a pass's last try goes to one attempt, and its success and revocation come in either order" {
+  with_server(() => {
+    issued = issue_for("ann")
+    code = issued.text_at("code")
+    in_flight = List.filled_by(4, _ => ask_with(code, phone))
+    replies = simulate(only: [], () => tasks.map_index(2, _ => ask_with(code, tablet)))
+    expect replies.count(is_accepted) == 1
+
+    ends = simulate(only: [], () => tasks.map_index(2, i => {
+      if i == 0 { report(in_flight[0], "success") } else { sam().delete(path_of(issued)) }
+    }))
+
+    expect ends.all(it => it.status() == 204) and statuses() == ["revoked"]
+    expect sam().get("/passes").json_at("passes.0.attempts.0.succeeded") == "true"
+    for it in replies.filter(is_accepted) { expect report(it, "success").status() == 204 }
+    expect not is_recognized(ask_from(tablet, "ann", home))
+  })
+}
