@@ -32,7 +32,7 @@ pub spec fn is_only_gain(state: State, was: State, account: Text, id: Text) -> B
 }
 
 pub spec fn are_attempts_at_most_forgotten(state: State, was: State) -> Bool {
-  every id: Text {
+  state.attempts.has_same_origin(was.attempts) and every id: Text {
     attempt = state.attempts.row(id)
     attempt == was.attempts.row(id)
       or (was.attempts.row(id) is some(it)
@@ -120,6 +120,7 @@ fn named(state: State, account: Account, id: Text?) -> List<(Text, Text)> {
 pub fn forget(edit state: State, account: Account, id: Text?) {
   claim only_named_devices_differ(state, old state, account, id)
   claim are_attempts_at_most_forgotten(state, old state)
+  claim state.times_forgotten > (old state).times_forgotten
 
   // The devices that were named are gone.
   claim every key: (Text, Text) {
@@ -132,6 +133,10 @@ pub fn forget(edit state: State, account: Account, id: Text?) {
   unreported = match id {
     some(device) => state.attempts.all_with_key(it => it.unreported_from, device).keys()
     none => state.attempts.all_with_key(it => it.unreported_for, name_of(account)).keys()
+  }
+
+  prove every key: Text {
+    unreported.has(key) or brings_none_back(state.attempts.row(key), account, id)
   }
 
   forget_these(edit state, account, named(state, account, id), unreported)

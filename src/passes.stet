@@ -110,7 +110,12 @@ pub fn take_try(
 ) -> Bool {
   spec was = old state
   claim result == (verdict(was, sign_in, code, now) is some(:accepted))
-  claim if not result { identical(state, was) }
+  claim if result {
+    state.attempts.row(id) is some(it) and it.sign_in == sign_in and it.pass is not none
+  } else {
+    identical(state, was)
+  }
+
   claim identical(state.scores, was.scores) and identical(state.devices, was.devices)
 
   // No pass changes but the one whose code was given.
