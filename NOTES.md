@@ -22,9 +22,16 @@ None.
 11. A pass gives five tries at most, even in parallel or across a crash, and only on its own account,
     with its code, while it's live.
 12. Only support can issue or revoke a pass, and it's on record.
+13. Once I've signed in with my pass, that device's earlier failures no longer keep me out.
+14. A pass forgives nothing but the failures of the device that succeeded with it, and nothing once
+    it's revoked.
 
 ## Other rules
-- A success takes back its own attempt, and forgives no earlier failure.
+- A success takes back its own attempt. Without a pass, it forgives no earlier failure.
+- A success with a pass forgives the failures that its device has when it's reported, even if they
+  came, or the device became recognized, after the pass accepted the attempt.
+- By rule 2, it leaves the device's attempts in flight counted, even if they go on to fail. So the
+  device gets that many fewer tries, and stays restricted if they fill its score by themselves.
 - An attempt that isn't reported within five minutes stays a failure. Only the application that asked
   can report it.
 - Every question is a new attempt, even if it repeats an idempotency key. A report can be repeated.
@@ -35,7 +42,10 @@ None.
   unknown devices. A device is recognized only for the exact spelling that it signed in to.
 - A recognized device that's restricted is refused. Without its secret, it's an unknown device.
 - A wait that was stated for a device no longer applies once that device is recognized, forgotten or
-  replaced, or the restriction is lifted. Someone else's allowed attempt counts as a new failure.
+  replaced, or succeeds with a pass, or the restriction is lifted. Someone else's allowed attempt
+  counts as a new failure.
+- By rule 3, a recognized device's wait and its restriction aren't `exact` while it has an attempt
+  in flight whose success would forgive its failures.
 - Each spelling of an account keeps 100 devices. Another replaces the one whose last success is
   oldest, but not one that's restricted, unless all 100 are.
 - A device doesn't age. It stays recognized, and takes memory, until it's forgotten or replaced.
@@ -66,7 +76,8 @@ None.
 - A code can't be shown twice, so a `POST /passes` that repeats an idempotency key gets 409
   `already_done`, and issues nothing. If the reply was lost, issue another pass.
 - A pass that a new one revokes is revoked in the name of whoever issued that. One that had already
-  ended isn't revoked, so its attempts in flight can still make a device recognized.
+  ended isn't revoked, so its attempts in flight can still make a device recognized, or forgive its
+  failures.
 - A success with a pass makes a device recognized for the spelling in the attempt, and not the one in
   the pass. If the pass is revoked, it doesn't move a recognized device's `last_success_at` either.
 - A pass's record shows an IPv6 source as its /64, and `succeeded` is false until a success is reported.
