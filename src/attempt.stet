@@ -16,7 +16,7 @@ pub data Attempt {
   was_recognized: Bool,  // when it was allowed
   allowed_at: Moment,
   outcome: Outcome? = none,
-  is_device_forgotten: Bool = false,  // or its pass revoked. Then a success doesn't recognize it.
+  is_device_forgotten: Bool = false,  // or its pass revoked. Then a success does nothing for it.
   success_number: Int? = none,        // Successes are counted in the order that they're reported.
   pass: Text? = none,                 // the id of the pass that allowed it
 }
@@ -34,6 +34,12 @@ pub fn Attempt.is_awaited(self, now: Moment) -> Bool { @outcome is none and now 
 // Returns whether its success would make this device recognized for this account.
 pub fn Attempt.recognizes(self, account: Str, device: Str) -> Bool {
   @sign_in.account == account and @sign_in.device == some(device) and not @is_device_forgotten
+}
+
+// Returns whether its success would forgive the failures in this scope.
+pub fn Attempt.forgives(self, scope: Scope) -> Bool {
+  device = @sign_in.device else return false
+  @pass is not none and not @is_device_forgotten and scope == Scope { name: @sign_in.name, device }
 }
 
 // A success has no marks, so it's only kept in case its report is repeated.

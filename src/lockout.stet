@@ -3,7 +3,7 @@ import ./attempt { Attempt, Outcome, successes_kept }
 import ./devices { is_only_gain, went_with_device }
 import ./passes
 import ./scope { Scope, SignIn }
-import ./score { Mark, filtering_leaves_a_part }
+import ./score { Mark, Score, filtering_leaves_a_part }
 import ./state { State }
 
 pub spec fn are_open(state: State, scopes: [Scope], time: Moment) -> Bool {
@@ -52,9 +52,7 @@ pub fn soonest_opens_at(state: State, sign_in: SignIn, now: Moment) -> Moment {
   if state.is_recognition_in_flight(sign_in, now) { return now }
   scopes = state.scopes_for(sign_in)
   var opens = now
-  for scope in scopes {
-    opens = max(opens, state.settled_score(scope, now).opens_at(scope.limit(), now))
-  }
+  for scope in scopes { opens = max(opens, state.opens_at_best(scope, now)) }
 
   opens
 }
@@ -95,8 +93,8 @@ pub fn ask(edit state: State, app: Str, id: Str, sign_in: SignIn, now: Moment) -
 pub type BadReport = unknown_attempt | already_reported | too_late
 
 // Records how an attempt ended. A failure was counted when it was allowed, so it changes no score.
-// A success takes back its own marks and no others, or the owner's sign-in would give a guesser
-// more tries. Repeating a report does nothing.
+// A success without a pass takes back its own marks and no others, or the owner's sign-in would
+// give a guesser more tries. Repeating a report does nothing.
 pub fn report(edit state: State, app: Str, id: Str, outcome: Outcome, now: Moment) {
   spec was = old state
   spec asked = was.attempts.row(id)
@@ -124,11 +122,19 @@ pub fn report(edit state: State, app: Str, id: Str, outcome: Outcome, now: Momen
     identical(state.scores, (old state).scores) and identical(state.devices, (old state).devices)
   }
 
-  // A success takes back its own marks. The only other score to change is a replaced device's.
+  // A success takes back its own marks, or with a pass, those of its device that aren't in flight.
+  // The only other score to change is a replaced device's.
   claim if succeeds and outcome is :success and asked is some(it) and it.outcome is none {
     every scope: Scope {
       marks = was.score(scope).marks
-      left = if it.scopes().has(scope) { marks.filter(mark => mark.attempt != id) } else { marks }
+      left = if it.scopes().has(scope) {
+        marks.filter(mark => mark.attempt != id)
+      } else if it.forgives(scope) {
+        marks.filter(mark => was.may_succeed(mark, now))
+      } else {
+        marks
+      }
+
       state.score(scope).marks == left or went_with_device(state, was, it.sign_in.account, scope)
     }
   }
@@ -169,6 +175,8 @@ pub fn report(edit state: State, app: Str, id: Str, outcome: Outcome, now: Momen
     }
 
     if attempt.sign_in.device is some(device) and not attempt.is_device_forgotten {
+      own = Scope { name: attempt.sign_in.name, device }
+      if attempt.pass is not none { forgive_failures(edit state, own, now) }
       devices.recognize(edit state, attempt.sign_in.account, device, now)
     }
 
@@ -178,6 +186,12 @@ pub fn report(edit state: State, app: Str, id: Str, outcome: Outcome, now: Momen
 
   attempt.outcome = outcome
   state.attempts.put(id, attempt)
+}
+
+// Attempts in flight stay counted, so that a pass doesn't let more of them run at once.
+fn forgive_failures(edit state: State, scope: Scope, now: Moment) {
+  left = Score { marks: state.score(scope).marks.filter(mark => state.is_in_flight(mark, now)) }
+  state.set_score(scope, left)
 }
 
 // Returns the number for a new success, and drops the old one that it takes the place of.

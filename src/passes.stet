@@ -52,8 +52,8 @@ pub fn issue(edit state: State, id: Str, by: Str, wanted: Wanted, code: Code, no
   pass
 }
 
-// Revokes a pass of any status, so that its attempts in flight make no device recognized. Repeating
-// that does nothing.
+// Revokes a pass of any status, so that its attempts in flight make no device recognized and
+// forgive nothing. Repeating that does nothing.
 pub fn revoke(edit state: State, id: Str, by: Str, now: Moment) {
   spec was = old state
   claim are_attempts_at_most_forgotten(state, was) and state.passes.differs_only_at(was.passes, id)

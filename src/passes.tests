@@ -1,22 +1,16 @@
 import json
 import tasks
-import time
 import server/scenarios {
-  Reply, anonymous, checkpoint, count_writes_containing, kill, main_host, move_clock, power_loss,
-  start, stored_rows, wait,
+  Reply, anonymous, checkpoint, count_writes_containing, kill, move_clock, power_loss, start,
+  stored_rows, wait,
 }
 import ./scenes {
-  ask, ask_from, ask_with, client, fail_times, home, is_allowed, is_recognized, issue_for, laptop,
-  phone, report, sam, shop, sign_in_from, with_server,
+  ask, ask_from, ask_with, client, fail_times, home, is_accepted, is_allowed, is_recognized,
+  issue_for, laptop, path_of, phone, report, sam, shop, sign_in_from, stop_clock_at, tablet,
+  time_at, with_server,
 }
 
 with scenarios
-
-fn time_at(reply: Reply, path: Str) -> Moment {
-  time.parse(reply.text_at(path)) else panic("not a time")
-}
-
-fn path_of(issued: Reply) -> Text { "/passes/{issued.text_at("pass.id")}" }
 
 fn statuses(query: Str = "") -> List<Text> {
   list = sam().get("/passes{query}")
@@ -133,8 +127,6 @@ test "a code is shown once, and never saved or logged, even for an idempotency k
   })
 }
 
-const tablet = "tablet-secret-0123456789"
-
 // Closes Ann's account for three minutes, lets one of them pass, and returns when it opens.
 fn attack() -> Moment {
   for host in 1..=4 { fail_times(5, "ann", "203.0.113.{host}") }
@@ -143,14 +135,6 @@ fn attack() -> Moment {
   expect 119_000 < refusal.int_at("wait_ms") <= 120_000 and not refusal.body.contains("pass")
   time_at(refusal, "retry_at")
 }
-
-// A call takes time to arrive, so only a clock that's stopped gives it an exact moment.
-fn stop_clock_at(to: Moment) {
-  main_host().set_clock_speed(0)
-  move_clock(to - Moment.from_ms(checkpoint().at))
-}
-
-fn is_accepted(reply: Reply) -> Bool { is_allowed(reply) and reply.text_at("pass") == "accepted" }
 
 fn is_refused(reply: Reply, until: Moment, pass: Str) -> Bool {
   not is_allowed(reply)

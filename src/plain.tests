@@ -155,7 +155,16 @@ pub fn Model.report(edit self, position: Int, is_success: Bool, now: Int) {
   if not is_success { return }
   it.counts_in = []
   if it.pass is some(pass) and @passes[pass].is_revoked { return }
-  if it.who.device != 0 and it.may_recognize { _ = @known.push_unique(device_door(it.who)) }
+  if it.who.device == 0 or not it.may_recognize { return }
+  door = device_door(it.who)
+  if it.pass is not none and @known.has(door) { @forgive(door, now) }
+  _ = @known.push_unique(door)
+}
+
+fn Model.forgive(edit self, door: Door, now: Int) {
+  for edit it in @tries {
+    if not it.is_in_flight(now) { it.counts_in.retain(other => other != door) }
+  }
 }
 
 // What staff saw of a door: the positions of the tries that a lift would forgive, how many lifts

@@ -48,7 +48,7 @@ pub fn on(state: State, scope: Scope, now: Moment) -> Restriction? {
   // Nothing is allowed while it lasts, so the attempt that began it is still the last.
   last = score.marks.last() else panic("an empty score has room")
   ends_at = score.opens_at(scope.limit(), now)
-  soonest = state.settled_score(scope, now).opens_at(scope.limit(), now)
+  soonest = state.opens_at_best(scope, now)
   prove state.is_open_at_best(scope, now, soonest)
   Restriction {
     id: scope.id(),

@@ -1,6 +1,7 @@
 // Helpers for the tests that run the real server on a simulated network, disk and clock.
 import json
-import server/scenarios { Reply, TestClient, as_user }
+import time
+import server/scenarios { Reply, TestClient, as_user, checkpoint, main_host, move_clock }
 import ./main
 
 pub const home = "192.0.2.1"
@@ -49,6 +50,7 @@ pub fn lift_as_shown(shown: Reply, reason: Str = "Ann called, ticket 12") -> Rep
 
 pub const laptop = "laptop-secret-0123456789"
 pub const phone = "phone-secret-0123456789"
+pub const tablet = "tablet-secret-0123456789"
 
 pub fn ask_from(device: Str, account: Str, source: Str) -> Reply {
   body = json.object().put("account", account).put("source", source).put("device", device)
@@ -79,4 +81,20 @@ pub fn ask_with(
 ) -> Reply {
   body = json.object().put("account", account).put("source", source).put("device", device)
   client(app).post("/attempts", body.put("pass", code).finish())
+}
+
+pub fn time_at(reply: Reply, path: Str) -> Moment {
+  time.parse(reply.text_at(path)) else panic("not a time")
+}
+
+pub fn path_of(issued: Reply) -> Text { "/passes/{issued.text_at("pass.id")}" }
+
+// A call takes time to arrive, so only a clock that's stopped gives it an exact moment.
+pub fn stop_clock_at(to: Moment) {
+  main_host().set_clock_speed(0)
+  move_clock(to - Moment.from_ms(checkpoint().at))
+}
+
+pub fn is_accepted(reply: Reply) -> Bool {
+  is_allowed(reply) and reply.text_at("pass") == "accepted"
 }

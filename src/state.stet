@@ -130,13 +130,20 @@ pub spec fn State.may_succeed(self, mark: Mark, now: Moment) -> Bool {
   @attempts.row(mark.attempt) is some(it) and it.outcome is none and now <= it.allowed_at + 5m
 }
 
-// What a score would be at `time`, if all that's in flight at `now` were to succeed.
+// The success of an attempt in flight by a pass would forgive the failures in this scope.
+pub spec fn State.may_forgive(self, scope: Scope, now: Moment) -> Bool {
+  any id: Text {
+    @attempts.row(id) is some(it) and it.is_awaited(now) and it.forgives(scope)
+  }
+}
+
+// What a score would be at `time`, if its own attempts in flight at `now` were to succeed.
 pub spec fn State.level_at_best(self, scope: Scope, now: Moment, time: Moment) -> Int {
   @score(scope).marks.filter(mark => not @may_succeed(mark, now)).sum(mark => mark.weight(time))
 }
 
 pub spec fn State.is_open_at_best(self, scope: Scope, now: Moment, time: Moment) -> Bool {
-  @level_at_best(scope, now, time) <= (scope.limit() - 1) * full_weight
+  @may_forgive(scope, now) or @level_at_best(scope, now, time) <= (scope.limit() - 1) * full_weight
 }
 
 pub fn State.is_in_flight(self, mark: Mark, now: Moment) -> Bool {
@@ -161,11 +168,29 @@ pub fn State.is_recognition_in_flight(self, sign_in: SignIn, now: Moment) -> Boo
   unreported.any(it => it.is_awaited(now) and it.recognizes(sign_in.account, device))
 }
 
-// Returns the part of a score that no report can take back.
+// Returns the part of a score that isn't in flight.
 pub fn State.settled_score(self, scope: Scope, now: Moment) -> Score {
   claim result.marks == @score(scope).marks.filter(mark => not @may_succeed(mark, now))
 
   Score { marks: @score(scope).marks.filter(mark => not @is_in_flight(mark, now)) }
+}
+
+fn State.is_forgiveness_in_flight(self, scope: Scope, now: Moment) -> Bool {
+  claim result == @may_forgive(scope, now)
+
+  unreported = @attempts.all_with_key(it => it.unreported_from, scope.device).values()
+  unreported.any(it => it.is_awaited(now) and it.forgives(scope))
+}
+
+// Returns when a score would have room, if every attempt in flight were to succeed.
+pub fn State.opens_at_best(self, scope: Scope, now: Moment) -> Moment {
+  claim result >= now
+  claim every time: Moment {
+    if time >= now { @is_open_at_best(scope, now, time) == (time >= result) }
+  }
+
+  if @is_forgiveness_in_flight(scope, now) { return now }
+  @settled_score(scope, now).opens_at(scope.limit(), now)
 }
 
 pub State is saved_state.Stored {
@@ -199,7 +224,7 @@ pub State is saved_state.Stored {
         .all(mark => left.has(mark) or may_drop(before, after, scope, mark, tx.now))
     })
 
-    kept_failures = tx.keeps_rule("a failure counts until it fades or is lifted", none_dropped)
+    kept_failures = tx.keeps_rule("a failure counts until it fades or is forgiven", none_dropped)
     proved require kept_failures
 
     all_counted = attempts.all_changes(before.attempts, (id, old_attempt, new_attempt) => {
@@ -391,8 +416,8 @@ fn may_drop(before: State, after: State, scope: Scope, mark: Mark, now: Moment) 
   attempt = after.attempts.get(mark.attempt)
   if attempt?.outcome == some(:success) { return true }
   if has_removed_device(before, after, scope.device) { return true }
-  is_in_flight = attempt is some(it) and it.is_awaited(now)
-  not is_in_flight and has_new_lift(before, after, scope)
+  if attempt is some(it) and it.is_awaited(now) { return false }
+  has_new_lift(before, after, scope) or has_new_success(before, after, it => it.forgives(scope))
 }
 
 fn has_removed_device(before: State, after: State, id: Str) -> Bool {

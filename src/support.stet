@@ -48,8 +48,12 @@ data Search is http.Query {
 
 data Restrictions is Json { restrictions: List<Restriction>, next: Text? }
 
+// A change's time is in whole milliseconds. With a finer one, staff would be shown an attempt as
+// too late to report while its report would still be taken.
+fn time_of_look() -> Moment { Clock.now().round_down(1ms) }
+
 fn list_restrictions(_: Staff<Text>, request: Request, search: Search) -> Restrictions {
-  now = Clock.now()
+  now = time_of_look()
   filter = match (search.account, search.source) {
     (none, none) => Scope {}
     (some(account), none) => Scope { name: name_of(account) }
@@ -67,7 +71,7 @@ fn list_restrictions(_: Staff<Text>, request: Request, search: Search) -> Restri
 data Explanation is Json { restriction: Restriction, why: Why, lifting: Effect }
 
 fn explain(_: Staff<Text>, request: Request, id: Str) -> Explanation {
-  now = Clock.now()
+  now = time_of_look()
   database.read(request, state => {
     scope = error.found(restriction.scope_of(state, id))
     Explanation {

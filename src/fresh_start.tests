@@ -1,0 +1,178 @@
+// What a success with a pass does for a recognized device. The clock only moves when it's set.
+import server/scenarios { Reply, kill, start }
+import ./scenes {
+  ask_from, ask_with, fail_times, home, is_accepted, is_allowed, is_recognized, issue_for, laptop,
+  path_of, phone, report, sam, shop, sign_in_from, stop_clock_at, tablet, time_at, with_server,
+}
+
+with scenarios
+
+const noon = Moment.from_seconds(1_803_902_400)  // on the day that a scene starts
+
+fn fail_from(device: Str, times: Int) {
+  for _ in 0..times {
+    expect report(ask_from(device, "ann", home), "failure").status() == 204
+  }
+}
+
+fn fail_at_noon(device: Str, times: Int) {
+  stop_clock_at(noon)
+  sign_in_from(device, "ann")
+  fail_from(device, times)
+}
+
+// Runs a scene at 12:01, in which Ann's recognized laptop failed at 12:00.
+fn after_failures(times: Int, scene: fn()) {
+  with_server(() => {
+    fail_at_noon(laptop, times)
+    stop_clock_at(noon + 1m)
+    scene()
+  })
+}
+
+fn try_new_pass(device: Text?, account: Str = "ann") -> Reply {
+  reply = ask_with(issue_for("ann").text_at("code"), device, account)
+  expect is_accepted(reply)
+  reply
+}
+
+fn succeed(allowed: Reply) { expect report(allowed, "success").status() == 204 }
+
+fn is_refused(device: Str, until: Duration, is_exact: Bool = true) -> Bool {
+  reply = ask_from(device, "ann", home)
+  not is_allowed(reply)
+    and time_at(reply, "retry_at") == noon + until
+    and reply.json_at("exact") == "{is_exact}"
+    and reply.json_at("restrictions.0.exact") == "{is_exact}"
+}
+
+// Returns what staff are shown of the restriction that refuses a device.
+fn look_at(device: Str) -> Reply {
+  sam().get("/restrictions/{ask_from(device, "ann", home).text_at("restrictions.0.id")}")
+}
+
+test "a success with a pass ends its device's restriction, and isn't a lift" {
+  after_failures(5, () => {
+    accepted = try_new_pass(laptop)
+    expect is_recognized(accepted)
+    succeed(accepted)
+    expect sam().get("/passes").text_at("passes.0.status") == "used"
+    expect sam().get("/restrictions?account=ann").int_at("restrictions.size") == 0
+    expect sam().get("/lifts").int_at("lifts.size") == 0
+
+    fail_from(laptop, 5)
+    expect is_refused(laptop, 13m)
+    shown = look_at(laptop)
+    expect shown.int_at("why.attempts.size") == 5
+    for i in 0..5 { expect time_at(shown, "why.attempts.{i}.at") == noon + 1m }
+  })
+}
+
+test "a device with fewer than five failures gets a fresh start too, which outlasts a kill" {
+  after_failures(3, () => {
+    succeed(try_new_pass(laptop))
+    kill()
+    start([])
+    stop_clock_at(noon + 1m)
+    fail_from(laptop, 5)
+    expect is_refused(laptop, 13m)
+  })
+}
+
+test "a pass forgives nothing of her other devices, or of unknown ones" {
+  with_server(() => {
+    for device in [laptop, tablet] { fail_at_noon(device, 5) }
+    for host in 1..=4 { fail_times(5, "ann", "203.0.113.{host}") }
+    stop_clock_at(noon + 1m)
+    succeed(try_new_pass(laptop))
+    expect is_allowed(ask_from(laptop, "ann", home))
+    expect is_refused(tablet, 12m) and is_refused(phone, 3m)
+    shown = look_at(phone)
+    expect shown.text_at("restriction.kind") == "account"
+    expect shown.int_at("why.attempts.size") == 20
+  })
+}
+
+test "a failure with a pass forgives nothing, and nor does a success once it's revoked" {
+  after_failures(5, () => {
+    issued = issue_for("ann")
+    expect report(ask_with(issued.text_at("code"), laptop), "failure").status() == 204
+    expect is_refused(laptop, 12m)
+
+    in_flight = ask_with(issued.text_at("code"), laptop)
+    expect is_accepted(in_flight) and sam().delete(path_of(issued)).status() == 204
+    expect is_refused(laptop, 12m)
+    succeed(in_flight)
+    expect is_refused(laptop, 12m)
+  })
+}
+
+test "a success forgives once its pass has expired, and repeating it forgives no more" {
+  after_failures(5, () => {
+    code = issue_for("ann", minutes: 1).text_at("code")
+    stop_clock_at(noon + 90s)
+    accepted = ask_with(code, laptop)
+    expect is_accepted(accepted)
+    stop_clock_at(noon + 3m)
+    succeed(accepted)
+    fail_from(laptop, 5)
+    succeed(accepted)
+    expect is_refused(laptop, 15m)
+  })
+}
+
+test "a pass forgives nothing when another device or another spelling succeeds with it" {
+  after_failures(5, () => {
+    succeed(try_new_pass(phone))
+    respelled = try_new_pass(laptop, "Ann")
+    expect not is_recognized(respelled) and is_refused(laptop, 12m)
+    succeed(respelled)
+    expect is_refused(laptop, 12m)
+  })
+}
+
+test "a success without a pass forgives nothing" {
+  after_failures(5, () => {
+    stop_clock_at(noon + 12m)
+    sign_in_from(laptop, "ann")
+    fail_from(laptop, 1)
+    expect is_refused(laptop, 22m)
+  })
+}
+
+test "a wait isn't exact while the device's attempt by a pass could succeed" {
+  after_failures(5, () => {
+    _ = try_new_pass(laptop)
+    stop_clock_at(noon + 6m)
+    expect is_refused(laptop, 12m, is_exact: false)
+    expect sam().get("/restrictions").json_at("restrictions.0.exact") == "false"
+    shown = look_at(laptop)
+    expect shown.json_at("restriction.exact") == "false" and shown.int_at("lifting.tries") == 5
+
+    stop_clock_at(noon + 6m + 1ms)
+    expect is_refused(laptop, 12m)
+  })
+}
+
+test "a pass leaves its device's attempts in flight counted" {
+  after_failures(0, () => {
+    count = each(2, 5)
+    fail_from(laptop, 5 - count)
+    in_flight = List.filled_by(count, _ => ask_from(laptop, "ann", home))
+    succeed(try_new_pass(laptop))
+    fail_from(laptop, 5 - count)
+    expect is_refused(laptop, 13m, is_exact: false)
+    for it in in_flight { expect report(it, "failure").status() == 204 }
+    expect is_refused(laptop, 13m)
+  })
+}
+
+test "a pass forgives attempts that weren't reported in time" {
+  after_failures(0, () => {
+    for _ in 0..5 { expect is_allowed(ask_from(laptop, "ann", home)) }
+    stop_clock_at(noon + 6m + 1ms)
+    succeed(try_new_pass(laptop))
+    fail_from(laptop, 5)
+    expect is_refused(laptop, 18m + 1ms)
+  })
+}
