@@ -91,6 +91,8 @@ try:
     assert not ask("ann", HOME, LAPTOP)["allowed"]
     assert not ask("ann", HOME)["allowed"]
     let_in_with_a_pass("ann")
+    report(ask("ann", HOME, LAPTOP, issue("ann")["code"]), "success")
+    sign_in("ann", "success")
 finally:
     server.kill()
     server.wait()

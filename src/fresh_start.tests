@@ -1,5 +1,6 @@
 // What a success with a pass does for a recognized device. The clock only moves when it's set.
-import server/scenarios { Reply, kill, start }
+import tasks
+import server/scenarios { Reply, kill, main_host, power_loss, start }
 import ./scenes {
   ask_from, ask_with, fail_times, home, is_accepted, is_allowed, is_recognized, issue_for, laptop,
   path_of, phone, report, sam, shop, sign_in_from, stop_clock_at, tablet, time_at, with_server,
@@ -73,7 +74,6 @@ test "a device with fewer than five failures gets a fresh start too, which outla
     succeed(try_new_pass(laptop))
     kill()
     start([])
-    stop_clock_at(noon + 1m)
     fail_from(laptop, 5)
     expect is_refused(laptop, 13m)
   })
@@ -174,5 +174,74 @@ test "a pass forgives attempts that weren't reported in time" {
     succeed(try_new_pass(laptop))
     fail_from(laptop, 5)
     expect is_refused(laptop, 18m + 1ms)
+  })
+}
+
+test "a success forgives once its pass is spent or used, and even the failures since it was asked" {
+  after_failures(2, () => {
+    code = issue_for("ann").text_at("code")
+    accepted = ask_with(code, laptop)
+    status = each("spent", "used")
+    if status == "used" { succeed(ask_with(code, phone)) }
+    for _ in 0..4 { _ = ask_with(code, phone) }
+    expect sam().get("/passes").text_at("passes.0.status") == status
+    fail_from(laptop, 3)
+    succeed(accepted)
+    fail_from(laptop, 5)
+    expect is_refused(laptop, 13m)
+  })
+}
+
+test "a success forgives nothing if its device has been forgotten since, though it's known again" {
+  after_failures(5, () => {
+    accepted = try_new_pass(laptop)
+    id = sam().get("/devices?account=ann").text_at("devices.0.id")
+    path = if each(true, false) { "/devices" } else { "/devices/{id}" }
+    expect shop().delete("{path}?account=ann").status() == 204
+    sign_in_from(laptop, "ann")
+    fail_from(laptop, 5)
+    expect is_refused(laptop, 13m)
+    succeed(accepted)
+    expect is_refused(laptop, 13m)
+  })
+}
+
+test "a success forgives a device that has become recognized since it was asked" {
+  after_failures(0, () => {
+    accepted = try_new_pass(phone)
+    sign_in_from(phone, "ann")
+    fail_from(phone, 5)
+    expect not is_recognized(accepted) and is_refused(phone, 13m, is_exact: false)
+    succeed(accepted)
+    fail_from(phone, 5)
+    expect is_refused(phone, 13m)
+  })
+}
+
+test "a device gets five tries in all when they race with its success and a repeat of that" {
+  after_failures(5, () => {
+    accepted = try_new_pass(laptop)
+    allowed = simulate(only: [], () => tasks.map_index(4, i => {
+      if i < 2 { succeed(accepted) }
+      reply = ask_from(laptop, "ann", home)
+      is_allowed(reply) and report(reply, "failure").status() == 204
+    }))
+
+    expect allowed[0] and allowed[1]
+    fail_from(laptop, 5 - allowed.count(it => it))
+    expect is_refused(laptop, 13m)
+  })
+}
+
+test "whatever fails, a device is forgiven just if its pass records the success" {
+  after_failures(5, () => {
+    accepted = try_new_pass(laptop)
+    main_host().set_clock_speed(100)  // The store needs time to pass, to recover from a fault.
+    reply = simulate(() => report(accepted, "success"))
+    power_loss()
+    start([])
+    is_used = sam().get("/passes").text_at("passes.0.status") == "used"
+    if reply.end is :status(204) { expect is_used }
+    expect is_allowed(ask_from(laptop, "ann", home)) == is_used
   })
 }

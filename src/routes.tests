@@ -365,3 +365,31 @@ test "the server agrees with it on a pass, whatever comes between an attempt and
     :report(0, true),
   ])
 }
+
+test "the server agrees with it on a fresh start, whatever comes before the success" {
+  set_time_limit(120s)
+  laptop = Person { account: 0, is_shouted: false, source: 0, device: 1 }
+  meanwhile: Step = each(
+    :revoke(0),
+    :issue(laptop, 1),
+    :forget(laptop),
+    :lift(0, :nothing),
+    :pass(:in_time),
+    :pass(:too_late),
+    :restart(:power_loss),
+  )
+
+  // The device's restriction is from failures, or from attempts that are still in flight.
+  ending = each(Ending.failure, Ending.silence)
+  play([
+    :once(laptop, :success),
+    :burst(laptop, :one_pair, ending),
+    :rescue(1, :silence),
+    meanwhile,
+    :once(laptop, :silence),
+    :report(1, true),
+    :report(0, true),
+    :again(:failure),
+    :rescue(1, :success),
+  ])
+}

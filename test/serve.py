@@ -75,6 +75,15 @@ try:
     page = call(STAFF, "GET", f"/passes?account={quote(longest)}&limit=200")
     assert [len(record["attempts"]) for record in page["passes"]] == [5] * 200 and page["next"]
 
+    # The last of its 100 devices is restricted, and a pass gives it just its five tries again.
+    last = longest, "192.0.2.9", f"{100:0256}"
+    for _ in range(2):
+        tries = race(200, lambda _: ask(*last))
+        assert len(tries) == 5 and all(answer["recognized"] for answer in tries)
+        for answer in tries:
+            report(answer, "failure")
+        report(ask(*last, issue(longest)["code"]), "success")
+
     call(APP, "DELETE", f"/devices?account={quote(longest)}")
     assert call(STAFF, "GET", f"/devices?account={quote(longest)}")["devices"] == []
 
