@@ -355,6 +355,19 @@ pub State is saved_state.Stored {
     kept_ends = tx.keeps_rule("a success ends its pass", successes_end_passes)
     proved require kept_ends
 
+    // This doesn't call `forgives`, so that a slip there would break a rule.
+    starts_afresh = attempts.all_changes(before.attempts, (_, old_attempt, new_attempt) => {
+      attempt = new_attempt else return true
+      if old_attempt?.outcome is not none or attempt.outcome is not some(:success) { return true }
+      if attempt.pass is none or attempt.is_device_forgotten { return true }
+      device = attempt.sign_in.device else return true
+      after.score(Scope { name: attempt.sign_in.name, device }).marks
+        .all(mark => before.attempts.get(mark.attempt) is some(it) and it.is_awaited(tx.now))
+    })
+
+    kept_fresh = tx.keeps_rule("a success with a pass leaves its device no failures", starts_afresh)
+    proved require kept_fresh
+
     revoked_in_flight = passes.all_changes(before.passes, (_, old_pass, new_pass) => {
       pass = new_pass else return true
       if pass.revoked is none or old_pass?.revoked is not none { return true }

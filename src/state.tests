@@ -466,3 +466,50 @@ test "a revoked pass makes no device recognized" {
 
   expect broken.contains("a revoked pass makes no device recognized")
 }
+
+// Returns `with_laptop`'s state, and attempt "2" in flight from the laptop by a pass.
+fn with_laptop_and_pass() -> State {
+  var state = with_laptop()
+  issue_pass(edit state)
+  expect take_try(edit state, "shop", "2", ann(), code, start)
+  state
+}
+
+test "a success with a pass leaves its device no failures" {
+  before = with_laptop_and_pass()
+  expect passes(before, state => lockout.report(edit state, "shop", "2", :success, start))
+  broken = broken_by(before, state => {
+    lockout.report(edit state, "shop", "2", :success, start)
+    add_mark(edit state, before.scopes_for(ann())[0], "1")
+  })
+
+  expect broken.contains("leaves its device no failures")
+}
+
+type Overreach = unreported | failed | revoked | repeated | no_pass | in_flight | other_score
+
+test "a pass only forgives its device's failures, as it succeeds, and not once it's revoked" {
+  var before = with_laptop_and_pass()
+  overreach = each(Overreach.all)
+  stranger = SignIn("ann", :v4(2))
+  if overreach is :revoked { revoke(edit before, "p", "sam", start) }
+  if overreach is :repeated { lockout.report(edit before, "shop", "2", :success, start) }
+  sign_in = if overreach is :other_score { stranger } else { ann() }
+  expect lockout.ask(edit before, "shop", "3", sign_in, start)
+  if overreach is not :no_pass | :in_flight {
+    lockout.report(edit before, "shop", "3", :failure, start)
+  }
+
+  broken = broken_by(before, state => {
+    match overreach {
+      :unreported => {}
+      :failed => lockout.report(edit state, "shop", "2", :failure, start)
+      :no_pass => lockout.report(edit state, "shop", "3", :success, start)
+      else => lockout.report(edit state, "shop", "2", :success, start)
+    }
+
+    state.scores.remove(before.scopes_for(sign_in)[0])
+  })
+
+  expect broken.contains("a failure counts until")
+}
