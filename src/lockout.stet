@@ -127,15 +127,14 @@ pub fn report(edit state: State, app: Str, id: Str, outcome: Outcome, now: Momen
   claim if succeeds and outcome is :success and asked is some(it) and it.outcome is none {
     every scope: Scope {
       marks = was.score(scope).marks
-      left = if it.scopes().has(scope) {
-        marks.filter(mark => mark.attempt != id)
-      } else if it.forgives(scope) {
-        marks.filter(mark => was.may_succeed(mark, now))
+      left = if it.scopes().has(scope) { marks.filter(mark => mark.attempt != id) } else { marks }
+      is_right = if it.forgives(scope) {
+        is_forgiven(state, was, scope, now)
       } else {
-        marks
+        state.score(scope).marks == left
       }
 
-      state.score(scope).marks == left or went_with_device(state, was, it.sign_in.account, scope)
+      is_right or went_with_device(state, was, it.sign_in.account, scope)
     }
   }
 
@@ -188,9 +187,25 @@ pub fn report(edit state: State, app: Str, id: Str, outcome: Outcome, now: Momen
   state.attempts.put(id, attempt)
 }
 
+// This score has lost its failures, and kept just its attempts in flight.
+spec fn is_forgiven(state: State, was: State, scope: Scope, now: Moment) -> Bool {
+  left = state.score(scope)
+  left.is_part_of(was.score(scope))
+    and (every mark in left.marks { was.may_succeed(mark, now) })
+    and every mark in was.score(scope).marks {
+      left.marks.has(mark) or not was.may_succeed(mark, now)
+    }
+}
+
 // Attempts in flight stay counted, so that a pass doesn't let more of them run at once.
 fn forgive_failures(edit state: State, scope: Scope, now: Moment) {
+  spec was = old state
+  claim is_forgiven(state, was, scope, now)
+  claim state.score(scope).exact_level(now) <= was.score(scope).exact_level(now)
+  claim state.scores.differs_only_at(was.scores, scope)
+
   left = Score { marks: state.score(scope).marks.filter(mark => state.is_in_flight(mark, now)) }
+  proof filtering_leaves_a_part(state.score(scope), left, mark => state.may_succeed(mark, now))
   state.set_score(scope, left)
 }
 

@@ -81,3 +81,13 @@ pub fn Pass.is_later_form_of(self, was: Pass, revocation: Revocation) -> Bool {
   revoked = was.revoked else @revoked.map(_ => revocation)
   self == Pass { ..was, tries: @tries, is_newest: was.is_newest and @is_newest, revoked }
 }
+
+// Its tries are as they were, except that this attempt's may have succeeded.
+pub spec fn Pass.only_notes_success(self, was: Pass, attempt: Text) -> Bool {
+  opaque
+  @tries.size == was.tries.size and every i in 0..@tries.size {
+    tried = was.tries[i]
+    @tries[i] == tried
+      or (tried.attempt == attempt and @tries[i] == Try { ..tried, succeeded: true })
+  }
+}

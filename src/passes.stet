@@ -140,11 +140,7 @@ pub spec fn is_noted(state: State, was: State, id: Text, attempt: Text) -> Bool 
     and pass == Pass { ..before, tries: pass.tries }
     and pass.tries.size == before.tries.size
     and pass.tries.any(it => it.attempt == attempt and it.succeeded)
-    and every i in 0..pass.tries.size {
-      tried = before.tries[i]
-      pass.tries[i] == tried
-        or (tried.attempt == attempt and pass.tries[i] == Try { ..tried, succeeded: true })
-    }
+    and pass.only_notes_success(before, attempt)
 }
 
 // Records that one of a pass's attempts succeeded, which ends the pass.

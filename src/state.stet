@@ -339,7 +339,7 @@ pub State is saved_state.Stored {
         return pass.tries.last() is some(it) and takes_a_try(before, after, id, it.attempt, tx.now)
       }
 
-      every i in 0..was.tries.size { is_same_try(after, id, was.tries[i], pass.tries[i]) }
+      has_same_tries(after, id, was, pass)
     })
 
     kept_tries = tx.keeps_rule("only its own attempts use up a pass, for good", tries_are_its_own)
@@ -414,6 +414,19 @@ fn takes_a_try(before: State, after: State, pass_id: Str, id: Str, now: Moment) 
     and pass.tries == was.tries + [Try(id, attempt)]
 }
 
+fn has_same_tries(after: State, pass_id: Str, was: Pass, pass: Pass) -> Bool {
+  require pass.tries.size == was.tries.size
+  claim if pass.tries == was.tries { result }
+  claim every id: Text {
+    is_its_success = after.attempts.row(id) is some(it)
+      and it.pass == some(pass_id)
+      and it.outcome is some(:success)
+    if is_its_success and pass.only_notes_success(was, id) { result }
+  }
+
+  every i in 0..was.tries.size { is_same_try(after, pass_id, was.tries[i], pass.tries[i]) }
+}
+
 // Returns whether a pass's try is as it was, or else just records that its attempt has succeeded.
 fn is_same_try(after: State, pass_id: Str, was: Try, tried: Try) -> Bool {
   if tried == was { return true }
@@ -430,7 +443,22 @@ fn may_drop(before: State, after: State, scope: Scope, mark: Mark, now: Moment) 
   if attempt?.outcome == some(:success) { return true }
   if has_removed_device(before, after, scope.device) { return true }
   if attempt is some(it) and it.is_awaited(now) { return false }
-  has_new_lift(before, after, scope) or has_new_success(before, after, it => it.forgives(scope))
+  has_new_lift(before, after, scope) or has_fresh_start(before, after, scope)
+}
+
+fn has_fresh_start(before: State, after: State, scope: Scope) -> Bool {
+  claim every id: Text {
+    is_new =
+      after.attempts.has_same_origin(before.attempts) and before.attempts.row(id)?.outcome is none
+    if is_new
+        and after.attempts.row(id) is some(it)
+        and it.outcome is some(:success)
+        and it.forgives(scope) {
+      result
+    }
+  }
+
+  has_new_success(before, after, it => it.forgives(scope))
 }
 
 fn has_removed_device(before: State, after: State, id: Str) -> Bool {
