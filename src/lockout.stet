@@ -1,6 +1,7 @@
 // Decides sign-in attempts. These functions take a plain State and the time, and use no ports.
 import ./attempt { Attempt, Outcome, successes_kept }
 import ./devices { is_only_gain, went_with_device }
+import ./pass { Code }
 import ./passes
 import ./scope { Scope, SignIn }
 import ./score { Mark, Score, filtering_leaves_a_part }
@@ -330,4 +331,51 @@ pub fn strangers_change_nothing(
   }
 
   state.recognizes(owner) and allows(state, owner, time) == was_allowed
+}
+
+// Whatever is stored, a recognized device that signs in with a pass is then allowed without one, if
+// it has no other attempt in flight. Nothing calls this: it's here for its claim.
+pub fn a_pass_lets_me_back_in(
+  edit state: State,
+  owner: SignIn,
+  code: Code,
+  id: Str,
+  asked_at: Moment,
+  reported_at: Moment,
+  time: Moment,
+) -> Bool {
+  require state.recognizes(owner)
+  claim if succeeds { result }
+
+  if not passes.take_try(edit state, "shop", id, owner, code, asked_at) { return true }
+  own = state.scopes_for(owner)[0]
+  if state.score(own).marks.any(mark => state.is_in_flight(mark, reported_at)) { return true }
+  spec asked = state
+  prove state.attempts.row(id) is some(it) and it.outcome is none and it.forgives(own)
+  report(edit state, "shop", id, :success, reported_at)
+  prove state.recognizes(owner)
+  prove every mark in state.score(own).marks {
+    asked.score(own).marks.has(mark) and asked.may_succeed(mark, reported_at)
+  }
+
+  prove state.score(own).marks.first() is none
+  allows(state, owner, time)
+}
+
+// Whatever is stored, the success of an attempt by a pass that's been revoked changes no score.
+// Nothing calls this either.
+pub fn a_revoked_pass_forgives_nothing(
+  edit state: State,
+  thief: SignIn,
+  code: Code,
+  id: Str,
+  asked_at: Moment,
+  reported_at: Moment,
+) {
+  claim every scope: Scope { state.score(scope).marks == (old state).score(scope).marks }
+
+  if not passes.take_try(edit state, "shop", id, thief, code, asked_at) { return }
+  pass = state.attempts.get(id)?.pass else panic("it took a try")
+  passes.revoke(edit state, pass, "sam", reported_at)
+  report(edit state, "shop", id, :success, reported_at)
 }
