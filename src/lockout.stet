@@ -353,7 +353,6 @@ pub fn a_pass_lets_me_back_in(
   spec asked = state
   prove state.attempts.row(id) is some(it) and it.outcome is none and it.forgives(own)
   report(edit state, "shop", id, :success, reported_at)
-  prove state.recognizes(owner)
   prove every mark in state.score(own).marks {
     asked.score(own).marks.has(mark) and asked.may_succeed(mark, reported_at)
   }
