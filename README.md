@@ -13,7 +13,7 @@ After failures it closes the narrowest door that fits, and the owner's familiar 
 An attempt adds 1 to its scores as soon as it's allowed, and that fades evenly to 0 over an hour.
 Reporting a success takes it back, and makes the device recognized for that account.
 An attempt is refused if it would take one of its scores over the limit.
-Support can give the owner a [pass](#passes), whose attempts are never refused and count in no score.
+Support can give the owner a [pass](#passes), whose attempts are never refused and count in no score. A success with one forgives that device's failures.
 
 ## Running it
 
@@ -55,7 +55,7 @@ Either answer has status 200. After any other status, don't check the password.
     {"allowed":true,"recognized":false,"attempt":"…","report_by":"…"}
     {"allowed":false,"recognized":false,"retry_at":"…","wait_ms":719950,"exact":true,"restrictions":[…]}
 
-The wait is for signing in without a live pass. `exact` is false while attempts in flight could succeed and end the wait sooner, by leaving its scores or by making this device recognized. `restrictions` lists what refused it, narrowest first.
+The wait is for signing in without a live pass. `exact` is false while attempts in flight could succeed and end the wait sooner, by leaving its scores, by making this device recognized, or with a pass, by forgiving its failures. `restrictions` lists what refused it, narrowest first.
 A report gets 204, or 409 if it's `too_late` or the attempt is `already_reported` with the other result.
 Successes have no limit, but only the newest 1,000 are kept, so repeating the report of an older one gets 404 and changes nothing.
 
@@ -120,15 +120,18 @@ A pass covers every spelling of its account, and a new one revokes the account's
 With the live pass's code, an attempt is allowed whatever is restricted, and the answer has `"pass":"accepted"`. It takes one of five tries for good, and is reported as usual. A success ends the pass, and makes the device recognized.
 With any other code, the attempt is decided and counted as if it had none, and the answer's `pass` is that pass's `status`, or `unknown` if the account has no pass with that code.
 
+If the device is already recognized when the success is reported, it gets a fresh start: the failures in its own score are forgiven, so its restriction ends and it has its five tries again. They're left out of `why` from then on. Its attempts that are still in flight stay counted, and take up some of those tries.
+That's just for that device and the attempt's spelling, and it isn't listed as a lift. It happens even if the pass has expired, been spent or been used since it accepted the attempt, but not if the pass has been revoked or the device forgotten since. Issuing a pass, failing with one, or repeating the report forgives nothing.
+
 | `status`, the first that's true | When |
 |-|-|
-| `revoked` | Staff revoked it, as `revoked_by` and `revoked_at` show. Its attempts in flight can be reported, but make no device recognized |
+| `revoked` | Staff revoked it, as `revoked_by` and `revoked_at` show. Its attempts in flight can be reported, but make no device recognized and forgive nothing |
 | `used` | One of its attempts succeeded |
 | `spent` | Five were allowed |
 | `expired` | From `expires_at` on |
 | `live` | Otherwise, even if the account's devices have been forgotten |
 
-Revoking a pass doesn't forget a device that it has already made recognized. If staff were tricked, they should also send `DELETE /devices/ID?account=` with the `device` from the pass's `attempts`.
+Revoking a pass doesn't forget a device that it has already made recognized, or bring back failures that it has forgiven. If staff were tricked, they should also send `DELETE /devices/ID?account=` with the `device` from the pass's `attempts`.
 Passes are kept for good. Once one is saved, a build from before passes won't open the data.
 
 ## What's proved, and what isn't
@@ -141,13 +144,13 @@ The numbers are those of the rules in NOTES.md. What's proved *of every route* i
 - Only tested: which device is replaced, and that the store still has room for recognized devices once strangers have filled their share (slow/full_memory.py).
 
 **2. Parallel tries gain nothing**
-- Proved of every route: a new attempt is added to each of its scores as it's allowed, or else takes one of a pass's tries. A score only grows when it has room, and by one attempt at a time. An attempt stays in a score until it fades out or succeeds, that score is lifted, or that score's device is removed. Its result is recorded only in time, and never changed.
+- Proved of every route: a new attempt is added to each of its scores as it's allowed, or else takes one of a pass's tries. A score only grows when it has room, and by one attempt at a time. An attempt stays in a score until it fades out or succeeds, that score is lifted, or that score's device is removed or succeeds with a pass. Neither a lift nor a pass forgives one in flight. Its result is recorded only in time, and never changed.
 - Proved: an attempt without a live pass is allowed just when all its scores have room, unless it's a stranger's and memory is short. A refusal changes nothing. A score that has room holds fewer than twice its limit from the last half hour.
 - Only tested: that an unknown device has all three scores, the limits, that fading is even, how names and addresses are grouped, and races.
 
 **3. The wait is exact**
-- Proved, of the response that's sent: if nothing else changes, the sign-in is refused without a live pass at every moment before `retry_at`, and its scores have room from then on. `wait_ms` is the time until then, and `exact` is false just if its scores would have room sooner without the attempts in flight, or one of those could make the device recognized. It lists each restriction behind it and no other, and their `ends_at` and `exact` are right for their own scores.
-- Proved: reporting a failure changes no score. A success takes back its own attempt, and changes no other score but that of a device that it replaces. Removing old attempts leaves every score as full as it would have been from then on. A score has room again within an hour, unless the clock was set back.
+- Proved, of the response that's sent: if nothing else changes, the sign-in is refused without a live pass at every moment before `retry_at`, and its scores have room from then on. `wait_ms` is the time until then, and `exact` is false just if its scores would have room sooner without the attempts in flight, or one of those could make the device recognized or forgive its failures. It lists each restriction behind it and no other, and their `ends_at` and `exact` are right for their own scores.
+- Proved: reporting a failure changes no score. A success takes back its own attempt, and changes no other score but that of a device that it replaces, or with a pass, its own device's. Removing old attempts leaves every score as full as it would have been from then on. A score has room again within an hour, unless the clock was set back.
 - Only tested: that no report, and no success on another device, with a pass or without, changes a wait that was called `exact` (src/waits.tests). One does if all of an account's 100 devices are restricted, since it then replaces one.
 
 **4. A restriction is no wider than the trouble**
@@ -191,9 +194,19 @@ The numbers are those of the rules in NOTES.md. What's proved *of every route* i
 - Checked at run time, on every change: only staff can issue or revoke a pass.
 - Only tested: the list, and what it shows of each pass.
 
+**13. After I sign in with my pass, that device's failures don't keep me out**
+- Proved of every route: the change that records a success with a pass leaves nothing in that device's score but attempts in flight, unless the attempt is marked as forgotten.
+- Proved: if a pass accepts a recognized device's attempt, and the next thing to happen is its success, the device is then allowed without a pass, so long as its score had no attempt in flight.
+- Only tested: that nothing but forgetting the device or revoking the pass marks the attempt, what staff are shown afterward, races and crashes.
+
+**14. A pass forgives nothing else**
+- Proved of every route: a pass is a reason to take a failure out of a score only in the change that first records the success of one of its attempts, in the score of that attempt's device, and not if the attempt is marked as forgotten. By rules 8 and 11, forgetting the device or revoking the pass marks it.
+- Proved: if a pass accepts an attempt and is then revoked, reporting the success changes no score. A repeated report changes nothing.
+- Only tested: that each spelling gives a device another id, and so another score.
+
 It's also checked at run time that an attempt which succeeds or is removed is left in no score.
 
-src/routes.tests compares the server's answers, what staff are shown and what their lifts do with a plain model (src/plain.tests). Its steps include restarts, second spellings, late reports, forgetting one device, passes, and guesses and other lifts between a look and its lift.
+src/routes.tests compares the server's answers, what staff are shown and what their lifts do with a plain model (src/plain.tests). Its steps include restarts, second spellings, late reports, forgetting one device, passes and their fresh starts, and guesses and other lifts between a look and its lift.
 src/secrets.tests tests that no reply to another application depends on a device's secret, or on the reason for a lift or a pass. That isn't proved, and it leaves out how long a reply takes.
 
     stet prove --thorough && stet test --thorough --scripts
