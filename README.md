@@ -136,34 +136,47 @@ Passes are kept for good. Once one is saved, a build from before passes won't op
 
 ## What's proved, and what isn't
 
-The numbers are those of the rules in NOTES.md. What's proved *of every route* is in src/state.stet. It covers background jobs and routes that are added later, and it's checked again at each change. The other proofs are of the functions that decide. That the routes give those the right caller, sign-in and time is only tested. All the proofs take the store's word for saving rows, and say nothing of a call that panics.
+The numbers are those of the rules in NOTES.md. What's proved *of every route* is about the saved data (src/state.stet). It covers background jobs and routes that are added later, and it's checked again at each change. The other proofs are of the functions that decide.
+
+Three words are used below:
+- An attempt is *in flight* from when it's allowed until it's reported, or its five minutes are up.
+- An attempt is *disowned* once its device is forgotten or its pass is revoked. It can still be reported.
+- A score *has room* if one more attempt wouldn't take it over its limit.
+
+These gaps apply to all the rules:
+- That the routes give the deciding functions the right caller, sign-in and time is only tested. The proofs take the store's word for saving rows, and say nothing of a call that panics.
+- "Allowed" means that the service decides to allow it. If memory or the disk is too full to save that, the answer is 507, even for a recognized device or a live pass. Someone with tens of thousands of recognized devices of their own can bring that about at 90 MB.
+- For up to a minute after the clock is set back, decisions may use the time from before that. `wait_ms` is then too short by as much, and staff may be shown a pass or a restriction that has already ended.
+- Which spellings are one account is left to the library's `unicode.name_key`. It doesn't follow Turkish case, so "YILDIZ" and "yıldız" are two accounts, with separate scores, devices and passes.
 
 **1. Strangers can't shut me out**
-- Proved of every route: an unknown device's attempt adds nothing to a recognized device's score. A device stays recognized unless the change is marked as a request to forget devices, or records a success on its account when that has 100. That mark counts for nothing in a change that allows or reports an attempt.
-- Proved: only the two `DELETE` routes reach the function that forgets, and forgetting removes no devices but those of the account's spellings, or just those with the id that's given. An unknown device's attempt and its failure never change whether a recognized device is allowed. The memory limit for strangers never turns a recognized device away.
+- Proved of every route: an unknown device's attempt adds nothing to a recognized device's score. Allowing or reporting an attempt removes no device, except that a success may replace one on an account that has 100.
+- Proved: an unknown device's attempt and its failure never change whether a recognized device is allowed. The memory limit for strangers never turns a recognized device away. Only the two `DELETE /devices` routes reach the function that forgets devices, and it removes none but those that were named.
 - Only tested: which device is replaced, and that the store still has room for recognized devices once strangers have filled their share (slow/full_memory.py).
 
 **2. Parallel tries gain nothing**
-- Proved of every route: a new attempt is added to each of its scores as it's allowed, or else takes one of a pass's tries. A score only grows when it has room, and by one attempt at a time. An attempt stays in a score until it fades out or succeeds, that score is lifted, or that score's device is removed or succeeds with a pass. Neither a lift nor a pass forgives one in flight. Its result is recorded only in time, and never changed.
-- Proved: an attempt without a live pass is allowed just when all its scores have room, unless it's a stranger's and memory is short. A refusal changes nothing. A score that has room holds fewer than twice its limit from the last half hour.
+- Proved of every route: an attempt is added to each of its scores as it's allowed, or else takes one of a pass's tries. A score only grows when it has room, and by one attempt at a time. An attempt stays in a score until it fades out or succeeds, that score is lifted, or that score's device is removed or succeeds with a pass. Neither a lift nor a pass forgives one in flight. Its result is recorded only in time, and never changed.
+- Proved: an attempt without a live pass is allowed just when all its scores have room, unless its device is unknown and memory is short. A refusal changes nothing. A score that has room holds fewer than twice its limit from the last half hour.
 - Only tested: that an unknown device has all three scores, the limits, that fading is even, how names and addresses are grouped, and races.
 
 **3. The wait is exact**
-- Proved, of the response that's sent: if nothing else changes, the sign-in is refused without a live pass at every moment before `retry_at`, and its scores have room from then on. `wait_ms` is the time until then, and `exact` is false just if its scores would have room sooner without the attempts in flight, or one of those could make the device recognized or forgive its failures. It lists each restriction behind it and no other, and their `ends_at` and `exact` are right for their own scores.
-- Proved: reporting a failure changes no score. A success takes back its own attempt, and changes no other score but that of a device that it replaces, or with a pass, its own device's. Removing old attempts leaves every score as full as it would have been from then on. A score has room again within an hour, unless the clock was set back.
-- Only tested: that no report, and no success on another device, with a pass or without, changes a wait that was called `exact` (src/waits.tests). One does if all of an account's 100 devices are restricted, since it then replaces one.
+- Proved, of the response that's sent: if nothing else changes, the sign-in is refused without a live pass until `retry_at`, and its scores have room from then on. `wait_ms` is the time from the decision until then. `exact` is false just if the success of attempts in flight could end the wait sooner: by leaving its scores, making the device recognized, or forgiving its failures. The response lists each restriction behind it and no other, with the right `ends_at` and `exact`.
+- Proved: reporting a failure changes no score. A success takes back its own attempt. The only other scores that it can change are that of a device that it replaces, and with a pass, its own device's. Removing old attempts changes no wait. A score has room again within an hour, unless the clock was set back.
+- Only tested: that no report, and no success on another device, changes a wait that was called `exact` (src/waits.tests). A new device's success does if all of the account's 100 devices are restricted, since it then replaces one.
 
 **4. A restriction is no wider than the trouble**
-- Proved (src/narrowness.stet): if all the attempts on an account, apart from those by a pass, come from one source, the `account` score always has room. If all those from a source are on one account, so does the `source` score. That's for any history from an empty store with no lift in it, so long as the clock isn't set back. Also, a score refuses nobody until it holds as many attempts as its limit.
+- Proved (src/narrowness.stet): an account that has only ever been tried from one source is never closed as a whole, and nor is a source that has only ever tried one account. Attempts by a pass may come from anywhere. That's so long as staff have lifted nothing, and the clock isn't set back. Also, a score refuses nobody until it holds as many attempts as its limit.
+- Not covered by that proof: an account whose owner also signs in from somewhere else, or a source that other people share.
 - Only tested: that three sources can't close an account, nor nine accounts a source.
 
 **5. Only a success makes a device recognized**
-- Proved of every route: a device is added only as a success is recorded for it on that very account, and not if the attempt is marked as forgotten.
+- Proved of every route: a device is added only as a success is recorded for it on that very account, and not if the attempt is disowned.
 - Only tested: how a device's id is made from its secret.
 
 **6. A lift forgives only what was shown**
-- Proved of every route: a lift forgives nothing unless the same change records it for that very score, and it never forgives an attempt in flight. The record has its maker's name and the time, and is never altered or removed.
-- Proved: a `preview` reads back as the restriction's id, the failures that counted and weren't in flight at the look, and all that was shown in `stays_closed`. A lift forgives just those failures, in that score alone, and leaves it as many `tries` as it says. Straight after it, every sign-in that was to stay closed until later is still refused. It's refused itself, and changes nothing, just if that wouldn't be so, the restriction isn't in force, or the preview has another id or count of lifts. The routes for restrictions and lifts are for staff only.
+- Proved of every route: a lift forgives nothing unless it's recorded for that very score, and it never forgives an attempt in flight. The record has its maker's name and the time, and is never altered or removed.
+- Proved: a lift forgives just the failures that counted and weren't in flight when staff looked, in that score alone, and leaves it as many `tries` as it says. Straight after it, every sign-in that was shown as staying closed until later is still refused.
+- Proved: a lift is refused, and changes nothing, just if it would let one of those in, the restriction isn't in force, the preview isn't one of that restriction, or its count of lifts has changed since. The routes for restrictions and lifts are for staff only.
 - Checked at run time, on every change: only staff can record a lift.
 - Only tested: that each lift adds to that count, that guesses, reported failures and time never make a preview stale, what's in `reopens`, `stays_closed` and `why`, the lists, and who else may call what.
 
@@ -171,36 +184,38 @@ The numbers are those of the rules in NOTES.md. What's proved *of every route* i
 - Only tested: shutdowns, kills, power losses and a failing disk in simulation, and a kill of the built server.
 
 **8. Forgotten devices stay forgotten**
-- Proved: forgetting leaves none of the named devices under any spelling, and marks every unreported attempt from them, which by rule 5 then recognizes nothing. Which spellings go together is the library's `unicode.name_key`.
-- Only tested: that it marks no other attempts, and that the batches for a crowded account come to an end.
+- Proved: forgetting leaves none of the named devices under any spelling, and disowns every unreported attempt from them. By rule 5, those can't bring a device back.
+- Only tested: that it disowns no other attempts, and that it finishes on an account with thousands of devices.
 
-**9. Other people's successes don't shut me out**
-- Proved of every route: each success gets the next number, and the same change removes the success whose number is 1,000 less. No attempt is removed before its time, except a success whose number is at least 1,000 behind the latest.
-- Only tested: that successes leave nothing else behind, and that 200,000 of them get nobody 507 at 90 MB (slow/many_successes.py).
+**9. Other people's successes on their recognized devices don't shut me out**
+- Proved of every route: each success removes the one from 1,000 successes earlier, so they don't pile up. No other attempt is removed before its time.
+- Only tested: that a recognized device's successes leave nothing else behind, and that 200,000 of them get nobody 507 at 90 MB (slow/many_successes.py).
+- Not covered: a success from a new device, which is kept for good. Enough of those get every unknown device 507 (see [Running it](#running-it)).
 
 **10. No stranger can use up my pass, or keep me out**
-- Proved: an attempt with the code of its account's live pass is allowed, whatever is restricted and even if strangers have used their share of memory, and changes no score. Deciding an attempt changes no pass but a live one of that account whose code it has. A report changes a pass only by noting the success of one of its own attempts.
-- Proved of every route: a pass's tries only grow by a new attempt that's marked as that pass's. Its account, code and expiry never change.
+- Proved: an attempt with the code of its account's live pass is allowed, whatever is restricted and even if unknown devices have used their share of memory. It changes no score. An attempt changes no pass unless it has that pass's code, on its account, while it's live. A report changes a pass only by noting the success of one of its own attempts.
+- Proved of every route: only a pass's own attempts use its tries. Its account, code and expiry never change.
 - Only tested: that codes are random, how a typed one is tidied and hashed, that none reaches the data or the log, and that the store has room for passes once strangers have filled their share (slow/full_memory.py).
 
 **11. A pass gives five tries at most**
-- Proved of every route: an attempt is marked as a pass's only on that pass's account, while it's live, and takes a try in the same change. A try is never given back. A success ends its pass, and revoking a pass marks its attempts as forgotten, so that by rule 5 they recognize nothing.
+- Proved of every route: a pass accepts an attempt only on its own account, while it's live, and that takes a try at once. A try is never given back. A success ends its pass, and revoking a pass disowns its attempts.
 - Proved: a pass is live just if it's the account's newest, unrevoked and unexpired, with fewer than five tries and no success. The answer says `accepted` just if the attempt has such a pass's code, and with any other code it's decided and counted as usual. A new pass expires after the minutes that were asked for, or 15.
-- Only tested: races and crashes, that a new pass revokes the live one, that revoking marks no other attempts, and which status an ended pass shows.
+- Only tested: races and crashes, that a new pass revokes the live one, that revoking disowns no other attempts, and which status an ended pass shows.
 
 **12. Only support can issue or revoke a pass**
-- Proved of every route: a pass is issued and revoked in the name of whoever made the change, with its time. That's never altered, and no pass is removed.
+- Proved of every route: a pass is issued and revoked in the name of whoever did it, with the time. That's never altered, and no pass is removed.
 - Proved: the `/passes` routes are for staff only.
 - Checked at run time, on every change: only staff can issue or revoke a pass.
 - Only tested: the list, and what it shows of each pass.
 
 **13. After I sign in with my pass, that device's failures don't keep me out**
-- Proved of every route: the change that records a success with a pass leaves nothing in that device's score but attempts in flight, unless the attempt is marked as forgotten.
+- Proved of every route: a success with a pass leaves nothing in that device's own score but attempts in flight, unless the attempt is disowned.
 - Proved: if a pass accepts a recognized device's attempt, and the next thing to happen is its success, the device is then allowed without a pass, so long as its score had no attempt in flight.
-- Only tested: that nothing but forgetting the device or revoking the pass marks the attempt, what staff are shown afterward, races and crashes.
+- Not covered: a sign-in that sends no `device`. Its pass lets it in once, and its earlier failures still count.
+- Only tested: that nothing else disowns an attempt, what staff are shown afterward, races and crashes.
 
 **14. A pass forgives nothing else**
-- Proved of every route: a pass is a reason to take a failure out of a score only in the change that first records the success of one of its attempts, in the score of that attempt's device, and not if the attempt is marked as forgotten. By rules 8 and 11, forgetting the device or revoking the pass marks it.
+- Proved of every route: a pass forgives failures only when one of its attempts is first reported as a success, only in that device's own score, and not if the attempt is disowned.
 - Proved: if a pass accepts an attempt and is then revoked, reporting the success changes no score. A repeated report changes nothing.
 - Only tested: that each spelling gives a device another id, and so another score.
 
