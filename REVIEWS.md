@@ -30,9 +30,9 @@ README.md or NOTES.md names each of these gaps, or did in part. I saw each one, 
    lets passes get 507. With `STET_MEMORY=90M`, Mallory signed in 20,000 times with new cookies, under
    200 spellings of her own account. Unknown devices then failed 115,000 times from one IPv6 /48, and
    her devices failed 65,000 times. That took about three minutes. Ann's recognized laptop got 507,
-   and so did the code of Cy's live pass. Both got in 15 s later, and a few hundred more failures shut
-   them out again. After five more rounds the pass still got 507 after the pause. Reports, forgetting
-   and revoking kept working. She needs many accounts, or an application that sends names as typed.
+   and so did the code of Cy's live pass. Both got in 15 s later, and at most 600 or so more failures shut
+   them out again, four times over. Reports, forgetting and revoking kept working. She needs many
+   accounts, or an application that sends names as typed.
 2. **Should one user be able to close every account to new devices?** The 100 devices are for each
    spelling, and never age. 157,000 successes under spellings of one 256-byte name got unknown devices
    507 at 90 MB. Staff can't list such an account either: `GET /devices` has no pages, and got 507 at
@@ -67,7 +67,7 @@ counts each spelling as an account, so it said "20 accounts" where the preview h
 - Staff's routes, and the others, as a stranger, an application and staff. Another application's
   report, a reused idempotency key, and eight lifts or 64 passes at once.
 - Fifteen kills under load: no score or pass gave a sixth try. A journal that was cut short, emptied
-  or had a bit flipped stopped it from starting, and so did a second server on the same data.
+  or had a bit flipped stopped it from starting. A second server on the same data was refused.
 - Data from the build before passes (eac415b), with an attempt in flight, and README.md's examples.
 - The last millisecond of a wait, and of a report by a pass.
 - Memory filled with failures, then a real hour's wait, with and without a restart: it came back, and
