@@ -1,5 +1,70 @@
 # Reviews
 
+## 2027-01-07, second review, at 1bcc02f
+
+I found no new bug. The code is as it was for the review below, so its bug and its questions are still
+open. I looked where it didn't: long runs, a failing disk, the data's folder, and the lists.
+
+### For the owner to decide
+
+I saw each of these, and the worst is first.
+
+1. **Should one home connection, with no account, be able to shut every account to unknown devices?**
+   NOTES.md counts each IPv6 /64 as a source, and a home is often given a /56, which has 256. With
+   `STET_MEMORY=90M`, one /56 failed as often as it was allowed, on made-up accounts of 8 hex digits
+   and 62 of U+1D160, which triples in size as a key. After 15,300 failures, in under 12 minutes, about
+   nine in ten sign-ins on another account from another network got 507. That lasted until I stopped,
+   8 minutes later. Staff saw no restriction on that account or network, and there's no wait to tell
+   the user. Recognized devices still got in. Short names took 157,000 failures to do the same.
+   Four of those /64s also close any one account, which rule 4 says that one source can't.
+2. **Should `/healthz` say `ok` while nobody can sign in?** With the disk full, every question got 507,
+   even one that would be refused, and so did a report, forgetting and revoking. With a failing disk,
+   they got 503, where NOTES.md says 507. A minute later `/healthz` still got 200 (both in scenes).
+   The built server did the same once its data's folder was removed. A monitor that only asks
+   `/healthz` would notice none of these.
+3. **Should a repeated idempotency key skip forgetting?** Send `DELETE /devices?account=fay` with the
+   key `reset-fay`, let a device succeed, and send it again. It got 204, and the device stayed
+   recognized. That's right for a retry, but an application that makes its key from the account would
+   leave a thief in after a second reset that day. NOTES.md says what keys do for questions and
+   passes, but not here.
+4. **Should `DELETE /devices/ID` stop a device that isn't recognized yet?** A pass's record showed a new
+   device's attempt in flight. Forgetting that id got 404, its success was then reported, and it was
+   recognized. README.md says that these routes cover attempts in flight. Revoking the pass is the way
+   to stop it, but issuing a new pass isn't always: a thief spent one with five attempts at once, staff
+   issued another, and all five devices were then recognized, as NOTES.md allows.
+5. **Should "weiß" and "weiss" be one account?** README.md says that names go together if they differ
+   only in case, spaces or accents, so an application may think that these are safe as two people.
+   `GET /devices?account=weiss` listed the device of "weiß", and a pass for "weiss" was accepted on it.
+
+Also seen, and unlikely to hurt: a clock that runs two hours fast for a minute forgives the failures
+that it finds, so a 12-minute wait ends early; `DELETE /devices?account=ann&id=…` ignores the `id`, and
+forgets them all; an unescaped `+` in `?account=` is a space, so that gets 204 and forgets nothing; and
+a Teredo address counts as its server's /64.
+
+### What I tried, and found right
+
+- A real 75-minute attack at 90 MB, with memory full for over an hour, and the largest names taking the
+  place of those that faded. All 15,000 sign-ins from recognized devices and 75 passes got in.
+- A million failures in two minutes, at 2 GB. An hour later they were removed as fast as they had come,
+  memory went from 327 MB to 27 MB, and no sign-in took over about 10 ms. Listing restrictions
+  among 200,000 scores that had reopened took 0.1 s.
+- A kill and a shutdown with memory at its last limit. It started again in under a second, and staff
+  could look, lift, issue and forget.
+- README.md's table of devices, with random names (within 2%), and its twelve times the disk (eight at most).
+- 150 random attacks, each with up to three lifts: every sign-in in `reopens` was then allowed, and
+  every one in `stays_closed` was refused until the time, and by the restrictions, that were shown.
+- Thirty password resets while eight callers signed in under random spellings. None of the 27,000
+  devices whose attempts came before a reset outlasted it.
+- Paging through restrictions while lifting them, and through passes while issuing more.
+- 2,000 connections of refused guesses, during which the owner got in within 0.25 s, and 3,000 bad
+  tokens from the application's address.
+- The data's folder behind a link, and its files removed or replaced while in use, when nothing more
+  was allowed. If the whole folder is swapped, a few more attempts are first allowed and left out of
+  the new one. Work went on once a full or failing disk was mended.
+- Every Unicode character, alone and beside accents: an account's name, as staff are shown it, is a
+  spelling of that same account. Malformed token settings, odd paths and queries, and a code sent in
+  the wrong place, which never reached the log.
+
 ## 2027-01-07, at 73e875c
 
 One small bug, which needs the clock to be set back. The fresh start with a pass did what its ticket
