@@ -1,8 +1,8 @@
 import runtime
 import tasks
 import server/scenarios {
-  anonymous, checkpoint, count_writes_containing, power_loss, set_disk_fault, start, stored_rows,
-  wait,
+  anonymous, checkpoint, count_writes_containing, move_clock, power_loss, set_disk_fault, start,
+  stored_rows, wait,
 }
 import ./lockout
 import ./scope { SignIn }
@@ -215,6 +215,63 @@ test "the quota of devices goes by exact spelling" {
   }
 
   expect state.devices.count_under("ann") == 100 and state.devices.count_under("ANN") == 100
+}
+
+test "an account keeps 100 devices over all its spellings" with scenarios {
+  set_time_limit(120s)
+  with_server(() => {
+    sign_in_from(laptop, "mal")
+    for i in 0..99 {
+      move_clock(1s)
+      sign_in_from("private window number {i}", ["Mal", "MAL", " mal"][i / 33])
+    }
+
+    is_restricted = each(false, true)
+    if is_restricted { fail_from(laptop, "mal", 5) }
+    stated = if is_restricted { ask_from(laptop, "mal", home).text_at("retry_at") } else { "" }
+    sign_in_from(phone, "mAl")
+
+    expect spellings("mal").size == 100 and spellings("mal").has("mal") == is_restricted
+    again = ask_from(laptop, "mal", home)
+    expect is_recognized(again) == is_restricted
+    if is_restricted { expect again.text_at("retry_at") == stated }
+    first = "private window number 0"
+    expect is_recognized(ask_from(first, "Mal", home)) == not is_restricted
+    expect not is_recognized(ask_from(first, "MAL", home))
+  })
+}
+
+fn fail_from(device: Str, account: Str, times: Int) {
+  for _ in 0..times {
+    expect report(ask_from(device, account, home), "failure").status() == 204
+  }
+}
+
+// slow/one_account.py has enough of them to fill the memory.
+test "a device's failures go with it, whether they're reported before or after" with scenarios {
+  set_time_limit(120s)
+  with_server(() => {
+    stranger = ask_from(laptop, "mal", home)
+    expect report(stranger, "failure").status() == 204
+    sign_in_from(laptop, "mal")
+    before = ask_from(laptop, "mal", home)
+    after = ask_from(laptop, "mal", home)
+    hopeful = ask_from(laptop, "mal", home)
+    expect report(before, "failure").status() == 204
+
+    is_replaced = each(true, false)
+    if is_replaced {
+      for i in 0..100 { sign_in_from("private window number {i}", "mal") }
+    } else {
+      expect shop().delete("/devices?account=mal").status() == 204
+    }
+
+    expect report(hopeful, "success").status() == 204
+    expect report(after, "failure").status() == 204
+    for it in [before, after] { expect report(it, "failure").status() == 404 }
+    expect report(stranger, "failure").status() == 204
+    expect is_recognized(ask_from(laptop, "mal", home)) == is_replaced
+  })
 }
 
 // test/serve.py has so many that one change couldn't forget them.
