@@ -112,6 +112,11 @@ pub fn State.scopes_for(self, sign_in: SignIn) -> List<Scope> {
   sign_in.scopes(@recognizes(sign_in))
 }
 
+// Returns how many devices an account has, under every spelling of its name.
+pub fn State.device_count(self, name: Str) -> Int {
+  @devices.count_under(name) + @devices.count_by(it => it.other_spelling_of, name)
+}
+
 // A scope with nothing against it has no row.
 pub fn State.score(self, scope: Scope) -> Score { @scores.get(scope) else Score {} }
 
@@ -295,6 +300,15 @@ pub State is saved_state.Stored {
     kept_earned =
       tx.keeps_rule("only its own success makes a device recognized", devices_are_earned)
     proved require kept_earned
+
+    // Older data may have an account with more.
+    within_quota = devices.all_changes(before.devices, (key, was, _) => {
+      name = unicode.name_key(key.0)
+      was is not none or after.device_count(name) <= max(before.device_count(name), max_devices)
+    })
+
+    kept_quota = tx.keeps_rule("an account doesn't grow past 100 devices", within_quota)
+    proved require kept_quota
 
     // No sign-in can be part of a request to forget devices.
     is_forgetting = times_forgotten != before.times_forgotten

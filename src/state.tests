@@ -327,6 +327,22 @@ test "a success only replaces a device of its own account, and only if that has 
   expect if account == "ann" and others >= 99 { broken == "" } else { broken.contains(device_lost) }
 }
 
+test "an account doesn't grow past 100 devices, however they're spelled" {
+  var before = after_attempts(1)
+  count = each(99, 100, 150)
+  device = Device { recognized_at: start, last_success_at: start }
+  for i in 0..count {
+    before.devices.put((["ann", "Ann", "ANN"][i % 3], "d{i}"), device)
+  }
+
+  broken = broken_by(before, state => {
+    set_outcome(edit state, true)
+    state.devices.put(("ann", ann().device else panic("she has one")), device)
+  })
+
+  expect if count == 99 { broken == "" } else { broken.contains("doesn't grow past 100") }
+}
+
 test "a lift is recorded by staff, in their own name, for good" {
   var before = after_attempts(5)
   found = restriction.against(before, ann(), start)[0]
