@@ -46,8 +46,9 @@ None.
   counts as a new failure.
 - By rule 3, a recognized device's wait and its restriction aren't `exact` while it has an attempt
   in flight whose success would forgive its failures.
-- Each spelling of an account keeps 100 devices. Another replaces the one whose last success is
-  oldest, but not one that's restricted, unless all 100 are.
+- An account keeps 100 devices in all, over every spelling. Another replaces the one whose last
+  success is oldest, but not one that's restricted, unless all 100 are.
+- An account that has more, from older data, keeps them, and each new device may replace any one.
 - A device doesn't age. It stays recognized, and takes memory, until it's forgotten or replaced.
 - Forgetting a device ends its restriction, and its attempts in flight can't make it recognized again.
 - A request to forget all devices that doesn't get 204 may have forgotten some, and has to be sent

@@ -10,9 +10,11 @@ import ./state { Device, State, database, max_devices }
 
 // This score is gone, and so is the account's device that it was for.
 pub spec fn went_with_device(state: State, was: State, account: Text, scope: Scope) -> Bool {
-  state.scores.row(scope) is none
-    and was.devices.row((account, scope.device)) is not none
-    and state.devices.row((account, scope.device)) is none
+  state.scores.row(scope) is none and any spelling: Text {
+    unicode.name_key(spelling) == unicode.name_key(account)
+      and was.devices.row((spelling, scope.device)) is not none
+      and state.devices.row((spelling, scope.device)) is none
+  }
 }
 
 spec fn only_lost_devices_differ(state: State, was: State, account: Text) -> Bool {
@@ -25,8 +27,8 @@ spec fn only_lost_devices_differ(state: State, was: State, account: Text) -> Boo
 pub spec fn is_only_gain(state: State, was: State, account: Text, id: Text) -> Bool {
   state.devices.has_same_origin(was.devices) and every key: (Text, Text) {
     row = state.devices.row(key)
-    is_full = state.devices.count_in(:under(account)) >= 100
-    is_replaced = row is none and key.0 == account and is_full
+    is_full = state.device_count(unicode.name_key(account)) >= 100
+    is_replaced = row is none and is_named(key, account, none) and is_full
     if key == (account, id) { row is not none } else { row == was.devices.row(key) or is_replaced }
   }
 }
@@ -54,12 +56,7 @@ spec fn are_others_kept(state: State, was: State, account: Text, id: Text?) -> B
 
 // No device has changed, nor any score, except that some of those that were named are gone.
 spec fn only_named_devices_differ(state: State, was: State, account: Text, id: Text?) -> Bool {
-  state.devices.has_same_origin(was.devices)
-    and are_others_kept(state, was, account, id)
-    and every scope: Scope {
-      state.scores.row(scope) == was.scores.row(scope)
-        or any spelling: Text { went_with_device(state, was, spelling, scope) }
-    }
+  are_others_kept(state, was, account, id) and only_lost_devices_differ(state, was, account)
 }
 
 spec fn brings_none_back(attempt: Attempt?, account: Text, id: Text?) -> Bool {
@@ -75,7 +72,7 @@ pub fn recognize(edit state: State, account: Account, id: Str, now: Moment) {
 
   if state.devices.update((account, id), device => { device.last_success_at = now }) { return }
 
-  if state.devices.count_under(account) >= max_devices {
+  if state.device_count(name_of(account)) >= max_devices {
     remove(edit state, account, next_to_replace(state, account, now))
   }
 
@@ -83,21 +80,22 @@ pub fn recognize(edit state: State, account: Account, id: Str, now: Moment) {
 }
 
 // Returns the key of the device whose last success is oldest. One that's restricted comes last,
-// since replacing it would change the wait that it was told.
+// since replacing it would change the wait that it was told. Older data may have more devices than
+// a change has time to read, and then this picks from the first of them.
 fn next_to_replace(state: State, account: Account, now: Moment) -> (Text, Text) {
-  claim result.0 == account and state.devices.row(result) is not none
+  claim is_named(result, account, none) and state.devices.row(result) is not none
 
-  known = state.devices.all().under(account).to_list()
-  (key, _) = known.min_by((((_, id), device)) => {
-    scope = scope_of(account, id)
+  name = name_of(account)
+  plain = state.devices.all().under(name).to_list()
+  others = state.devices.all_with_key(it => it.other_spelling_of, name).limit(max_devices).to_list()
+  (key, _) = (plain + others).min_by((((_, id), device)) => {
+    scope = Scope { name, device: id }
     is_restricted = not state.score(scope).has_room(scope.limit(), now)
     (is_restricted, device.last_success_at)
   }) else panic("there are some")
 
   key
 }
-
-fn scope_of(account: Account, id: Str) -> Scope { Scope { name: name_of(account), device: id } }
 
 // Returns the keys of an account's devices under every spelling, or just those that have this id.
 fn named(state: State, account: Account, id: Text?) -> List<(Text, Text)> {
@@ -142,8 +140,8 @@ pub fn forget(edit state: State, account: Account, id: Text?) {
   forget_these(edit state, account, named(state, account, id), unreported)
 }
 
-// An account has any number of spellings, so a thief could leave more than one change has time to
-// forget. This is how many devices, and how many attempts, are taken on at once.
+// A thief could leave more unreported attempts than one change has time to forget, and older data
+// may have as many devices. This is how many of each are taken on at once.
 const batch = 100
 
 fn is_over_a_batch(state: State, account: Account) -> Bool {
@@ -172,7 +170,7 @@ pub fn forget_these(edit state: State, account: Account, keys: [(Text, Text)], u
 
 fn remove(edit state: State, account: Account, key: (Text, Text)) {
   state.devices.remove(key)
-  state.scores.remove(scope_of(account, key.1))
+  state.scores.remove(Scope { name: name_of(account), device: key.1 })
 }
 
 // Applications may forget devices as well as staff, as when a password is reset.

@@ -206,17 +206,6 @@ test "a device is listed and forgotten under the name that restrictions show" wi
   })
 }
 
-test "the quota of devices goes by exact spelling" {
-  var state = State {}
-  for account in ["ann", "ANN"] {
-    for i in 0..101 {
-      recognize(edit state, account, "{account} {i}", Moment.from_seconds(i))
-    }
-  }
-
-  expect state.devices.count_under("ann") == 100 and state.devices.count_under("ANN") == 100
-}
-
 test "an account keeps 100 devices over all its spellings" with scenarios {
   set_time_limit(120s)
   with_server(() => {
@@ -274,7 +263,7 @@ test "a device's failures go with it, whether they're reported before or after" 
   })
 }
 
-// test/serve.py has so many that one change couldn't forget them.
+// test/serve.py has so many attempts that one change couldn't forget them.
 test "a reset of over a batch forgets them all, even as their successes arrive" with scenarios {
   set_time_limit(120s)
   with_server(() => {

@@ -6,11 +6,12 @@ import ./main
 
 pub const home = "192.0.2.1"
 
-pub fn with_server(scene: fn()) {
-  apps = "APP_TOKENS=shop:shop-token-0123456789,mail:mail-token-0123456789"
-  staff = "STAFF_TOKENS=sam:sam-token-0123456789,kim:kim-token-0123456789"
-  scenarios.run(main.main, settings: [apps, staff], scene)
-}
+pub const tokens = [
+  "APP_TOKENS=shop:shop-token-0123456789,mail:mail-token-0123456789",
+  "STAFF_TOKENS=sam:sam-token-0123456789,kim:kim-token-0123456789",
+]
+
+pub fn with_server(scene: fn()) { scenarios.run(main.main, settings: tokens, scene) }
 
 pub fn client(name: Str) -> TestClient {
   as_user(name).with_header("authorization", "Bearer {name}-token-0123456789")

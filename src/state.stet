@@ -317,9 +317,10 @@ pub State is saved_state.Stored {
       })
 
     devices_stay = is_forgetting or devices.all_changes(before.devices, (key, _, device) => {
+      name = unicode.name_key(key.0)
       device is not none
-        or (devices.count_under(key.0) >= max_devices
-          and has_new_success(before, after, attempt => attempt.sign_in.account == key.0))
+        or (after.device_count(name) >= max_devices
+          and has_new_success(before, after, it => unicode.name_key(it.sign_in.account) == name))
     })
 
     kept_devices = tx.keeps_rule("a device stays until it's forgotten or replaced", devices_stay)

@@ -87,10 +87,13 @@ try:
     call(APP, "DELETE", f"/devices?account={quote(longest)}")
     assert call(STAFF, "GET", f"/devices?account={quote(longest)}")["devices"] == []
 
-    # A thief leaves far more devices than one change could forget, each with an attempt in flight.
-    assert len(race(8000, steal, clients=16)) == 8000
-    assert len(call(STAFF, "GET", f"/devices?account={'z' * 256}")["devices"]) == 8000
+    # A thief's devices come and go, and leave far more attempts in flight than one change could forget.
+    in_flight = race(8000, steal, clients=16)
+    assert len(in_flight) == 8000
+    assert len(call(STAFF, "GET", f"/devices?account={'z' * 256}")["devices"]) == 100
     call(APP, "DELETE", f"/devices?account={'z' * 256}")
+    for answer in in_flight[-200:]:
+        report(answer, "success")
     assert call(STAFF, "GET", f"/devices?account={'z' * 256}")["devices"] == []
 
     server.terminate()
