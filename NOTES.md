@@ -49,6 +49,8 @@ None.
 - An account keeps 100 devices in all, over every spelling. Another replaces the one whose last
   success is oldest, but not one that's restricted, unless all 100 are.
 - An account that has more, from older data, keeps them, and each new device may replace any one.
+- When a device is replaced or forgotten, the failures in its own score are removed, and so are those
+  that are reported later. Repeating their reports gets 404. Its unreported attempts are kept as usual.
 - A device doesn't age. It stays recognized, and takes memory, until it's forgotten or replaced.
 - Forgetting a device ends its restriction, and its attempts in flight can't make it recognized again.
 - A request to forget all devices that doesn't get 204 may have forgotten some, and has to be sent

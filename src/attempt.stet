@@ -26,6 +26,16 @@ pub fn Attempt.scopes(self) -> List<Scope> {
   if @pass is none { @sign_in.scopes(@was_recognized) } else { [] }
 }
 
+// Returns the scope of its recognized device, if that's all that it was counted toward.
+pub fn Attempt.device_scope(self) -> Scope? {
+  if @pass is not none or not @was_recognized { return none }
+  Scope { name: @sign_in.name, device: try @sign_in.device }
+}
+
+pub fn Attempt.is_failure_in(self, scope: Scope) -> Bool {
+  @outcome is some(:failure) and @device_scope() == some(scope)
+}
+
 pub fn Attempt.report_by(self) -> Moment { @allowed_at + report_window }
 
 // Returns whether it may still turn out to be a success.

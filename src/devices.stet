@@ -168,9 +168,16 @@ pub fn forget_these(edit state: State, account: Account, keys: [(Text, Text)], u
   }
 }
 
+// Its failures go too, or each new cookie would give one user room for five more. Its unreported
+// attempts stay, since they may yet succeed.
 fn remove(edit state: State, account: Account, key: (Text, Text)) {
+  scope = Scope { name: name_of(account), device: key.1 }
+  for mark in state.score(scope).marks {
+    if state.attempt_of(mark).is_failure_in(scope) { state.attempts.remove(mark.attempt) }
+  }
+
   state.devices.remove(key)
-  state.scores.remove(Scope { name: name_of(account), device: key.1 })
+  state.scores.remove(scope)
 }
 
 // Applications may forget devices as well as staff, as when a password is reset.

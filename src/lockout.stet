@@ -168,6 +168,12 @@ pub fn report(edit state: State, app: Str, id: Str, outcome: Outcome, now: Momen
   if attempt.outcome is not none { fail BadReport.already_reported }
   if not attempt.is_awaited(now) { fail BadReport.too_late }
 
+  // Its device was replaced or forgotten while it was in flight, and took its other failures along.
+  if outcome is :failure and state.has_lost_score(id, attempt) {
+    state.attempts.remove(id)
+    return
+  }
+
   if outcome is :success {
     remove_marks(edit state, attempt, mark => mark.attempt == id)
     prove every scope: Scope {

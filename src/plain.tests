@@ -34,6 +34,7 @@ pub data Try {
   is_success: Bool? = none,
   may_recognize: Bool = true,
   pass: Int? = none,
+  has_lost_its_door: Bool = false,  // It counted just for a device that has been forgotten.
 }
 
 pub fn Try.weight(self, now: Int) -> Int { max(@at + hour - now, 0) }
@@ -226,7 +227,10 @@ pub fn Model.forget(edit self, whose: Who) {
   for edit it in @tries {
     if not is_forgotten(it.who, whose) { continue }
     it.may_recognize = false
-    it.counts_in.retain(door => door.group != :device)
+    if it.counts_in.any(door => door.group is :device) {
+      it.counts_in = []
+      it.has_lost_its_door = true
+    }
   }
 }
 

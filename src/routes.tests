@@ -55,6 +55,7 @@ fn Both.report(edit self, position: Int, is_success: Bool) {
   // The server may tidy an attempt away at any time after it has stopped mattering.
   it = @model.tries[position]
   is_over = it.weight(checkpoint().at) == 0
+    or (it.is_success == some(false) and it.has_lost_its_door)
     or (it.is_success == some(true) and checkpoint().at >= it.at + time_to_report)
   if status == 404 and is_over { return }
 

@@ -130,6 +130,11 @@ pub fn State.attempt_of(self, mark: Mark) -> Attempt {
   @attempts.get(mark.attempt) else panic("an attempt is kept for as long as its marks")
 }
 
+// Returns whether an attempt counted just for its recognized device, and that score has gone since.
+pub fn State.has_lost_score(self, id: Str, attempt: Attempt) -> Bool {
+  attempt.device_scope() is some(scope) and @score(scope).marks.all(it => it.attempt != id)
+}
+
 // A mark can be taken back while its attempt is unreported, for five minutes.
 pub spec fn State.may_succeed(self, mark: Mark, now: Moment) -> Bool {
   @attempts.row(mark.attempt) is some(it) and it.outcome is none and now <= it.allowed_at + 5m
@@ -243,13 +248,15 @@ pub State is saved_state.Stored {
     kept_count = tx.keeps_rule("a new attempt is counted", all_counted)
     proved require kept_count
 
-    attempts_are_fixed = attempts.all_changes(before.attempts, (_, old_attempt, new_attempt) => {
+    attempts_are_fixed = attempts.all_changes(before.attempts, (id, old_attempt, new_attempt) => {
       match (old_attempt, new_attempt) {
         (none, some(attempt)) => attempt.outcome is none
           and attempt.allowed_at == tx.now
           and attempt.was_recognized == before.recognizes(attempt.sign_in)
         (some(was), some(attempt)) => attempt.is_later_form_of(was)
-        (some(was), none) => tx.now >= was.kept_until() or was.is_crowded_out(successes)
+        (some(was), none) => tx.now >= was.kept_until()
+          or was.is_crowded_out(successes)
+          or follows_its_device(before, after, id, was)
         (none, none) => true
       }
     })
@@ -313,7 +320,9 @@ pub State is saved_state.Stored {
     // No sign-in can be part of a request to forget devices.
     is_forgetting = times_forgotten != before.times_forgotten
       and attempts.all_changes(before.attempts, (_, old_attempt, new_attempt) => {
-        old_attempt is some(was) and new_attempt is some(attempt) and attempt.outcome == was.outcome
+        was = old_attempt else return false
+        attempt = new_attempt else return was.outcome is some(:failure)
+        attempt.outcome == was.outcome
       })
 
     devices_stay = is_forgetting or devices.all_changes(before.devices, (key, _, device) => {
@@ -459,6 +468,17 @@ fn may_drop(before: State, after: State, scope: Scope, mark: Mark, now: Moment) 
   if has_removed_device(before, after, scope.device) { return true }
   if attempt is some(it) and it.is_awaited(now) { return false }
   has_new_lift(before, after, scope) or has_fresh_start(before, after, scope)
+}
+
+// Returns whether this attempt counted just for a device that has gone, and can't be a success. If
+// it was still unreported, then the change is the report of its failure.
+fn follows_its_device(before: State, after: State, id: Str, was: Attempt) -> Bool {
+  scope = was.device_scope() else return false
+  match was.outcome {
+    some(:failure) => has_removed_device(before, after, scope.device)
+    some(:success) => false
+    none => before.has_lost_score(id, was)
+  }
 }
 
 fn has_fresh_start(before: State, after: State, scope: Scope) -> Bool {

@@ -130,6 +130,26 @@ test "a device's failures only go if the device does" {
   expect not passes(with_laptop(), state => drop_mark(edit state))
 }
 
+type Removal = device_stays | strangers_failure | in_flight
+
+test "an attempt only goes with its device if it's a failure that counted just there" {
+  var before = with_laptop()
+  expect lockout.ask(edit before, "shop", "2", ann(), start)
+  expect lockout.ask(edit before, "shop", "3", SignIn("ann", :v4(2)), start)
+  lockout.report(edit before, "shop", "3", :failure, start)
+  removal = each(Removal.all)
+  broken = broken_by(before, state => {
+    if removal is not :device_stays { devices.forget(edit state, "ann", none) }
+    state.attempts.remove(match removal {
+      :device_stays => "1"
+      :in_flight => "2"
+      :strangers_failure => "3"
+    })
+  })
+
+  expect broken.contains("removed early")
+}
+
 const not_its_own = "only an attempt of its own adds to a score"
 
 test "a stranger's attempt adds nothing to a recognized device's score, or to a bystander's" {
