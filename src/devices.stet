@@ -25,20 +25,40 @@ spec fn only_lost_devices_differ(state: State, was: State, account: Text) -> Boo
 
 // This device is recognized, and the others are as they were, unless one had to make room for it.
 pub spec fn is_only_gain(state: State, was: State, account: Text, id: Text) -> Bool {
-  state.devices.has_same_origin(was.devices) and every key: (Text, Text) {
+  is_full = was.exact_device_count(unicode.name_key(account)) >= 100
+  gained = if is_full or was.devices.row((account, id)) is not none { 0 } else { 1 }
+  is_in_number = state.devices.count_in(:all) == was.devices.count_in(:all) + gained
+  state.devices.has_same_origin(was.devices) and is_in_number and every key: (Text, Text) {
     row = state.devices.row(key)
-    is_full = state.device_count(unicode.name_key(account)) >= 100
     is_replaced = row is none and is_named(key, account, none) and is_full
     if key == (account, id) { row is not none } else { row == was.devices.row(key) or is_replaced }
   }
 }
 
-pub spec fn are_attempts_at_most_forgotten(state: State, was: State) -> Bool {
+// This attempt is gone, and it was a failure that counted just for a device that's gone too.
+pub spec fn failure_went_with_device(state: State, was: State, account: Text, id: Text) -> Bool {
+  state.attempts.row(id) is none
+    and was.attempts.row(id) is some(it)
+    and it.outcome is some(:failure)
+    and it.device_scope() is some(scope)
+    and went_with_device(state, was, account, scope)
+}
+
+spec fn only_lost_failures_differ(state: State, was: State, account: Text) -> Bool {
   state.attempts.has_same_origin(was.attempts) and every id: Text {
-    attempt = state.attempts.row(id)
-    attempt == was.attempts.row(id)
-      or (was.attempts.row(id) is some(it)
-        and attempt == Attempt { ..it, is_device_forgotten: true })
+    state.attempts.row(id) == was.attempts.row(id)
+      or failure_went_with_device(state, was, account, id)
+  }
+}
+
+pub spec fn is_at_most_forgotten(attempt: Attempt?, was: Attempt?) -> Bool {
+  attempt == was or (was is some(it) and attempt == Attempt { ..it, is_device_forgotten: true })
+}
+
+spec fn are_attempts_at_most_forgotten(state: State, was: State, account: Text) -> Bool {
+  state.attempts.has_same_origin(was.attempts) and every id: Text {
+    is_at_most_forgotten(state.attempts.row(id), was.attempts.row(id))
+      or failure_went_with_device(state, was, account, id)
   }
 }
 
@@ -68,6 +88,7 @@ spec fn brings_none_back(attempt: Attempt?, account: Text, id: Text?) -> Bool {
 // Notes a successful sign-in from a device.
 pub fn recognize(edit state: State, account: Account, id: Str, now: Moment) {
   claim only_lost_devices_differ(state, old state, account)
+  claim only_lost_failures_differ(state, old state, account)
   claim is_only_gain(state, old state, account, id)
 
   if state.devices.update((account, id), device => { device.last_success_at = now }) { return }
@@ -86,7 +107,8 @@ fn next_to_replace(state: State, account: Account, now: Moment) -> (Text, Text) 
   claim is_named(result, account, none) and state.devices.row(result) is not none
 
   name = name_of(account)
-  plain = state.devices.all().under(name).to_list()
+  is_a_spelling = unicode.name_key(name) == name  // of itself, which the library doesn't promise
+  plain = if is_a_spelling { state.devices.all().under(name).to_list() } else { [] }
   others = state.devices.all_with_key(it => it.other_spelling_of, name).limit(max_devices).to_list()
   (key, _) = (plain + others).min_by((((_, id), device)) => {
     scope = Scope { name, device: id }
@@ -117,7 +139,7 @@ fn named(state: State, account: Account, id: Text?) -> List<(Text, Text)> {
 // flight too, or one made with the old password could be reported afterward and undo it.
 pub fn forget(edit state: State, account: Account, id: Text?) {
   claim only_named_devices_differ(state, old state, account, id)
-  claim are_attempts_at_most_forgotten(state, old state)
+  claim are_attempts_at_most_forgotten(state, old state, account)
   claim state.times_forgotten > (old state).times_forgotten
 
   // The devices that were named are gone.
@@ -151,7 +173,7 @@ fn is_over_a_batch(state: State, account: Account) -> Bool {
 
 fn forget_a_batch(edit state: State, account: Account) {
   claim only_named_devices_differ(state, old state, account, none)
-  claim are_attempts_at_most_forgotten(state, old state)
+  claim are_attempts_at_most_forgotten(state, old state, account)
 
   name = name_of(account)
   keys = state.devices.all_with_key(it => it.other_spelling_of, name).limit(batch).keys()
@@ -161,6 +183,20 @@ fn forget_a_batch(edit state: State, account: Account) {
 
 // This is only public so that main.stet can say who may reach it.
 pub fn forget_these(edit state: State, account: Account, keys: [(Text, Text)], unreported: [Text]) {
+  spec was = old state
+  proved require every key in keys {
+    is_named(key, account, none) and state.devices.row(key) is not none
+  }
+
+  claim only_lost_devices_differ(state, was, account)
+  claim are_attempts_at_most_forgotten(state, was, account)
+  claim every key: (Text, Text) {
+    state.devices.row(key) == if keys.has(key) { none } else { was.devices.row(key) }
+  }
+
+  claim every id in unreported { state.attempts.row(id)?.is_device_forgotten != some(false) }
+  claim state.times_forgotten > was.times_forgotten
+
   state.times_forgotten += 1
   for key in keys { remove(edit state, account, key) }
   for id in unreported {
@@ -168,16 +204,29 @@ pub fn forget_these(edit state: State, account: Account, keys: [(Text, Text)], u
   }
 }
 
-// Its failures go too, or each new cookie would give one user room for five more. Its unreported
-// attempts stay, since they may yet succeed.
+// Its failures go too, or each new cookie would give one user room for five more.
 fn remove(edit state: State, account: Account, key: (Text, Text)) {
   scope = Scope { name: name_of(account), device: key.1 }
+  remove_failures(edit state, scope)
+  state.devices.remove(key)
+  state.scores.remove(scope)
+}
+
+// Unreported attempts stay, since they may yet succeed.
+fn remove_failures(edit state: State, scope: Scope) {
+  spec was = old state
+  claim state.attempts.has_same_origin(was.attempts)
+  claim every id: Text {
+    state.attempts.row(id) == was.attempts.row(id)
+      or (state.attempts.row(id) is none
+        and was.attempts.row(id) is some(it)
+        and it.outcome is some(:failure)
+        and it.device_scope() == some(scope))
+  }
+
   for mark in state.score(scope).marks {
     if state.attempt_of(mark).is_failure_in(scope) { state.attempts.remove(mark.attempt) }
   }
-
-  state.devices.remove(key)
-  state.scores.remove(scope)
 }
 
 // Applications may forget devices as well as staff, as when a password is reset.

@@ -1,6 +1,6 @@
 // Decides sign-in attempts. These functions take a plain State and the time, and use no ports.
 import ./attempt { Attempt, Outcome, successes_kept }
-import ./devices { is_only_gain, went_with_device }
+import ./devices { failure_went_with_device, is_only_gain, went_with_device }
 import ./pass { Code }
 import ./passes
 import ./scope { Scope, SignIn }
@@ -104,17 +104,24 @@ pub fn report(edit state: State, app: Str, id: Str, outcome: Outcome, now: Momen
       and it.app == app
       and (it.outcome == some(outcome) or (it.outcome is none and now <= it.allowed_at + 5m)))
   claim if succeeds and asked is some(it) {
-    state.attempts.row(id) is some(reported)
-      and reported == Attempt { ..it, outcome, success_number: reported.success_number }
+    if outcome is :failure and it.outcome is none and was.has_lost_score(id, it) {
+      state.attempts.row(id) is none
+    } else {
+      state.attempts.row(id) is some(reported)
+        and reported == Attempt { ..it, outcome, success_number: reported.success_number }
+    }
   }
 
-  // No other attempt changes, except that a success may push out one that has 1,000 newer ones.
+  // No other attempt changes, except that a success may push out one that has 1,000 newer ones, and
+  // the failures of a device that it replaces.
   claim every other: Text {
     if other != id and state.attempts.row(other) != was.attempts.row(other) {
       outcome is :success
+        and asked is some(reported)
         and state.attempts.row(other) is none
         and was.attempts.row(other) is some(it)
-        and it.is_crowded_out(state.successes)
+        and (it.is_crowded_out(state.successes)
+          or failure_went_with_device(state, was, reported.sign_in.account, other))
     }
   }
 
@@ -158,6 +165,11 @@ pub fn report(edit state: State, app: Str, id: Str, outcome: Outcome, now: Momen
   }
 
   // No report makes a score fuller.
+  claim every scope: Scope {
+    state.scores.row(scope) == was.scores.row(scope)
+      or state.score(scope).is_part_of(was.score(scope))
+  }
+
   claim every scope: Scope {
     state.score(scope).exact_level(now) <= was.score(scope).exact_level(now)
   }

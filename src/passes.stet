@@ -2,7 +2,7 @@
 import json { Json }
 import unicode
 import ./attempt { Attempt }
-import ./devices { are_attempts_at_most_forgotten }
+import ./devices { is_at_most_forgotten }
 import ./lifting { Reason }
 import ./pass { Code, Minutes, Pass, Revocation, Status, Try, hash_of }
 import ./scope { Account, SignIn, name_of }
@@ -56,7 +56,12 @@ pub fn issue(edit state: State, id: Str, by: Str, wanted: Wanted, code: Code, no
 // forgive nothing. Repeating that does nothing.
 pub fn revoke(edit state: State, id: Str, by: Str, now: Moment) {
   spec was = old state
-  claim are_attempts_at_most_forgotten(state, was) and state.passes.differs_only_at(was.passes, id)
+  claim state.attempts.has_same_origin(was.attempts)
+    and state.passes.differs_only_at(was.passes, id)
+  claim every key: Text {
+    is_at_most_forgotten(state.attempts.row(key), was.attempts.row(key))
+  }
+
   claim if was.passes.row(id)?.revoked is not none { identical(state, was) }
   claim if was.passes.row(id) is some(it) and it.revoked is none {
     state.passes.row(id) == Pass { ..it, revoked: Revocation { by, at: now } }

@@ -112,8 +112,15 @@ pub fn State.scopes_for(self, sign_in: SignIn) -> List<Scope> {
   sign_in.scopes(@recognizes(sign_in))
 }
 
+pub spec fn State.exact_device_count(self, name: Text) -> Int {
+  others = @devices.rows_with(it => it.other_spelling_of, name)
+  @devices.count_in(:under(name)) + min(others.size(), 1 << 50)
+}
+
 // Returns how many devices an account has, under every spelling of its name.
 pub fn State.device_count(self, name: Str) -> Int {
+  claim result == @exact_device_count(name)
+
   @devices.count_under(name) + @devices.count_by(it => it.other_spelling_of, name)
 }
 
@@ -308,10 +315,10 @@ pub State is saved_state.Stored {
       tx.keeps_rule("only its own success makes a device recognized", devices_are_earned)
     proved require kept_earned
 
-    // Older data may have an account with more.
-    within_quota = devices.all_changes(before.devices, (key, was, _) => {
-      name = unicode.name_key(key.0)
-      was is not none or after.device_count(name) <= max(before.device_count(name), max_devices)
+    // Older data may have an account with more, and then a new device only takes another's place.
+    gained = devices.size() - before.devices.size()
+    within_quota = gained <= 0 or devices.all_changes(before.devices, (key, was, _) => {
+      was is not none or before.device_count(unicode.name_key(key.0)) + gained <= max_devices
     })
 
     kept_quota = tx.keeps_rule("an account doesn't grow past 100 devices", within_quota)
@@ -328,8 +335,9 @@ pub State is saved_state.Stored {
     devices_stay = is_forgetting or devices.all_changes(before.devices, (key, _, device) => {
       name = unicode.name_key(key.0)
       device is not none
-        or (after.device_count(name) >= max_devices
-          and has_new_success(before, after, it => unicode.name_key(it.sign_in.account) == name))
+        or (gained >= 0
+          and before.device_count(name) >= max_devices
+          and has_success_on(before, after, name))
     })
 
     kept_devices = tx.keeps_rule("a device stays until it's forgotten or replaced", devices_stay)
@@ -494,6 +502,12 @@ fn has_fresh_start(before: State, after: State, scope: Scope) -> Bool {
   }
 
   has_new_success(before, after, it => it.forgives(scope))
+}
+
+// Returns whether a change records a success, and only on this account.
+fn has_success_on(before: State, after: State, name: Str) -> Bool {
+  has_new_success(before, after, _ => true)
+    and not has_new_success(before, after, it => unicode.name_key(it.sign_in.account) != name)
 }
 
 fn has_removed_device(before: State, after: State, id: Str) -> Bool {
