@@ -4,8 +4,8 @@ import server/scenarios {
   Reply, anonymous, checkpoint, move_clock, power_loss, start, stored_rows, wait,
 }
 import ./scenes {
-  ask, ask_from, client, fail_times, home, is_allowed, is_recognized, laptop, question, report,
-  shop, sign_in_from, with_server,
+  ask, ask_from, client, fail_times, home, is_allowed, is_recognized, laptop, noon, question,
+  report, sam, shop, sign_in_from, stop_clock_at, time_at, with_server,
 }
 
 with scenarios
@@ -135,6 +135,25 @@ test "failures on many accounts close the source, and no other" {
     for i in 0..50 { fail_times(1, "user{i}", "2001:db8::{i}") }
     expect 71_000 < ask("ann", "2001:db8::ffff").int_at("wait_ms") <= 72_000
     expect is_allowed(ask("user1", home))
+  })
+}
+
+test "a home's IPv6 /56 is one source" {
+  with_server(() => {
+    stop_clock_at(noon)
+    fail_times(5, "ann", "2001:db8:0:100::1")
+    refusal = ask("ann", "2001:db8:0:1ff::1")
+    expect not is_allowed(refusal) and time_at(refusal, "retry_at") == noon + 12m
+    expect refusal.text_at("restrictions.0.kind") == "account_and_source"
+    expect refusal.text_at("restrictions.0.source") == "2001:db8:0:100::/56"
+    expect is_allowed(ask("ann", "2001:db8:0:200::1"))
+    for source in ["2001:db8:0:100::/56", "2001:db8:0:1ab::/64", "2001:db8:0:1ab::9"] {
+      listed = sam().get("/restrictions?source={source}")
+      expect listed.json_at("restrictions") == refusal.json_at("restrictions")
+    }
+
+    for i in 0..50 { fail_times(1, "user{i}", "2001:db8:0:3{i.hex(2)}::1") }
+    expect time_at(ask("bo", "2001:db8:0:3ff::1"), "retry_at") == noon + 72s
   })
 }
 

@@ -90,6 +90,8 @@ pub fn time_at(reply: Reply, path: Str) -> Moment {
 
 pub fn path_of(issued: Reply) -> Text { "/passes/{issued.text_at("pass.id")}" }
 
+pub const noon = Moment.from_seconds(1_803_902_400)  // on the day that a scene starts
+
 // A call takes time to arrive, so only a clock that's stopped gives it an exact moment.
 pub fn stop_clock_at(to: Moment) {
   main_host().set_clock_speed(0)
