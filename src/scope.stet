@@ -55,6 +55,13 @@ pub fn source_of(address: addr.Addr) -> Source {
   }
 }
 
+// However a home numbers its machines, they're one source, so narrowness.stet's proof covers it.
+pub proof fn a_home_is_one_source(first: addr.Addr, second: addr.Addr) {
+  claim if first.destination() is :v6(one, _) and second.destination() is :v6(other, _) {
+    if one / 256 == other / 256 { source_of(first) == source_of(second) }
+  }
+}
+
 // Reads an address, or a source as `source_of` writes it.
 pub fn parse_source(text: Str) -> Source? {
   prefix = text.strip_suffix("/64") else return source_of(try addr.parse(text))

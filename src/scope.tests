@@ -11,4 +11,17 @@ test "an IPv6 /64 is one source" {
   expect source("2001:db8:0:2::1") == "2001:db8:0:2::/64"
 }
 
+type Bit = Int where 0 <= it < 64
+
+test "two IPv6 addresses are one source just if their first 56 bits agree" (
+  network: u64,
+  flipped: Bit,
+  hosts: (u64, u64),
+) {
+  first = addr.Addr.v6(network, hosts.0)
+  second = addr.Addr.v6(network ^ (u64(1) << flipped), hosts.1)
+  if first.destination() != first or second.destination() != second { return }
+  expect (source_of(first) == source_of(second)) == (first.bytes()[..7] == second.bytes()[..7])
+}
+
 test "every account has a name" (account: Account) { expect name_of(account) != "" }
