@@ -37,7 +37,10 @@ None.
 - Every question is a new attempt, even if it repeats an idempotency key. A report can be repeated.
 - Applications share accounts, so that a second one gives a guesser no more tries. Those with
   different users have to put a prefix on their account names.
-- An IPv6 /64 is one source. An IPv4 address inside a mapped, NAT64 or 6to4 address is that IPv4 source.
+- An IPv6 /56 is one source. An IPv4 address inside a mapped, 6to4 or 64:ff9b::/96 address is that IPv4
+  source.
+- A restriction on a /64, from older data, refuses nobody. It's listed until it ends, and found by its
+  /56. What a lift reopens or leaves closed is judged and shown by the /56.
 - Accounts that differ only in case, outer spaces or how an accent is typed share their scores for
   unknown devices. A device is recognized only for the exact spelling that it signed in to.
 - A recognized device that's restricted is refused. Without its secret, it's an unknown device.
@@ -83,6 +86,7 @@ None.
   failures.
 - A success with a pass makes a device recognized for the spelling in the attempt, and not the one in
   the pass. If the pass is revoked, it doesn't move a recognized device's `last_success_at` either.
-- A pass's record shows an IPv6 source as its /64, and `succeeded` is false until a success is reported.
+- A pass's record shows an IPv6 source as its /56, or in older data its /64. Its `succeeded` is false
+  until a success is reported.
 - If the clock is set back to before a pass expired, it's live again with the tries that it had left,
   unless the account has had a newer pass. Then it stays `expired`.

@@ -2,8 +2,9 @@
 import tasks
 import server/scenarios { Reply, kill, main_host, power_loss, start }
 import ./scenes {
-  ask_from, ask_with, fail_times, home, is_accepted, is_allowed, is_recognized, issue_for, laptop, noon,
-  path_of, phone, report, sam, shop, sign_in_from, stop_clock_at, tablet, time_at, with_server,
+  ask_from, ask_with, fail_times, home, is_accepted, is_allowed, is_recognized, issue_for, laptop,
+  noon, path_of, phone, report, sam, shop, sign_in_from, stop_clock_at, tablet, time_at,
+  with_server,
 }
 
 with scenarios

@@ -3,7 +3,7 @@ import json { Json }
 import ./lockout { are_open }
 import ./preview { Preview, Promise }
 import ./restriction { Restriction }
-import ./scope { Account, Scope, SignIn, Source }
+import ./scope { Account, Scope, SignIn, Source, source_today }
 import ./score { Mark, Score, filtering_leaves_a_part, full_weight }
 import ./state { State }
 
@@ -194,6 +194,7 @@ fn sign_ins_behind(state: State, scope: Scope, now: Moment) -> List<SignIn> {
   for mark in state.score(scope).marks {
     if mark.weight(now) == 0 { continue }
     var sign_in = copy state.attempt_of(mark).sign_in
+    sign_in.source = source_today(sign_in.source)
 
     // An unknown device may have been recognized since, and this restriction isn't about those.
     if scope.kind() is not :device { sign_in.device = none }

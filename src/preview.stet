@@ -2,13 +2,14 @@
 // look saves nothing and outlasts a restart.
 import bytes { Bytes }
 import codec
-import ./scope { Account, Scope, SignIn, Source, digest, name_of }
+import ./scope { Account, Scope, SignIn, Source, digest, name_of, source_today }
 
 // A sign-in that was shown as staying closed.
 pub data Promise { account: Account, source: Source, until: Moment }
 
 pub fn Promise.sign_in(self, lifted: Scope) -> SignIn {
-  sign_in = SignIn { account: @account, name: name_of(@account), source: @source, device: none }
+  source = source_today(@source)
+  sign_in = SignIn { account: @account, name: name_of(@account), source, device: none }
   if lifted.device == "" { sign_in } else { SignIn { ..sign_in, device: lifted.device } }
 }
 

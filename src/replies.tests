@@ -22,14 +22,22 @@ pub data Answer is Json {
   pass: Text? = none,
 }
 
-pub fn address(who: Who) -> Text { "192.0.2.{who.source}" }
+// Every other source is an IPv6 /56, where each account and device is in a /64 of its own.
+pub fn address(who: Who) -> Text {
+  if who.source % 2 == 0 { return shown_source(who) }
+  "2001:db8:{who.source}:1{(who.account * 3 + who.device).hex(2)}::1"
+}
+
+fn shown_source(who: Who) -> Text {
+  if who.source % 2 == 0 { "192.0.2.{who.source}" } else { "2001:db8:{who.source}:100::/56" }
+}
 
 pub fn restriction_on(model: Model, door: Door, now: Int) -> Restriction {
   last = model.counted(door, now).last() else panic("it's closed")
   Restriction {
     kind: door.group.name,
     account: if door.group is :source { none } else { "user{door.who.account}" },
-    source: if door.group is :device | :account { none } else { address(door.who) },
+    source: if door.group is :device | :account { none } else { shown_source(door.who) },
     began_at: Moment.from_ms(last.at),
     ends_at: Moment.from_ms(model.opens_at([door], now)),
     exact: model.is_end_exact(door, now),
@@ -85,7 +93,7 @@ pub fn explanation_of(model: Model, door: Door, now: Int) -> Explanation? {
     Cause {
       at: Moment.from_ms(it.at),
       account: it.who.spelling(),
-      source: address(it.who),
+      source: shown_source(it.who),
       status: if it.is_success is none { unreported } else { "failed" },
     }
   })
@@ -103,7 +111,7 @@ pub fn effect_of(model: Model, look: Look, now: Int) -> Effect {
   lifted = model.after_lift(look)
   var effect = Effect { tries: lifted.tries_left(door, now), reopens: [], stays_closed: [] }
   for who in model.behind(door, now) {
-    (account, source) = (who.spelling(), address(who))
+    (account, source) = (who.spelling(), shown_source(who))
     opens = lifted.opens_at(lifted.doors(who), now)
     if opens == now {
       effect.reopens.push(Reopened { account, source })
@@ -125,7 +133,7 @@ pub fn record_of(model: Model, pass: Int, now: Int) -> Record {
     status: model.status(pass, now),
     attempts: model.tries_by(pass).map(it => {
       succeeded = it.is_success == some(true)
-      Tried { at: Moment.from_ms(it.at), source: address(it.who), succeeded }
+      Tried { at: Moment.from_ms(it.at), source: shown_source(it.who), succeeded }
     }),
   }
 }

@@ -46,12 +46,12 @@ pub fn digest(parts: [Str]) -> Text {
   codec.hex(sha256.sha256(joined)[..16])
 }
 
-// Returns the network source that an address belongs to. One IPv6 subscriber has a whole /64, and
+// Returns the network source that an address belongs to. One IPv6 home often has a whole /56, and
 // an IPv4 address is the same source however it's wrapped.
 pub fn source_of(address: addr.Addr) -> Source {
   match address.destination() {
     :v4(bits) => "{addr.Addr.v4(bits)}"
-    :v6(network, _) => "{addr.Addr.v6(network, 0)}/64"
+    :v6(network, _) => "{addr.Addr.v6((network / 256) * 256, 0)}/56"
   }
 }
 
@@ -62,14 +62,19 @@ pub proof fn a_home_is_one_source(first: addr.Addr, second: addr.Addr) {
   }
 }
 
-// Reads an address, or a source as `source_of` writes it.
+// Reads a source as `source_of` writes it, or an address or a /64 within one.
 pub fn parse_source(text: Str) -> Source? {
-  prefix = text.strip_suffix("/64") else return source_of(try addr.parse(text))
+  (prefix, length) = text.cut('/')
+  if length is none { return source_of(try addr.parse(text)) }
+  if length is not some("56" | "64") { return none }
   :v6(network, _) = try addr.parse(prefix) else return none
 
-  // The first address won't do, since that of 64:ff9b::/64 wraps an IPv4 one.
+  // The first address won't do, since that of 64:ff9b::/56 wraps an IPv4 one.
   source_of(:v6(network, u64.max_value()))
 }
+
+// Returns the source that a saved one's sign-ins now count toward. Older data has /64s.
+pub fn source_today(saved: Source) -> Source { parse_source(saved) else saved }
 
 // Spellings of an account share a name, so that a guesser gains nothing by typing it differently.
 pub fn name_of(account: Account) -> Name { unicode.name_key(account) }

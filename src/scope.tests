@@ -5,10 +5,10 @@ test "an IPv4 address is one source, however it's wrapped" {
   expect source(wrapped) == "192.0.2.7"
 }
 
-test "an IPv6 /64 is one source" {
-  expect source("2001:db8:0:1::1") == "2001:db8:0:1::/64"
-  expect source("2001:DB8:0:1:a:b:c:d") == "2001:db8:0:1::/64"
-  expect source("2001:db8:0:2::1") == "2001:db8:0:2::/64"
+test "an IPv6 /56 is one source" {
+  expect source("2001:db8:0:100::1") == "2001:db8:0:100::/56"
+  expect source("2001:DB8:0:1ff:a:b:c:d") == "2001:db8:0:100::/56"
+  expect source("2001:db8:0:200::1") == "2001:db8:0:200::/56"
 }
 
 type Bit = Int where 0 <= it < 64

@@ -6,7 +6,7 @@ import ./attempt { Attempt, successes_kept }
 import ./callers { staff_role }
 import ./lifting { Lift }
 import ./pass { Pass, Revocation, Try }
-import ./scope { Scope, SignIn }
+import ./scope { Scope, SignIn, source_today }
 import ./score { Mark, Score, full_weight }
 
 // Each sign-in from a private window adds a device, so an account keeps only those used last.
@@ -40,7 +40,7 @@ pub ScoreIndexes is store.Indexes<Scope, Score> {
     @id.add_unique(scope.id())
     @found_by.add(Scope {})
     if scope.name != "" { @found_by.add(Scope { name: scope.name }) }
-    if scope.source != "" { @found_by.add(Scope { source: scope.source }) }
+    if scope.source != "" { @found_by.add(Scope { source: source_today(scope.source) }) }
   }
 }
 

@@ -30,11 +30,11 @@ pub fn add_routes(edit router: http.Router<Text>) {
 
 type PageSize = Int where 1 <= it <= 200
 
-// A source in a search, which is given by an address or as restrictions show it.
+// A source in a search, which is given as restrictions show it, or by an address or a /64 in it.
 data Searched { source: Source }
 
 Searched is Shown, FromText {
-  misfit = "must be an IP address or an IPv6 /64, such as 192.0.2.1 or 2001:db8::/64"
+  misfit = "must be an IP address or an IPv6 /56 or /64, such as 192.0.2.1 or 2001:db8::/56"
   fn text(self) -> Text { @source }
   fn read(text: Str) -> Searched? { Searched { source: try parse_source(text) } }
 }

@@ -75,15 +75,22 @@ test "staff find restrictions by account or by source, a page at a time" {
   })
 }
 
-test "staff can search for an IPv6 source with its /64, and no other prefix" {
+test "staff can search for an IPv6 source with its /56 or a /64, and no other prefix" {
   with_server(() => {
     fail_times(5, "ann", "2001:db8::1")
-    for source in ["2001:db8::", "2001:db8::/64", "2001:DB8::7/64"] {
+    for source in ["2001:db8::", "2001:db8::/56", "2001:db8::/64", "2001:DB8:0:ff::7/64"] {
       expect kinds("?source={source}") == ["account_and_source"]
     }
 
-    expect kinds("?source=2001:db8:0:1::/64").is_empty()
-    for source in ["2001:db8::/48", "2001:db8::1/128", "2001:db8::/", "{home}/32", "{home}/64"] {
+    expect kinds("?source=2001:db8:0:100::/{each(56, 64)}").is_empty()
+    for source in [
+      "2001:db8::/48",
+      "2001:db8::1/128",
+      "2001:db8::/",
+      "{home}/56",
+      "{home}/64",
+      "{home}/32",
+    ] {
       expect sam().get("/restrictions?source={source}").status() == 400
     }
 

@@ -34,7 +34,7 @@ try:
     assert len(race(200, lambda _: ask("ann", "192.0.2.1", laptop))) == 5
 
     # A source's score is the largest, and here each of its accounts has the longest name.
-    sprayed = race(200, lambda i: ask(f"{i:04}" + "İ" * 126, f"2001:db8::{i}"))
+    sprayed = race(200, lambda i: ask(f"{i:04}" + "İ" * 126, f"2001:db8:0:{i:x}::1"))
     assert len(sprayed) == 50
     for answer in sprayed:
         report(answer, "failure")
