@@ -292,6 +292,22 @@ test "an attempt in flight makes no device recognized once its pass is revoked" 
   })
 }
 
+test "a new device can be forgotten while its attempt by a pass is in flight" {
+  with_server(() => {
+    in_flight = ask_with(issue_for("gus").text_at("code"), phone, "gus")
+    path = "/devices/{sam().get("/passes").text_at("passes.0.attempts.0.device")}"
+    expect sam().delete("{path}?account=hal").status() == 404
+    expect sam().delete("{path}?account=GUS").status() == 204
+
+    expect report(in_flight, "success").status() == 204 and statuses() == ["used"]
+    expect sam().get("/devices?account=gus").json_at("devices") == "[]"
+    expect sam().delete("{path}?account=GUS").status() == 404
+    next = ask_from(phone, "gus", home)
+    expect not is_recognized(next) and report(next, "success").status() == 204
+    expect is_recognized(ask_from(phone, "gus", home))
+  })
+}
+
 test "a new pass stops the live one's attempts from recognizing a device, but not a spent one's" {
   with_server(() => {
     tries = each(4, 5)
