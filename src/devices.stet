@@ -162,6 +162,32 @@ pub fn forget(edit state: State, account: Account, id: Text?) {
   forget_these(edit state, account, named(state, account, id), unreported)
 }
 
+// The account has this device, or an attempt in flight whose success would make it recognized.
+spec fn is_known(state: State, account: Text, id: Text, now: Moment) -> Bool {
+  is_recognized = any spelling: Text {
+    is_named((spelling, id), account, id) and state.devices.row((spelling, id)) is not none
+  }
+
+  is_recognized or any key: Text {
+    state.attempts.row(key) is some(it)
+      and it.is_awaited(now)
+      and not brings_none_back(it, account, id)
+  }
+}
+
+// Forgets one device, and returns false if there's nothing of it to forget.
+fn forget_one(edit state: State, account: Account, id: Text, now: Moment) -> Bool {
+  claim result == is_known(old state, account, id, now)
+  claim if not result { identical(state, old state) }
+
+  // Whichever the answer is, neither the device nor an attempt that could bring it back is left.
+  claim not is_known(state, account, id, now)
+
+  if named(state, account, id).is_empty() { return false }
+  forget(edit state, account, id)
+  true
+}
+
 // A thief could leave more unreported attempts than one change has time to forget, and older data
 // may have as many devices. This is how many of each are taken on at once.
 const batch = 100
@@ -274,9 +300,8 @@ fn delete_all(caller: SignedIn<Text>, request: Request, owner: Owner) -> Respons
 
 fn delete_one(caller: SignedIn<Text>, request: Request, id: Str, owner: Owner) -> Response {
   database.write(request, caller, (state, tx) => {
-    if named(state, owner.account, id).is_empty() { fail error.not_found() }
     tx.allow_when_full()
-    forget(edit state, owner.account, id)
+    if not forget_one(edit state, owner.account, id, tx.now) { fail error.not_found() }
     http.empty(204)
   })
 }

@@ -221,6 +221,11 @@ pub fn Model.lift_status(self, door: Door, look: Look, now: Int) -> Int {
   200
 }
 
+// Returns whether there's anything to forget of one device.
+pub fn Model.knows_of(self, whose: Who, now: Int) -> Bool {
+  @is_recognized(whose) or @at_best(now).is_recognized(whose)
+}
+
 // Forgets a device, or if it's device 0, all of the account's however they spelled it.
 pub fn Model.forget(edit self, whose: Who) {
   @known.retain(door => not is_forgotten(door.who, whose))

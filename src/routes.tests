@@ -6,6 +6,7 @@ import ./replies {
   Answer, Effect, Explanation, Record, Restriction, address, answer_to, closed_doors, effect_of,
   explanation_of, record_of, restriction_on,
 }
+import ./scope { SignIn }
 import ./scenes { ask_with, issue_for, lift_as_shown, report, sam, shop, with_server }
 
 with scenarios
@@ -75,14 +76,17 @@ fn Both.forget(edit self, whose: Who) {
     .sorted_by(it => it.recognized_at)
   expect listed.map(it => it.account) == known.map(who => who.spelling())
 
-  var path = "/devices{query}"
-  if whose.device != 0 {
-    position = known.find(Who { ..whose, source: 0 }) else return
-    path = "/devices/{listed[position].id}{query}"
+  secret = whose.secret() else {
+    expect shop().delete("/devices{query}").status() == 204
+    return @model.forget(whose)
   }
 
-  expect shop().delete(path).status() == 204
-  @model.forget(whose)
+  id = SignIn(whose.spelling(), :v4(0), secret).device else panic("it has a secret")
+  if known.find(Who { ..whose, source: 0 }) is some(at) { expect listed[at].id == id }
+  sent = checkpoint().at
+  status = shop().delete("/devices/{id}{query}").status()
+  _ = moment_of(sent, status, time => if @model.knows_of(whose, time) { 204 } else { 404 })
+  if status == 204 { @model.forget(whose) }
 }
 
 // Lists the restrictions in force, and returns each with its id.
@@ -393,4 +397,20 @@ test "the server agrees with it on a fresh start, whatever comes before the succ
     :again(:failure),
     :rescue(1, :success),
   ])
+}
+
+test "the server agrees with it on forgetting a new device, whatever comes after its attempt" {
+  phone = Person { account: 0, is_shouted: false, source: 0, device: 1 }
+  attempt: Step = each(:once(phone, :silence), :with_code(0, phone, :silence))
+  meanwhile: Step = each(
+    :revoke(0),
+    :report(0, false),
+    :forget(phone),
+    :forget(Person { ..phone, is_shouted: true }),
+    :pass(:in_time),
+    :pass(:too_late),
+    :restart(:power_loss),
+  )
+
+  play([:issue(phone, 15), attempt, meanwhile, :forget(phone), :report(0, true)])
 }
