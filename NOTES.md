@@ -15,8 +15,8 @@ None.
 6. A lift forgives only failures that support was shown, and lets in nobody who they were told would
    still be shut out. Only support can do it, and it's on record.
 7. A crash or a restart gives nobody more tries.
-8. Once my account's devices are forgotten, none is recognized under any spelling until it succeeds
-   in a later attempt.
+8. Once a device is forgotten, by itself or with all of my account's under every spelling, no earlier
+   attempt makes it recognized.
 9. Other people's successes on their recognized devices never shut me out.
 10. No stranger without my code can use up my pass, or keep me out while it's live.
 11. A pass gives five tries at most, even in parallel or across a crash, and only on its own account,
@@ -56,6 +56,8 @@ None.
   that are reported later. Repeating their reports gets 404. Its unreported attempts are kept as usual.
 - A device doesn't age. It stays recognized, and takes memory, until it's forgotten or replaced.
 - Forgetting a device ends its restriction, and its attempts in flight can't make it recognized again.
+- `DELETE /devices/ID` gets 404 just if the account has neither that device nor an attempt in flight
+  that could make it recognized. One that's too late to report, or whose pass is revoked, couldn't.
 - A request to forget all devices that doesn't get 204 may have forgotten some, and has to be sent
   again. It runs out of time, with 500, at about 90,000 devices.
 - `?account=` takes 256 bytes, and a few letters, such as İ, are longer in lower case. If that makes a

@@ -162,16 +162,18 @@ pub fn forget(edit state: State, account: Account, id: Text?) {
   forget_these(edit state, account, named(state, account, id), unreported)
 }
 
-// The account has this device, or an attempt in flight whose success would make it recognized.
-spec fn is_known(state: State, account: Text, id: Text, now: Moment) -> Bool {
-  is_recognized = any spelling: Text {
-    is_named((spelling, id), account, id) and state.devices.row((spelling, id)) is not none
-  }
-
-  is_recognized or any key: Text {
+spec fn may_be_recognized(state: State, account: Text, id: Text, now: Moment) -> Bool {
+  any key: Text {
     state.attempts.row(key) is some(it)
       and it.is_awaited(now)
       and not brings_none_back(it, account, id)
+  }
+}
+
+// The account has this device, or an attempt in flight whose success would make it recognized.
+spec fn is_known(state: State, account: Text, id: Text, now: Moment) -> Bool {
+  may_be_recognized(state, account, id, now) or any spelling: Text {
+    is_named((spelling, id), account, id) and state.devices.row((spelling, id)) is not none
   }
 }
 
@@ -183,9 +185,21 @@ fn forget_one(edit state: State, account: Account, id: Text, now: Moment) -> Boo
   // Whichever the answer is, neither the device nor an attempt that could bring it back is left.
   claim not is_known(state, account, id, now)
 
-  if named(state, account, id).is_empty() { return false }
+  if named(state, account, id).is_empty() and not is_on_its_way(state, account, id, now) {
+    return false
+  }
+
   forget(edit state, account, id)
   true
+}
+
+// Returns whether an attempt in flight could make this device recognized for the account.
+fn is_on_its_way(state: State, account: Account, id: Text, now: Moment) -> Bool {
+  claim result == may_be_recognized(state, account, id, now)
+
+  name = name_of(account)
+  unreported = state.attempts.all_with_key(it => it.unreported_from, id).values()
+  unreported.any(it => it.is_awaited(now) and unicode.name_key(it.sign_in.account) == name)
 }
 
 // A thief could leave more unreported attempts than one change has time to forget, and older data
