@@ -6,7 +6,8 @@ None.
 ## Rules that must always hold
 1. Strangers can't shut me out: failures from unknown devices never lock out my recognized device.
 2. Parallel tries gain nothing: an attempt counts from when it's allowed, reported or not.
-3. The wait that I'm told is exact: unless new failures arrive, I'm refused until then, and no longer.
+3. The wait that I'm told is exact, even just after the clock is set back: unless new failures arrive,
+   I'm refused until then, and no longer.
    If it says `"exact": false`, an attempt in flight may end it early by succeeding, but never late.
    It's the wait for signing in without a live pass.
 4. A restriction is no wider than the trouble: without help from staff, one source alone can't close
@@ -74,6 +75,8 @@ None.
 - A restriction can only be looked up while it's in force. Attempts are removed after an hour, and
   successes after five minutes, or once 1,000 more have been reported. Repeating the report of one
   that's removed gets 404, and changes nothing. Lifts are kept for good.
+- Applications and staff both go by the machine's clock as it stands, however little it's set back. So
+  a restriction that has ended can be in force again, until the same time.
 - If the clock is set back, no failure weighs more than 1, but none fades until the clock catches up
   with it. Unreported attempts that are dated in the future stay in flight until five minutes past
   their date, and can't be forgiven until then.

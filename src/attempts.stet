@@ -23,7 +23,10 @@ pub fn add_routes(edit router: http.Router<Text>) {
     jobs.when_due(
       database,
       state => state.attempts.times(it => it.expires),
-      (state, tx, id) => { lockout.expire(edit state, id, tx.now) },
+      (state, tx, id) => {
+        now = state.clock.refresh(tx.now)
+        lockout.expire(edit state, id, now)
+      },
     )
   })
 }
@@ -59,11 +62,13 @@ fn answer(app: Application, request: Request, question: Question) -> Response {
 
   // A stored "allowed" would be a try that isn't counted, so every request is decided afresh.
   database.write(request, rules.caller(app.caller).ignore_idempotency_key(), (state, tx) => {
+    now = state.clock.refresh(tx.now)
+
     // Strangers may have filled the store.
-    has_pass = passes.verdict(state, sign_in, question.pass, tx.now) is some(:accepted)
+    has_pass = passes.verdict(state, sign_in, question.pass, now) is some(:accepted)
     if has_pass or state.recognizes(sign_in) { tx.allow_when_full() }
     id = tx.new_id()
-    decide(edit state, tx.user_id, id, sign_in, question.pass, tx.now, is_memory_short)
+    decide(edit state, tx.user_id, id, sign_in, question.pass, now, is_memory_short)
   })
 }
 
@@ -179,7 +184,8 @@ fn record_result(app: Application, request: Request, id: Str, report: Report) ->
   // A report is safe to repeat as it is, so there's no need to store a response for it.
   database.write(request, rules.caller(app.caller).ignore_idempotency_key(), (state, tx) => {
     tx.allow_when_full()  // A success that can't be saved would stay a failure.
-    lockout.report(edit state, tx.user_id, id, report.result, tx.now) catch BadReport(problem) {
+    now = state.clock.refresh(tx.now)
+    lockout.report(edit state, tx.user_id, id, report.result, now) catch BadReport(problem) {
       fail match problem {
         :unknown_attempt => error.not_found()
         :already_reported => error.conflict("It has another result.", code: "already_reported")

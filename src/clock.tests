@@ -1,4 +1,5 @@
 // What everybody is told once the clock has been set back. It only moves when it's set.
+import runtime
 import server/scenarios
 import ./scenes {
   ask, ask_with, fail_times, home, is_allowed, issue_for, noon, report, sam, stop_clock_at, time_at,
@@ -79,5 +80,13 @@ test "however the clock jumps about 12:12, everybody is told what's so by it" (o
       expect time_at(ask("user{i}", "192.0.2.9"), "report_by") == now + 5m
       expect time_at(issue_for("di"), "pass.at") == now
     }
+  })
+}
+
+test "a wait is still stated just after the clock is set back, with no memory left" {
+  at_noon(_ => {
+    runtime.simulate_memory_shortage(true)
+    stop_clock_at(noon - 45s)
+    expect ask("ann", home).int_at("wait_ms") == 765_000
   })
 }

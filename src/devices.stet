@@ -315,7 +315,8 @@ fn delete_all(caller: SignedIn<Text>, request: Request, owner: Owner) -> Respons
 fn delete_one(caller: SignedIn<Text>, request: Request, id: Str, owner: Owner) -> Response {
   database.write(request, caller, (state, tx) => {
     tx.allow_when_full()
-    if not forget_one(edit state, owner.account, id, tx.now) { fail error.not_found() }
+    now = state.clock.refresh(tx.now)
+    if not forget_one(edit state, owner.account, id, now) { fail error.not_found() }
     http.empty(204)
   })
 }

@@ -8,6 +8,7 @@ import ./lifting { Lift }
 import ./pass { Pass, Revocation, Try }
 import ./scope { Scope, SignIn, source_today }
 import ./score { Mark, Score, full_weight }
+import ./wall_clock { Reading }
 
 // Each sign-in from a private window adds a device, so an account keeps only those used last.
 pub const max_devices = 100
@@ -26,7 +27,8 @@ pub type State {
   // by id, which is in order of time
   pub passes: store.Table<Text, Pass, store.InMemory, PassIndexes> = store.Table(),
   pub times_forgotten: Int = 0,  // This tells the rules that a change was asked to forget devices.
-  pub successes: Int = 0,        // how many have been reported
+  pub successes: Int = 0,  // how many have been reported
+  pub clock: Reading = Reading.new(),  // A change that needs the time gets it here.
 }
 
 pub State is store.Tables
@@ -212,13 +214,14 @@ pub fn State.opens_at_best(self, scope: Scope, now: Moment) -> Moment {
 
 pub State is saved_state.Stored {
   fn rules(before: State, after: State, edit tx: Tx) {
-    State { scores, attempts, devices, lifts, passes, times_forgotten, successes } = after
+    State { scores, attempts, devices, lifts, passes, times_forgotten, successes, clock } = after
+    now = clock.time(tx.now)
 
     // This is about growth, since a clock that's set back can put a score over its limit.
     within_limits = scores.all_changes(before.scores, (scope, _, _) => {
       was = before.score(scope)
       added = after.score(scope).marks.size - was.marks.size
-      added <= 0 or (added == 1 and was.has_room(scope.limit(), tx.now))
+      added <= 0 or (added == 1 and was.has_room(scope.limit(), now))
     })
 
     kept_limits = tx.keeps_rule("a score only takes an attempt that it has room for", within_limits)
@@ -229,7 +232,7 @@ pub State is saved_state.Stored {
       score = after.score(scope)
       if score.marks.size <= was.marks.size { return score.is_part_of(was) }
       score.marks.starts_with(was.marks)
-        and is_new_attempt_in(before, after, scope, score.marks[was.marks.size], tx.now)
+        and is_new_attempt_in(before, after, scope, score.marks[was.marks.size], now)
     })
 
     kept_own = tx.keeps_rule("only an attempt of its own adds to a score", only_own_attempts)
@@ -238,7 +241,7 @@ pub State is saved_state.Stored {
     none_dropped = scores.all_changes(before.scores, (scope, _, _) => {
       left = after.score(scope).marks
       before.score(scope).marks
-        .all(mark => left.has(mark) or may_drop(before, after, scope, mark, tx.now))
+        .all(mark => left.has(mark) or may_drop(before, after, scope, mark, now))
     })
 
     kept_failures = tx.keeps_rule("a failure counts until it fades or is forgiven", none_dropped)
@@ -247,7 +250,7 @@ pub State is saved_state.Stored {
     all_counted = attempts.all_changes(before.attempts, (id, old_attempt, new_attempt) => {
       attempt = new_attempt else return true
       if old_attempt is not none { return true }
-      if attempt.pass is some(pass) { return takes_a_try(before, after, pass, id, tx.now) }
+      if attempt.pass is some(pass) { return takes_a_try(before, after, pass, id, now) }
       before.scopes_for(attempt.sign_in)
         .all(scope => { after.score(scope).marks.last()?.attempt == some(id) })
     })
@@ -258,10 +261,10 @@ pub State is saved_state.Stored {
     attempts_are_fixed = attempts.all_changes(before.attempts, (id, old_attempt, new_attempt) => {
       match (old_attempt, new_attempt) {
         (none, some(attempt)) => attempt.outcome is none
-          and attempt.allowed_at == tx.now
+          and attempt.allowed_at == now
           and attempt.was_recognized == before.recognizes(attempt.sign_in)
         (some(was), some(attempt)) => attempt.is_later_form_of(was)
-        (some(was), none) => tx.now >= was.kept_until()
+        (some(was), none) => now >= was.kept_until()
           or was.is_crowded_out(successes)
           or follows_its_device(before, after, id, was)
         (none, none) => true
@@ -284,7 +287,7 @@ pub State is saved_state.Stored {
     reports_are_final = attempts.all_changes(before.attempts, (_, old_attempt, new_attempt) => {
       was = old_attempt else return true
       attempt = new_attempt else return true
-      attempt.outcome == was.outcome or was.is_awaited(tx.now)
+      attempt.outcome == was.outcome or was.is_awaited(now)
     })
 
     kept_reports = tx.keeps_rule("an attempt is reported once, and in time", reports_are_final)
@@ -344,7 +347,7 @@ pub State is saved_state.Stored {
     proved require kept_devices
 
     lifts_are_kept = lifts.all_changes(before.lifts, (_, old_lift, new_lift) => {
-      old_lift is none and new_lift is some(lift) and lift.by == tx.user_id and lift.at == tx.now
+      old_lift is none and new_lift is some(lift) and lift.by == tx.user_id and lift.at == now
     })
 
     kept_lifts = tx.keeps_rule("a lift is recorded in its maker's name, for good", lifts_are_kept)
@@ -356,8 +359,8 @@ pub State is saved_state.Stored {
     passes_are_kept = passes.all_changes(before.passes, (_, old_pass, new_pass) => {
       pass = new_pass else return false
       match old_pass {
-        none => pass.by == tx.user_id and pass.at == tx.now and pass.revoked is none
-        some(was) => pass.is_later_form_of(was, Revocation { by: tx.user_id, at: tx.now })
+        none => pass.by == tx.user_id and pass.at == now and pass.revoked is none
+        some(was) => pass.is_later_form_of(was, Revocation { by: tx.user_id, at: now })
       }
     })
 
@@ -368,7 +371,7 @@ pub State is saved_state.Stored {
       pass = new_pass else return true
       was = old_pass else return pass.tries.is_empty()
       if pass.tries.size != was.tries.size {
-        return pass.tries.last() is some(it) and takes_a_try(before, after, id, it.attempt, tx.now)
+        return pass.tries.last() is some(it) and takes_a_try(before, after, id, it.attempt, now)
       }
 
       has_same_tries(after, id, was, pass)
@@ -394,7 +397,7 @@ pub State is saved_state.Stored {
       if attempt.pass is none or attempt.is_device_forgotten { return true }
       device = attempt.sign_in.device else return true
       after.score(Scope { name: attempt.sign_in.name, device }).marks
-        .all(mark => before.attempts.get(mark.attempt) is some(it) and it.is_awaited(tx.now))
+        .all(mark => before.attempts.get(mark.attempt) is some(it) and it.is_awaited(now))
     })
 
     kept_fresh = tx.keeps_rule("a success with a pass leaves its device no failures", starts_afresh)

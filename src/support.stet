@@ -10,6 +10,7 @@ import ./passes { Record, Wanted }
 import ./restriction { Restriction, Why }
 import ./scope { Account, Scope, Source, name_of, parse_source }
 import ./state { database }
+import ./wall_clock
 
 pub fn add_routes(edit router: http.Router<Text>) {
   claim before http.Router.adds(_, route, _) { route.entry is :staff }
@@ -48,12 +49,8 @@ data Search is http.Query {
 
 data Restrictions is Json { restrictions: List<Restriction>, next: Text? }
 
-// A change's time is in whole milliseconds. With a finer one, staff would be shown an attempt as
-// too late to report while its report would still be taken.
-fn time_of_look() -> Moment { Clock.now().round_down(1ms) }
-
 fn list_restrictions(_: Staff<Text>, request: Request, search: Search) -> Restrictions {
-  now = time_of_look()
+  now = wall_clock.now()
   filter = match (search.account, search.source) {
     (none, none) => Scope {}
     (some(account), none) => Scope { name: name_of(account) }
@@ -71,7 +68,7 @@ fn list_restrictions(_: Staff<Text>, request: Request, search: Search) -> Restri
 data Explanation is Json { restriction: Restriction, why: Why, lifting: Effect }
 
 fn explain(_: Staff<Text>, request: Request, id: Str) -> Explanation {
-  now = time_of_look()
+  now = wall_clock.now()
   database.read(request, state => {
     scope = error.found(restriction.scope_of(state, id))
     Explanation {
@@ -88,7 +85,8 @@ fn lift(staff: Staff<Text>, request: Request, id: Str, wanted: LiftRequest) -> R
   database.write(request, staff, (state, tx) => {
     scope = error.found(restriction.scope_of(state, id))
     order = Order { by: tx.user_id, reason: wanted.reason, preview: wanted.preview }
-    lifted = lifting.lift(edit state, tx.new_id(), scope, order, tx.now) catch BadLift(problem) {
+    now = state.clock.refresh(tx.now)
+    lifted = lifting.lift(edit state, tx.new_id(), scope, order, now) catch BadLift(problem) {
       fail match problem {
         :not_in_force => error.not_found()
         :wrong_preview => stale("That isn't a preview of this restriction.")
@@ -131,7 +129,7 @@ fn list_lifts(_: Staff<Text>, request: Request, history: History) -> Lifts {
 data Passes is Json { passes: List<Record>, next: Text? }
 
 fn list_passes(_: Staff<Text>, request: Request, history: History) -> Passes {
-  now = Clock.now()
+  now = wall_clock.now()
   database.read(request, state => {
     page = history.page(state.passes, it => it.name, (id, it) => some(passes.record(id, it, now)))
     Passes { passes: page.items, next: page.next }
@@ -146,8 +144,9 @@ fn issue_pass(staff: Staff<Text>, request: Request, wanted: Wanted) -> Response 
     tx.allow_when_full()
     tx.mark_response_secret()
     id = tx.new_id()
-    issued = passes.issue(edit state, id, tx.user_id, wanted, code, tx.now)
-    http.json_of(201, Issued { pass: passes.record(id, issued, tx.now), code })
+    now = state.clock.refresh(tx.now)
+    issued = passes.issue(edit state, id, tx.user_id, wanted, code, now)
+    http.json_of(201, Issued { pass: passes.record(id, issued, now), code })
   })
 }
 
@@ -155,7 +154,8 @@ fn revoke_pass(staff: Staff<Text>, request: Request, id: Str) -> Response {
   database.write(request, staff, (state, tx) => {
     if not state.passes.has(id) { fail error.not_found() }
     tx.allow_when_full()
-    passes.revoke(edit state, id, tx.user_id, tx.now)
+    now = state.clock.refresh(tx.now)
+    passes.revoke(edit state, id, tx.user_id, now)
     http.empty(204)
   })
 }
