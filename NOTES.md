@@ -80,8 +80,11 @@ None.
 - If the clock is set back, no failure weighs more than 1, but none fades until the clock catches up
   with it. Unreported attempts that are dated in the future stay in flight until five minutes past
   their date, and can't be forgiven until then.
-- An attempt that can't be saved isn't allowed, and gets 507. Unknown devices get that once 60% of
-  the memory limit is in use. Recognized devices and passes go on to 77%, and then get it too.
+- An attempt that can't be saved isn't allowed. It gets 503 if the disk fails, and 507 if the disk or
+  the memory is full. Unknown devices get 507 once 60% of the memory limit is in use. Recognized
+  devices and passes go on to 77%, and then get it too.
+- `/healthz` goes by a save of 16 KB that's made every 10 seconds, so it follows the disk even if no
+  question has failed. A save that takes over 15 seconds counts as failed. Short memory doesn't.
 - Only ASCII spaces and hyphens are ignored in a code, and O isn't read as 0, nor I as 1. An empty
   `pass` is an `unknown` code, and a null is no code.
 - A code can't be shown twice, so a `POST /passes` that repeats an idempotency key gets 409

@@ -7,6 +7,7 @@ It takes a minute or two:  stet build && PROGRAM=$PWD/tmp/main PORT=8090 slow/fu
 import os
 import sys
 import tempfile
+import time
 from concurrent.futures import ThreadPoolExecutor
 from pathlib import Path
 
@@ -76,6 +77,8 @@ try:
 
     with ThreadPoolExecutor(CLIENTS) as pool:
         fill_memory(pool, 0)
+        time.sleep(30)
+        call(STAFF, "GET", "/healthz")  # This fails unless it gets 200.
         list(pool.map(keep_signing_in, OWNERS))  # This is more than the store's own reserve holds.
         for _ in range(3):
             sign_in("ann", "failure")

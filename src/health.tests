@@ -1,5 +1,5 @@
 import runtime
-import server/scenarios { DiskFault, anonymous, set_disk_fault, start, wait }
+import server/scenarios { DiskFault, anonymous, set_disk_fault, start, stored_rows, wait }
 import ./scenes { ask, ask_from, home, is_allowed, laptop, sign_in_from, with_server }
 
 with scenarios
@@ -67,5 +67,17 @@ test "after 30 seconds, /healthz is ok just if the disk would save a question" (
         expect (ask("user{i}", home).status() == 200) == (spell.disk is :ok)
       }
     }
+  })
+}
+
+test "/healthz follows the disk even if memory was short before anything could be saved" {
+  with_server(() => {
+    set_disk_fault(:full)
+    runtime.simulate_memory_shortage(true)
+    wait(30s)
+    expect health() == 503 and stored_rows("probes").is_empty()
+    set_disk_fault(:ok)
+    wait(30s)
+    expect health() == 200 and stored_rows("probes").is_empty()
   })
 }

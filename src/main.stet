@@ -10,6 +10,7 @@ import server/saved_state
 import ./attempts
 import ./callers
 import ./devices
+import ./health { Health, LastSave }
 import ./narrowness
 import ./state { database }
 import ./support
@@ -21,7 +22,7 @@ fn add_routes(edit router: http.Router<Text>) {
   attempts.add_routes(edit router)
   devices.add_routes(edit router)
   support.add_routes(edit router)
-  router.health("/healthz", () => true)
+  health.add_routes(edit router)
 }
 
 fn main() {
@@ -33,7 +34,7 @@ fn main() {
 
   // Check the settings first, since opening the data may upgrade it, and that can't be undone.
   http_config.validate(host)
-  with saved_state.Store = database.open() {
+  with saved_state.Store = database.open(), Health = LastSave() {
     cores.each(config.core_count(port), _ => {
       http.serve(
         host,

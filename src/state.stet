@@ -29,6 +29,8 @@ pub type State {
   pub times_forgotten: Int = 0,  // This tells the rules that a change was asked to forget devices.
   pub successes: Int = 0,  // how many have been reported
   pub clock: Reading = Reading.new(),  // A change that needs the time gets it here.
+  // one row, which is written over to find out whether the disk works
+  pub probes: store.Table<Int, Text> = store.Table(),
 }
 
 pub State is store.Tables
@@ -214,7 +216,8 @@ pub fn State.opens_at_best(self, scope: Scope, now: Moment) -> Moment {
 
 pub State is saved_state.Stored {
   fn rules(before: State, after: State, edit tx: Tx) {
-    State { scores, attempts, devices, lifts, passes, times_forgotten, successes, clock } = after
+    State { scores, attempts, devices, lifts, passes, times_forgotten, successes, clock, .. } =
+      after
     now = clock.time(tx.now)
 
     // This is about growth, since a clock that's set back can put a score over its limit.
