@@ -26,6 +26,8 @@ None.
 13. Once I've signed in with my pass, that device's earlier failures no longer keep me out.
 14. A pass forgives nothing but the failures of the device that succeeded with it, and nothing once
     it's revoked.
+15. Nobody can close my account to new devices with one account of their own, or from one /56 that I
+    don't share. That's so long as applications report their attempts.
 
 ## Other rules
 - A success takes back its own attempt. Without a pass, it forgives no earlier failure.
@@ -60,7 +62,7 @@ None.
 - `DELETE /devices/ID` gets 404 just if the account has neither that device nor an attempt in flight
   that could make it recognized. One that's too late to report, or whose pass is revoked, couldn't.
 - A request to forget all devices that doesn't get 204 may have forgotten some, and has to be sent
-  again. It runs out of time, with 500, at about 90,000 devices.
+  again. It runs out of time, with 500, at about 90,000 devices, which only older data can have.
 - `?account=` takes 256 bytes, and a few letters, such as İ, are longer in lower case. If that makes a
   restriction's account too long to send back, `why` has it as it was spelled.
 - Staff must look before they lift, so a lift that quotes no `preview` gets 400.

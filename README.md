@@ -12,6 +12,7 @@ After failures it closes the narrowest door that fits, and the owner's familiar 
 
 An attempt adds 1 to its scores as soon as it's allowed, and that fades evenly to 0 over an hour.
 Reporting a success takes it back, and makes the device recognized for that account.
+An account keeps 100 devices in all, over every spelling.
 An attempt is refused if it would take one of its scores over the limit.
 Support can give the owner a [pass](#passes), whose attempts are never refused and count in no score. A success with one forgives that device's failures.
 
@@ -26,6 +27,8 @@ Its memory limit is `STET_MEMORY`, or the machine's. It warns at startup if that
 Give `DATA` twelve times that much disk, and keep the log elsewhere, as it has a line for every question. If strangers could fill that disk, recognized devices would get 507 too.
 It speaks plain HTTP, so put TLS in front of it.
 
+`GET /healthz` needs no token. It gets 503 within 30 seconds of the disk filling, failing or hanging, or of the data's folder going, and 200 within 30 seconds of that being mended. To find out, the service saves 16 KB every 10 seconds, even when it's idle. Short memory leaves it at 200.
+
 Devices don't age, so allow memory for all of them. With `STET_MEMORY=90M` and nothing else stored, about this many fit before unknown devices get 507. Scale that to your limit, and leave room for an hour's failures.
 
 | Account names of | In lower case | With capitals, outer spaces or separately typed accents |
@@ -33,7 +36,26 @@ Devices don't age, so allow memory for all of them. With `STET_MEMORY=90M` and n
 | 20 bytes | 880,000 | 300,000 |
 | 256 bytes | 135,000 | 48,000 |
 
-Devices in the last column have an index, which is built at each start. If your data is from a build that didn't forget other spellings, check it against that column before you upgrade.
+Devices in the last column have an index, which is built at each start.
+
+### What an attacker can still do
+
+One account whose attempts are reported can't fill the memory, and nor can one source's failures. These figures are for 90 MB and the largest names:
+
+- **With many accounts,** someone can keep 100 devices on each, and fail from all of them. The failures of about 40 accounts get every unknown device 507 for up to an hour. The devices of about 800 do that by themselves, until they're forgotten.
+- **With attempts that are never reported,** one account is enough, since each is kept for an hour even if its device is replaced. About 30,000 get every unknown device 507. So report every attempt, including one that's abandoned partway.
+- **Either can go on to shut out recognized devices and live passes,** because the attacker's own recognized devices may use the memory that's kept for those. Those then get 507 too, until the attempts are removed. A few hundred accounts are enough.
+- **With a larger network,** someone has many sources. An IPv6 /48 is 256, and four can close an account to new devices.
+
+A source is an IPv4 address or an IPv6 /56. Unrelated people may share one, as on mobile networks, or behind Teredo or a NAT64 prefix other than 64:ff9b::/96. Their failures then count together, and can close that source to all of their new devices.
+
+### Upgrading
+
+Older data opens as it is. Take a backup first, since a build from before `/healthz` watched the disk won't open it again.
+
+- If it's from a build that counted each /64 as a source, an IPv6 source starts afresh once. Its old restrictions refuse nobody, but are listed until they end, and its failures still count against the account. Past lifts and passes show the /64.
+- An account that has over 100 devices keeps them, and each new one replaces one.
+- If it's from a build that didn't forget other spellings, check it against the table's last column above.
 
 ## For applications
 
@@ -57,7 +79,7 @@ Either answer has status 200. After any other status, don't check the password.
 
 The wait is for signing in without a live pass. `exact` is false while attempts in flight could succeed and end the wait sooner, by leaving its scores, by making this device recognized, or with a pass, by forgiving its failures. `restrictions` lists what refused it, narrowest first.
 A report gets 204, or 409 if it's `too_late` or the attempt is `already_reported` with the other result.
-Successes have no limit, but only the newest 1,000 are kept, so repeating the report of an older one gets 404 and changes nothing.
+Successes have no limit, but only the newest 1,000 are kept, so repeating the report of an older one gets 404 and changes nothing. The same goes for a recognized device's failure, once that device is replaced or forgotten.
 
 ## For support staff
 
@@ -75,7 +97,7 @@ Here a stranger is restricted, and staff look into it and lift it:
 
 | Route | What it does |
 |-|-|
-| `GET /restrictions` | Lists those in force, or with `?account=` or `?source=`, those that name one. A source is an address, or a `/64` as it's shown |
+| `GET /restrictions` | Lists those in force, or with `?account=` or `?source=`, those that name one. A source is an IPv4 address, a `/56` as it's shown, or an address or `/64` within that |
 | `GET /restrictions/ID` | Shows when it began and ends, the attempts behind it (`why`), and what a lift `reopens` and what `stays_closed` (`lifting`) |
 | `POST /restrictions/ID/lift` | Forgives the failures that were shown, in that one score, and records who did it and why. It takes a `reason`, and the `preview` from `lifting` |
 | `GET /lifts` | Lists past lifts, newest first, or with `?account=` in any spelling, those whose restriction names it |
@@ -85,7 +107,7 @@ Here a stranger is restricted, and staff look into it and lift it:
 | `GET /devices?account=` | Lists an account's recognized devices, each with its `account` as it was spelled |
 | `DELETE /devices?account=`, `DELETE /devices/ID?account=` | Forgets all of them, or one. Applications may call these too, as after a password reset |
 
-A restriction shows its account in lower case. The `/devices` routes take any spelling, and cover every one that shares the account's scores, attempts in flight included.
+A restriction shows its account in lower case. The `/devices` routes take any spelling, and cover every one that shares the account's scores, attempts in flight included. So a device that isn't recognized yet can be forgotten by its id, if it has an attempt in flight.
 
 A lift forgives just the failures that its preview would have forgiven. Attempts that were in flight at the look, or came later, stay counted, and the reply's `effect` says what the lift really did. New guesses, reported failures and passing time never make a preview stale. A restriction that isn't in force gets 404. Otherwise a lift gets 409 `preview_changed`, does nothing, and says why, just when:
 - the preview isn't one for this restriction;
@@ -94,7 +116,7 @@ A lift forgives just the failures that its preview would have forgiven. Attempts
 
 Then look again, and send the new `preview`. It's a few hundred hex digits for a small restriction, and up to 100 KB for a source.
 
-Restrictions, lifts and passes come in pages of `?limit=` (50, up to 200). Pass a page's `next` as `?from=`. `GET /healthz` needs no token.
+Restrictions, lifts and passes come in pages of `?limit=` (50, up to 200). Pass a page's `next` as `?from=`.
 
 ## Passes
 
@@ -132,7 +154,7 @@ That's just for that device and the attempt's spelling, and it isn't listed as a
 | `live` | Otherwise, even if the account's devices have been forgotten |
 
 Revoking a pass doesn't forget a device that it has already made recognized, or bring back failures that it has forgiven. If staff were tricked, they should also send `DELETE /devices/ID?account=` with the `device` from the pass's `attempts`.
-Passes are kept for good. Once one is saved, a build from before passes won't open the data.
+Passes are kept for good.
 
 ## What's proved, and what isn't
 
@@ -145,12 +167,11 @@ Three words are used below:
 
 These gaps apply to all the rules:
 - That the routes give the deciding functions the right caller, sign-in and time is only tested. The proofs take the store's word for saving rows, and say nothing of a call that panics.
-- "Allowed" means that the service decides to allow it. If memory or the disk is too full to save that, the answer is 507, even for a recognized device or a live pass. Someone with tens of thousands of recognized devices of their own can bring that about at 90 MB.
-- For up to a minute after the clock is set back, decisions may use the time from before that. `wait_ms` is then too short by as much, and staff may be shown a pass or a restriction that has already ended.
+- "Allowed" means that the service decides to allow it. If memory or the disk is too full to save that, the answer is 507, even for a recognized device or a live pass. An [attacker](#what-an-attacker-can-still-do) can bring that about.
 - Which spellings are one account is left to the library's `unicode.name_key`. It doesn't follow Turkish case, so "YILDIZ" and "yıldız" are two accounts, with separate scores, devices and passes.
 
 **1. Strangers can't shut me out**
-- Proved of every route: an unknown device's attempt adds nothing to a recognized device's score. Allowing or reporting an attempt removes no device, except that a success may replace one on an account that has 100.
+- Proved of every route: an unknown device's attempt adds nothing to a recognized device's score. Allowing or reporting an attempt removes no device, except that a success may replace one on an account that has 100 over all its spellings.
 - Proved: an unknown device's attempt and its failure never change whether a recognized device is allowed. The memory limit for strangers never turns a recognized device away. Only the two `DELETE /devices` routes reach the function that forgets devices, and it removes none but those that were named.
 - Only tested: which device is replaced, and that the store still has room for recognized devices once strangers have filled their share (slow/full_memory.py).
 
@@ -162,7 +183,8 @@ These gaps apply to all the rules:
 **3. The wait is exact**
 - Proved, of the response that's sent: if nothing else changes, the sign-in is refused without a live pass until `retry_at`, and its scores have room from then on. `wait_ms` is the time from the decision until then. `exact` is false just if the success of attempts in flight could end the wait sooner: by leaving its scores, making the device recognized, or forgiving its failures. The response lists each restriction behind it and no other, with the right `ends_at` and `exact`.
 - Proved: reporting a failure changes no score. A success takes back its own attempt. The only other scores that it can change are that of a device that it replaces, and with a pass, its own device's. Removing old attempts changes no wait. A score has room again within an hour, unless the clock was set back.
-- Only tested: that no report, and no success on another device, changes a wait that was called `exact` (src/waits.tests). A new device's success does if all of the account's 100 devices are restricted, since it then replaces one.
+- Only tested: that decisions, waits and what staff are shown all go by the machine's clock, however it's set back (src/clock.tests).
+- Only tested: that no report, and no success on another device, changes a wait that was called `exact` (src/waits.tests). A new device's success does if all of the account's 100 devices are restricted, since it then replaces one. It may with fewer restricted, if older data has over 100.
 
 **4. A restriction is no wider than the trouble**
 - Proved (src/narrowness.stet): an account that has only ever been tried from one source is never closed as a whole, and nor is a source that has only ever tried one account. Attempts by a pass may come from anywhere. That's so long as staff have lifted nothing, and the clock isn't set back. Also, a score refuses nobody until it holds as many attempts as its limit.
@@ -185,12 +207,13 @@ These gaps apply to all the rules:
 
 **8. Forgotten devices stay forgotten**
 - Proved: forgetting leaves none of the named devices under any spelling, and disowns every unreported attempt from them. By rule 5, those can't bring a device back.
+- Proved: a request to forget one device is refused, and changes nothing, just if the account has neither that device nor an attempt in flight that could make it recognized. Either way, it has neither afterward.
 - Only tested: that it disowns no other attempts, and that it finishes on an account with thousands of devices.
 
 **9. Other people's successes on their recognized devices don't shut me out**
-- Proved of every route: each success removes the one from 1,000 successes earlier, so they don't pile up. No other attempt is removed before its time.
+- Proved of every route: each success removes the one from 1,000 successes earlier, so they don't pile up. No other attempt is removed before its time, unless it counted just for a recognized device and no longer does.
 - Only tested: that a recognized device's successes leave nothing else behind, and that 200,000 of them get nobody 507 at 90 MB (slow/many_successes.py).
-- Not covered: a success from a new device, which is kept for good. Enough of those get every unknown device 507 (see [Running it](#running-it)).
+- Not covered: successes from new devices, on many accounts. Enough of those get every unknown device 507 (see [Running it](#running-it)).
 
 **10. No stranger can use up my pass, or keep me out**
 - Proved: an attempt with the code of its account's live pass is allowed, whatever is restricted and even if unknown devices have used their share of memory. It changes no score. An attempt changes no pass unless it has that pass's code, on its account, while it's live. A report changes a pass only by noting the success of one of its own attempts.
@@ -219,6 +242,14 @@ These gaps apply to all the rules:
 - Proved: if a pass accepts an attempt and is then revoked, reporting the success changes no score. A repeated report changes nothing.
 - Only tested: that each spelling gives a device another id, and so another score.
 
+**15. One account of their own, or one /56, can't close mine to new devices**
+- Proved of every route: a new device on an account that already has 100, over all its spellings, only takes another's place.
+- Proved: any two addresses in one /56 are one source, unless one of them wraps an IPv4 address. So rule 4's proof covers a /56.
+- Only tested: that a device's failures go when it does, so that one account's reported sign-ins don't pile up (src/one_account.tests), and that floods of them get nobody 507 at 90 MB (slow/one_account.py). Also that different /56s are different sources, and that older data opens (src/upgrade.tests).
+- Not covered: [many accounts, unreported attempts and larger networks](#what-an-attacker-can-still-do).
+
+That `/healthz` follows the disk is only tested (src/health.tests, test/bad_disk.py), and no test has a disk that hangs.
+
 It's also checked at run time that an attempt which succeeds or is removed is left in no score.
 
 src/routes.tests compares the server's answers, what staff are shown and what their lifts do with a plain model (src/plain.tests). Its steps include restarts, second spellings, late reports, forgetting one device, passes and their fresh starts, and guesses and other lifts between a look and its lift.
@@ -227,3 +258,4 @@ src/secrets.tests tests that no reply to another application depends on a device
     stet prove --thorough && stet test --thorough --scripts
     stet build && PROGRAM=$PWD/tmp/main PORT=8090 slow/full_memory.py
     PROGRAM=$PWD/tmp/main PORT=8090 slow/many_successes.py
+    PROGRAM=$PWD/tmp/main PORT=8090 slow/one_account.py
