@@ -40,10 +40,10 @@ Devices in the last column have an index, which is built at each start.
 
 ### What an attacker can still do
 
-One account whose attempts are reported can't fill the memory, and nor can one source's failures. These figures are for 90 MB and the largest names:
+One account whose attempts are reported promptly can't fill the memory, and nor can one source's failures. These figures are for 90 MB and the largest names:
 
 - **With many accounts,** someone can keep 100 devices on each, and fail from all of them. The failures of about 40 accounts get every unknown device 507 for up to an hour. The devices of about 800 do that by themselves, until they're forgotten.
-- **With attempts that are never reported,** one account is enough, since each is kept for an hour even if its device is replaced. About 30,000 get every unknown device 507. So report every attempt, including one that's abandoned partway.
+- **With unreported attempts,** one account is enough. Even if its device is replaced, each is kept until it's reported, or else for an hour. About 30,000 at once get every unknown device 507. So report every attempt promptly, including one that's abandoned partway.
 - **Either can go on to shut out recognized devices and live passes,** because the attacker's own recognized devices may use the memory that's kept for those. Those then get 507 too, until the attempts are removed. A few hundred accounts are enough.
 - **With a larger network,** someone has many sources. An IPv6 /48 is 256, and four can close an account to new devices.
 

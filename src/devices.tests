@@ -150,6 +150,18 @@ test "staff can forget one device, and its restriction goes with it" with scenar
   })
 }
 
+test "a new device stays forgotten, whether its success comes just before or after" with scenarios {
+  with_server(() => {
+    in_flight = ask_from(phone, "Ann", home)
+    id = SignIn("Ann", :v4(1), phone).device else panic("it has a secret")
+    replies = simulate(only: [], () => tasks.map_index(2, i => {
+      if i == 0 { shop().delete("/devices/{id}?account=ann") } else { report(in_flight, "success") }
+    }))
+
+    expect replies.all(it => it.status() == 204) and spellings("ann").is_empty()
+  })
+}
+
 test "after a password reset, a sign-in that was in flight recognizes nothing" with scenarios {
   with_server(() => {
     sign_in_from(laptop, "ann")
