@@ -11,7 +11,7 @@ After failures it closes the narrowest door that fits, and the owner's familiar 
 | `source` | unknown devices at one source, on any account | 50 | 72 seconds |
 
 An attempt adds 1 to its scores as soon as it's allowed, and that fades evenly to 0 over an hour.
-Reporting a success takes it back, and makes the device recognized for that account.
+Reporting a success takes back that attempt and no other, and makes the device recognized for that account.
 An account keeps 100 devices in all, over every spelling.
 An attempt is refused if it would take one of its scores over the limit.
 Support can give the owner a [pass](#passes), whose attempts are never refused and count in no score. A success with one forgives that device's failures.
@@ -78,7 +78,7 @@ Either answer has status 200. After any other status, don't check the password.
     {"allowed":false,"recognized":false,"retry_at":"…","wait_ms":719950,"exact":true,"restrictions":[…]}
 
 The wait is for signing in without a live pass. `exact` is false while attempts in flight could succeed and end the wait sooner, by leaving its scores, by making this device recognized, or with a pass, by forgiving its failures. `restrictions` lists what refused it, narrowest first.
-A report gets 204, or 409 if it's `too_late` or the attempt is `already_reported` with the other result.
+A report can be repeated. It gets 204, or 409 if it's `too_late` or the attempt is `already_reported` with the other result.
 Successes have no limit, but only the newest 1,000 are kept, so repeating the report of an older one gets 404 and changes nothing. The same goes for a recognized device's failure, once that device is replaced or forgotten.
 
 ## For support staff
@@ -100,14 +100,15 @@ Here a stranger is restricted, and staff look into it and lift it:
 | `GET /restrictions` | Lists those in force, or with `?account=` or `?source=`, those that name one. A source is an IPv4 address, a `/56` as it's shown, or an address or `/64` within that |
 | `GET /restrictions/ID` | Shows when it began and ends, the attempts behind it (`why`), and what a lift `reopens` and what `stays_closed` (`lifting`) |
 | `POST /restrictions/ID/lift` | Forgives the failures that were shown, in that one score, and records who did it and why. It takes a `reason`, and the `preview` from `lifting` |
-| `GET /lifts` | Lists past lifts, newest first, or with `?account=` in any spelling, those whose restriction names it |
+| `GET /lifts` | Lists past lifts, which are kept for good, newest first, or with `?account=` in any spelling, those whose restriction names it |
 | `POST /passes` | Issues a pass. It takes an `account`, a `reason`, and optionally `minutes` (15, from 1 to 60) |
 | `GET /passes` | Lists passes and their attempts, newest first, or with `?account=` in any spelling, that account's |
 | `DELETE /passes/ID` | Revokes a pass of any status |
 | `GET /devices?account=` | Lists an account's recognized devices, each with its `account` as it was spelled |
 | `DELETE /devices?account=`, `DELETE /devices/ID?account=` | Forgets all of them, or one. Applications may call these too, as after a password reset |
 
-A restriction shows its account in lower case. The `/devices` routes take any spelling, and cover every one that shares the account's scores, attempts in flight included. So a device that isn't recognized yet can be forgotten by its id, if it has an attempt in flight.
+A restriction shows its account in lower case. The `/devices` routes take any spelling, and cover every one that shares the account's scores, attempts in flight included. So a device that isn't recognized yet can be forgotten by its id, if it has an attempt in flight that could make it recognized. Any other id gets 404.
+When a device is forgotten or replaced, its restriction and its failures go with it, even those that are reported later.
 
 A lift forgives just the failures that its preview would have forgiven. Attempts that were in flight at the look, or came later, stay counted, and the reply's `effect` says what the lift really did. New guesses, reported failures and passing time never make a preview stale. A restriction that isn't in force gets 404. Otherwise a lift gets 409 `preview_changed`, does nothing, and says why, just when:
 - the preview isn't one for this restriction;
