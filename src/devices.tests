@@ -7,8 +7,8 @@ import server/scenarios {
 import ./lockout
 import ./scope { SignIn }
 import ./scenes {
-  ask, ask_from, fail_times, home, is_allowed, is_recognized, laptop, phone, report, sam, shop,
-  sign_in_from, with_server,
+  ask, ask_from, column, fail_from, fail_times, home, is_allowed, is_recognized, laptop, phone,
+  report, sam, shop, sign_in_from, tablet, with_server,
 }
 
 test "a recognized device gets in when its account and its source are closed" with scenarios {
@@ -31,7 +31,7 @@ test "a recognized device's failures close that device alone, wherever it goes" 
     sign_in_from(laptop, "ann")
     sign_in_from(phone, "ann")
     sign_in_from(laptop, "bo")
-    for _ in 0..5 { _ = report(ask_from(laptop, "ann", home), "failure") }
+    fail_from(laptop, "ann", 5)
 
     expect 719_000 < ask_from(laptop, "ann", "203.0.113.1").int_at("wait_ms") <= 720_000
     expect is_allowed(ask_from(phone, "ann", home)) and is_allowed(ask_from(laptop, "bo", home))
@@ -120,7 +120,7 @@ test "a new device's success doesn't change the wait of an old one" with scenari
   with_server(() => {
     sign_in_from(laptop, "ann")
     for i in 0..99 { sign_in_from("private window number {i}", "ann") }
-    for _ in 0..5 { _ = report(ask_from(laptop, "ann", home), "failure") }
+    fail_from(laptop, "ann", 5)
     in_flight = ask_from(phone, "ann", "198.51.100.1")
     stated = ask_from(laptop, "ann", home)
     expect stated.json_at("exact") == "true"
@@ -179,13 +179,11 @@ test "after a password reset, a sign-in that was in flight recognizes nothing" w
 
 // Returns the account of each device that staff are shown.
 fn spellings(account: Str) -> List<Text> {
-  list = sam().get("/devices?account={account}")
-  List.filled_by(list.int_at("devices.size"), i => list.text_at("devices.{i}.account")).sorted()
+  column(sam().get("/devices?account={account}"), "devices", "account").sorted()
 }
 
 test "a password reset forgets the devices of every spelling, in flight or not" with scenarios {
   with_server(() => {
-    tablet = "tablet-secret-0123456789"
     thief = "thief-secret-0123456789"
     sign_in_from(laptop, "ann")
     sign_in_from(thief, "ANN")
@@ -240,12 +238,6 @@ test "an account keeps 100 devices over all its spellings" with scenarios {
     expect is_recognized(ask_from(first, "Mal", home)) == not is_restricted
     expect not is_recognized(ask_from(first, "MAL", home))
   })
-}
-
-fn fail_from(device: Str, account: Str, times: Int) {
-  for _ in 0..times {
-    expect report(ask_from(device, account, home), "failure").status() == 204
-  }
 }
 
 // slow/one_account.py has enough of them to fill the memory.

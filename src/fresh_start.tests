@@ -2,23 +2,17 @@
 import tasks
 import server/scenarios { Reply, kill, main_host, power_loss, start }
 import ./scenes {
-  ask_from, ask_with, fail_times, home, is_accepted, is_allowed, is_recognized, issue_for, laptop,
-  noon, path_of, phone, report, sam, shop, sign_in_from, stop_clock_at, tablet, time_at,
-  with_server,
+  ask_from, ask_with, fail_from, fail_times, home, is_accepted, is_allowed, is_recognized,
+  issue_for, laptop, look_at, noon, pass_path, phone, report, sam, shop, sign_in_from,
+  stop_clock_at, tablet, time_at, with_server,
 }
 
 with scenarios
 
-fn fail_from(device: Str, times: Int) {
-  for _ in 0..times {
-    expect report(ask_from(device, "ann", home), "failure").status() == 204
-  }
-}
-
 fn fail_at_noon(device: Str, times: Int) {
   stop_clock_at(noon)
   sign_in_from(device, "ann")
-  fail_from(device, times)
+  fail_from(device, "ann", times)
 }
 
 // Runs a scene at 12:01, in which Ann's recognized laptop failed at 12:00.
@@ -38,17 +32,13 @@ fn try_new_pass(device: Text?, account: Str = "ann") -> Reply {
 
 fn succeed(allowed: Reply) { expect report(allowed, "success").status() == 204 }
 
-fn is_refused(device: Str, until: Duration, is_exact: Bool = true) -> Bool {
+// Asks from a device, and returns whether it's told to wait until this long after noon.
+fn must_wait(device: Str, until: Duration, is_exact: Bool = true) -> Bool {
   reply = ask_from(device, "ann", home)
   not is_allowed(reply)
     and time_at(reply, "retry_at") == noon + until
     and reply.json_at("exact") == "{is_exact}"
     and reply.json_at("restrictions.0.exact") == "{is_exact}"
-}
-
-// Returns what staff are shown of the restriction that refuses a device.
-fn look_at(device: Str) -> Reply {
-  sam().get("/restrictions/{ask_from(device, "ann", home).text_at("restrictions.0.id")}")
 }
 
 test "a success with a pass ends its device's restriction, and isn't a lift" {
@@ -60,9 +50,9 @@ test "a success with a pass ends its device's restriction, and isn't a lift" {
     expect sam().get("/restrictions?account=ann").int_at("restrictions.size") == 0
     expect sam().get("/lifts").int_at("lifts.size") == 0
 
-    fail_from(laptop, 5)
-    expect is_refused(laptop, 13m)
-    shown = look_at(laptop)
+    fail_from(laptop, "ann", 5)
+    expect must_wait(laptop, 13m)
+    shown = look_at(ask_from(laptop, "ann", home))
     expect shown.int_at("why.attempts.size") == 5
     for i in 0..5 { expect time_at(shown, "why.attempts.{i}.at") == noon + 1m }
   })
@@ -73,8 +63,8 @@ test "a device with fewer than five failures gets a fresh start too, which outla
     succeed(try_new_pass(laptop))
     kill()
     start([])
-    fail_from(laptop, 5)
-    expect is_refused(laptop, 13m)
+    fail_from(laptop, "ann", 5)
+    expect must_wait(laptop, 13m)
   })
 }
 
@@ -85,8 +75,8 @@ test "a pass forgives nothing of her other devices, or of unknown ones" {
     stop_clock_at(noon + 1m)
     succeed(try_new_pass(laptop))
     expect is_allowed(ask_from(laptop, "ann", home))
-    expect is_refused(tablet, 12m) and is_refused(phone, 3m)
-    shown = look_at(phone)
+    expect must_wait(tablet, 12m) and must_wait(phone, 3m)
+    shown = look_at(ask_from(phone, "ann", home))
     expect shown.text_at("restriction.kind") == "account"
     expect shown.int_at("why.attempts.size") == 20
   })
@@ -96,13 +86,13 @@ test "a failure with a pass forgives nothing, and nor does a success once it's r
   after_failures(5, () => {
     issued = issue_for("ann")
     expect report(ask_with(issued.text_at("code"), laptop), "failure").status() == 204
-    expect is_refused(laptop, 12m)
+    expect must_wait(laptop, 12m)
 
     in_flight = ask_with(issued.text_at("code"), laptop)
-    expect is_accepted(in_flight) and sam().delete(path_of(issued)).status() == 204
-    expect is_refused(laptop, 12m)
+    expect is_accepted(in_flight) and sam().delete(pass_path(issued)).status() == 204
+    expect must_wait(laptop, 12m)
     succeed(in_flight)
-    expect is_refused(laptop, 12m)
+    expect must_wait(laptop, 12m)
   })
 }
 
@@ -114,9 +104,9 @@ test "a success forgives once its pass has expired, and repeating it forgives no
     expect is_accepted(accepted)
     stop_clock_at(noon + 3m)
     succeed(accepted)
-    fail_from(laptop, 5)
+    fail_from(laptop, "ann", 5)
     succeed(accepted)
-    expect is_refused(laptop, 15m)
+    expect must_wait(laptop, 15m)
   })
 }
 
@@ -124,9 +114,9 @@ test "a pass forgives nothing when another device or another spelling succeeds w
   after_failures(5, () => {
     succeed(try_new_pass(phone))
     respelled = try_new_pass(laptop, "Ann")
-    expect not is_recognized(respelled) and is_refused(laptop, 12m)
+    expect not is_recognized(respelled) and must_wait(laptop, 12m)
     succeed(respelled)
-    expect is_refused(laptop, 12m)
+    expect must_wait(laptop, 12m)
   })
 }
 
@@ -134,8 +124,8 @@ test "a success without a pass forgives nothing" {
   after_failures(5, () => {
     stop_clock_at(noon + 12m)
     sign_in_from(laptop, "ann")
-    fail_from(laptop, 1)
-    expect is_refused(laptop, 22m)
+    fail_from(laptop, "ann", 1)
+    expect must_wait(laptop, 22m)
   })
 }
 
@@ -143,26 +133,26 @@ test "a wait isn't exact while the device's attempt by a pass could succeed" {
   after_failures(5, () => {
     _ = try_new_pass(laptop)
     stop_clock_at(noon + 6m)
-    expect is_refused(laptop, 12m, is_exact: false)
+    expect must_wait(laptop, 12m, is_exact: false)
     expect sam().get("/restrictions").json_at("restrictions.0.exact") == "false"
-    shown = look_at(laptop)
+    shown = look_at(ask_from(laptop, "ann", home))
     expect shown.json_at("restriction.exact") == "false" and shown.int_at("lifting.tries") == 5
 
     stop_clock_at(noon + 6m + 1ms)
-    expect is_refused(laptop, 12m)
+    expect must_wait(laptop, 12m)
   })
 }
 
 test "a pass leaves its device's attempts in flight counted" {
   after_failures(0, () => {
     count = each(2, 5)
-    fail_from(laptop, 5 - count)
+    fail_from(laptop, "ann", 5 - count)
     in_flight = List.filled_by(count, _ => ask_from(laptop, "ann", home))
     succeed(try_new_pass(laptop))
-    fail_from(laptop, 5 - count)
-    expect is_refused(laptop, 13m, is_exact: false)
+    fail_from(laptop, "ann", 5 - count)
+    expect must_wait(laptop, 13m, is_exact: false)
     for it in in_flight { expect report(it, "failure").status() == 204 }
-    expect is_refused(laptop, 13m)
+    expect must_wait(laptop, 13m)
   })
 }
 
@@ -171,8 +161,8 @@ test "a pass forgives attempts that weren't reported in time" {
     for _ in 0..5 { expect is_allowed(ask_from(laptop, "ann", home)) }
     stop_clock_at(noon + 6m + 1ms)
     succeed(try_new_pass(laptop))
-    fail_from(laptop, 5)
-    expect is_refused(laptop, 18m + 1ms)
+    fail_from(laptop, "ann", 5)
+    expect must_wait(laptop, 18m + 1ms)
   })
 }
 
@@ -184,10 +174,10 @@ test "a success forgives once its pass is spent or used, and even the failures s
     if status == "used" { succeed(ask_with(code, phone)) }
     for _ in 0..4 { _ = ask_with(code, phone) }
     expect sam().get("/passes").text_at("passes.0.status") == status
-    fail_from(laptop, 3)
+    fail_from(laptop, "ann", 3)
     succeed(accepted)
-    fail_from(laptop, 5)
-    expect is_refused(laptop, 13m)
+    fail_from(laptop, "ann", 5)
+    expect must_wait(laptop, 13m)
   })
 }
 
@@ -198,10 +188,10 @@ test "a success forgives nothing if its device has been forgotten since, though 
     path = if each(true, false) { "/devices" } else { "/devices/{id}" }
     expect shop().delete("{path}?account=ann").status() == 204
     sign_in_from(laptop, "ann")
-    fail_from(laptop, 5)
-    expect is_refused(laptop, 13m)
+    fail_from(laptop, "ann", 5)
+    expect must_wait(laptop, 13m)
     succeed(accepted)
-    expect is_refused(laptop, 13m)
+    expect must_wait(laptop, 13m)
   })
 }
 
@@ -209,11 +199,11 @@ test "a success forgives a device that has become recognized since it was asked"
   after_failures(0, () => {
     accepted = try_new_pass(phone)
     sign_in_from(phone, "ann")
-    fail_from(phone, 5)
-    expect not is_recognized(accepted) and is_refused(phone, 13m, is_exact: false)
+    fail_from(phone, "ann", 5)
+    expect not is_recognized(accepted) and must_wait(phone, 13m, is_exact: false)
     succeed(accepted)
-    fail_from(phone, 5)
-    expect is_refused(phone, 13m)
+    fail_from(phone, "ann", 5)
+    expect must_wait(phone, 13m)
   })
 }
 
@@ -227,8 +217,8 @@ test "a device gets five tries in all when they race with its success and a repe
     }))
 
     expect allowed[0] and allowed[1]
-    fail_from(laptop, 5 - allowed.count(it => it))
-    expect is_refused(laptop, 13m)
+    fail_from(laptop, "ann", 5 - allowed.count(it => it))
+    expect must_wait(laptop, 13m)
   })
 }
 

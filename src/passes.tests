@@ -5,16 +5,15 @@ import server/scenarios {
   stored_rows, wait,
 }
 import ./scenes {
-  ask, ask_from, ask_with, client, fail_times, home, is_accepted, is_allowed, is_recognized,
-  issue_for, laptop, path_of, phone, report, sam, shop, sign_in_from, stop_clock_at, tablet,
-  time_at, with_server,
+  ask, ask_from, ask_with, client, column, fail_from, fail_times, home, is_accepted, is_allowed,
+  is_recognized, issue_for, laptop, pass_path, phone, report, restriction_path, sam, shop,
+  sign_in_from, stop_clock_at, tablet, time_at, with_server,
 }
 
 with scenarios
 
 fn statuses(query: Str = "") -> List<Text> {
-  list = sam().get("/passes{query}")
-  List.filled_by(list.int_at("passes.size"), i => list.text_at("passes.{i}.status"))
+  column(sam().get("/passes{query}"), "passes", "status")
 }
 
 test "a pass is on record, and is live for 15 minutes, or as many as staff say" {
@@ -50,7 +49,7 @@ test "a pass needs an account, a reason and 1 to 60 minutes" {
 
 test "only staff can issue, list or revoke passes" {
   with_server(() => {
-    path = path_of(issue_for("ann"))
+    path = pass_path(issue_for("ann"))
     for (caller, status) in [(shop(), 403), (anonymous(), 401)] {
       expect caller.post("/passes", `{"account":"ann","reason":"a call"}`).status() == status
       expect caller.get("/passes").status() == status and caller.delete(path).status() == status
@@ -62,7 +61,7 @@ test "only staff can issue, list or revoke passes" {
 
 test "a pass is revoked in the name of whoever did it first" {
   with_server(() => {
-    path = path_of(issue_for("ann"))
+    path = pass_path(issue_for("ann"))
     move_clock(each(1m, 1h))
     expect client("kim").delete(path).status() == 204
     listed = sam().get("/passes")
@@ -127,7 +126,7 @@ test "a code is shown once, and never saved or logged, even for an idempotency k
   })
 }
 
-// Closes Ann's account for three minutes, lets one of them pass, and returns when it opens.
+// Closes Ann's account for three minutes, lets one of them go by, and returns when it opens.
 fn attack() -> Moment {
   for host in 1..=4 { fail_times(5, "ann", "203.0.113.{host}") }
   move_clock(1m)
@@ -136,6 +135,7 @@ fn attack() -> Moment {
   time_at(refusal, "retry_at")
 }
 
+// Returns whether a reply states this exact wait, and says this of the code that was sent.
 fn is_refused(reply: Reply, until: Moment, pass: Str) -> Bool {
   not is_allowed(reply)
     and time_at(reply, "retry_at") == until
@@ -172,7 +172,7 @@ test "a pass gives five of 30 parallel attempts a try, and they count in no scor
   set_time_limit(120s)
   with_server(() => {
     opens = attack()
-    path = "/restrictions/{ask("ann", home).text_at("restrictions.0.id")}"
+    path = restriction_path(ask("ann", home))
     code = issue_for("ann").text_at("code")
     replies = simulate(only: [], () => tasks.map_index(30, _ => ask_with(code, none)))
     expect replies.count(is_accepted) == 5
@@ -254,7 +254,7 @@ test "an attempt in a pass's last millisecond can still succeed once it has expi
 test "a pass lets in a restricted device, and outlasts a password reset" {
   with_server(() => {
     sign_in_from(laptop, "ann")
-    for _ in 0..5 { _ = report(ask_from(laptop, "ann", home), "failure") }
+    fail_from(laptop, "ann", 5)
     opens = ask_from(laptop, "ann", home).text_at("retry_at")
     move_clock(1m)
     code = issue_for("ann").text_at("code")
@@ -281,7 +281,7 @@ test "an attempt in flight makes no device recognized once its pass is revoked" 
     hopeful = ask_from(phone, "ann", home)
     expect time_at(hopeful, "retry_at") == opens and hopeful.json_at("exact") == "false"
 
-    for _ in 0..2 { expect sam().delete(path_of(issued)).status() == 204 }
+    for _ in 0..2 { expect sam().delete(pass_path(issued)).status() == 204 }
     expect is_refused(ask_with(code, phone), opens, "revoked")
     expect report(in_flight, "success").status() == 204
     expect not is_recognized(ask_from(phone, "ann", home))
@@ -325,7 +325,7 @@ test "revoking a used pass leaves its device recognized, and lets it add no othe
     issued = issue_for("ann")
     in_flight = ask_with(issued.text_at("code"), tablet)
     expect report(ask_with(issued.text_at("code"), phone), "success").status() == 204
-    expect sam().delete(path_of(issued)).status() == 204 and statuses() == ["revoked"]
+    expect sam().delete(pass_path(issued)).status() == 204 and statuses() == ["revoked"]
     expect report(in_flight, "success").status() == 204
     expect is_recognized(ask_from(phone, "ann", home))
     expect not is_recognized(ask_from(tablet, "ann", home))
@@ -341,7 +341,7 @@ test "a pass's last try goes to one attempt, and its success and revocation come
     expect replies.count(is_accepted) == 1
 
     ends = simulate(only: [], () => tasks.map_index(2, i => {
-      if i == 0 { report(in_flight[0], "success") } else { sam().delete(path_of(issued)) }
+      if i == 0 { report(in_flight[0], "success") } else { sam().delete(pass_path(issued)) }
     }))
 
     expect ends.all(it => it.status() == 204) and statuses() == ["revoked"]

@@ -7,7 +7,7 @@ import ./replies {
   explanation_of, record_of, restriction_on,
 }
 import ./scope { SignIn }
-import ./scenes { ask_with, issue_for, lift_as_shown, report, sam, shop, with_server }
+import ./scenes { ask_with, issue_for, lift_as_shown, pass_path, report, sam, shop, with_server }
 
 with scenarios
 
@@ -167,7 +167,7 @@ fn Both.issue(edit self, whose: Who, minutes: Int) {
 
 fn Both.revoke(edit self, pass: Int) {
   issued = @issued.get(pass) else return
-  expect sam().delete("/passes/{issued.text_at("pass.id")}").status() == 204
+  expect sam().delete(pass_path(issued)).status() == 204
   @model.revoke(pass)
 }
 

@@ -43,6 +43,14 @@ pub fn fail_times(times: Int, account: Str, source: Str) {
   }
 }
 
+// Returns the path of the narrowest restriction in a refusal.
+pub fn restriction_path(refusal: Reply) -> Text {
+  "/restrictions/{refusal.text_at("restrictions.0.id")}"
+}
+
+// Returns what staff are shown of that restriction.
+pub fn look_at(refusal: Reply) -> Reply { sam().get(restriction_path(refusal)) }
+
 // Lifts the restriction that a reply explained to staff.
 pub fn lift_as_shown(shown: Reply, reason: Str = "Ann called, ticket 12") -> Reply {
   body = json.object().put("reason", reason).put("preview", shown.text_at("lifting.preview"))
@@ -60,6 +68,12 @@ pub fn ask_from(device: Str, account: Str, source: Str) -> Reply {
 
 pub fn sign_in_from(device: Str, account: Str) {
   expect report(ask_from(device, account, home), "success").status() == 204
+}
+
+pub fn fail_from(device: Str, account: Str, times: Int) {
+  for _ in 0..times {
+    expect report(ask_from(device, account, home), "failure").status() == 204
+  }
 }
 
 pub fn is_recognized(reply: Reply) -> Bool { reply.json_at("recognized") == "true" }
@@ -84,11 +98,16 @@ pub fn ask_with(
   client(app).post("/attempts", body.put("pass", code).finish())
 }
 
+// Returns one field from each item of a list in a reply.
+pub fn column(reply: Reply, list: Str, field: Str) -> List<Text> {
+  List.filled_by(reply.int_at("{list}.size"), i => reply.text_at("{list}.{i}.{field}"))
+}
+
 pub fn time_at(reply: Reply, path: Str) -> Moment {
   time.parse(reply.text_at(path)) else panic("not a time")
 }
 
-pub fn path_of(issued: Reply) -> Text { "/passes/{issued.text_at("pass.id")}" }
+pub fn pass_path(issued: Reply) -> Text { "/passes/{issued.text_at("pass.id")}" }
 
 pub const noon = Moment.from_seconds(1_803_902_400)  // on the day that a scene starts
 

@@ -3,8 +3,8 @@ import json
 import server/scenarios { Reply, anonymous }
 import server/two_worlds
 import ./scenes {
-  ask, ask_from, client, fail_times, home, is_allowed, issue_for, laptop, lift_as_shown, phone,
-  question, report, sam, sign_in_from, with_server,
+  ask, ask_from, client, fail_from, fail_times, home, is_allowed, issue_for, laptop, lift_as_shown,
+  look_at, phone, question, sam, sign_in_from, with_server,
 }
 
 with scenarios
@@ -12,7 +12,7 @@ with scenarios
 // Leaves a device recognized, and restricted.
 fn use_up(device: Str) -> Reply {
   sign_in_from(device, "ann")
-  for _ in 0..5 { _ = report(ask_from(device, "ann", home), "failure") }
+  fail_from(device, "ann", 5)
   ask_from(device, "ann", home)
 }
 
@@ -49,7 +49,7 @@ test "a lift's reason reaches no application" {
   two_worlds.run(with_server, worlds => {
     mail = client("mail")
     fail_times(5, "ann", home)
-    shown = sam().get("/restrictions/{ask("ann", home).text_at("restrictions.0.id")}")
+    shown = look_at(ask("ann", home))
     _ = worlds.secretly_either(
       owner: sam(),
       outsiders: [mail, anonymous()],

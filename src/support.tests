@@ -3,28 +3,20 @@ import json
 import tasks
 import server/scenarios { Reply, anonymous, move_clock, stored_rows }
 import ./scenes {
-  ask, ask_from, fail_times, home, is_allowed, laptop, lift_as_shown, question, report, sam, shop,
-  sign_in_from, with_server,
+  ask, ask_from, column, fail_from, fail_times, home, is_allowed, laptop, lift_as_shown, look_at,
+  question, report, restriction_path, sam, shop, sign_in_from, with_server,
 }
 
 with scenarios
 
-// Returns the path of the narrowest restriction in a refusal.
-fn path_of(refusal: Reply) -> Text { "/restrictions/{refusal.text_at("restrictions.0.id")}" }
-
-fn look_at(refusal: Reply) -> Reply { sam().get(path_of(refusal)) }
-
-fn is_refused(lift: Reply, why: Str) -> Bool {
+fn is_stale(lift: Reply, why: Str) -> Bool {
   lift.status() == 409
     and lift.text_at("error") == "preview_changed"
     and lift.text_at("message").contains(why)
 }
 
 fn kinds(query: Str) -> List<Text> {
-  list = sam().get("/restrictions{query}")
-  List
-    .filled_by(list.int_at("restrictions.size"), i => list.text_at("restrictions.{i}.kind"))
-    .sorted()
+  column(sam().get("/restrictions{query}"), "restrictions", "kind").sorted()
 }
 
 test "staff see why a restriction began, and when it ends" {
@@ -37,20 +29,20 @@ test "staff see why a restriction began, and when it ends" {
     refusal = ask("ann", home)
     move_clock(1m)
 
-    shown = sam().get(path_of(refusal))
+    shown = look_at(refusal)
     expect shown.text_at("restriction.kind") == "account_and_source"
     expect shown.text_at("restriction.account") == "ann"
       and shown.text_at("restriction.source") == home
     expect shown.text_at("restriction.began_at") == shown.text_at("why.attempts.4.at")
     expect shown.text_at("restriction.ends_at") == refusal.text_at("retry_at")
     expect shown.json_at("restriction.exact") == "false"
-    expect List.filled_by(5, i => shown.text_at("why.attempts.{i}.status"))
+    expect column(shown, "why.attempts", "status")
       == ["never_reported", "failed", "failed", "failed", "in_flight"]
     expect shown.json_at("why.score") == "4.817" and shown.int_at("why.limit") == 5
     expect shown.text_at("why.summary").contains("5 failed or unreported attempts")
 
     move_clock(10m)
-    expect sam().get(path_of(refusal)).status() == 404 and kinds("").is_empty()
+    expect look_at(refusal).status() == 404 and kinds("").is_empty()
   })
 }
 
@@ -70,8 +62,8 @@ test "staff find restrictions by account or by source, a page at a time" {
 
     next = sam().get("/restrictions?limit=3").text_at("next")
     expect (kinds("?limit=3") + kinds("?from={next}")).sorted() == kinds("")
-    expect sam().get(path_of(ask("ann", "203.0.113.1"))).contains("at 16 sources, on this account")
-    expect sam().get(path_of(ask("bo", home))).contains("at this source, on 46 accounts")
+    expect look_at(ask("ann", "203.0.113.1")).contains("at 16 sources, on this account")
+    expect look_at(ask("bo", home)).contains("at this source, on 46 accounts")
   })
 }
 
@@ -139,7 +131,7 @@ test "lifting an account reopens what was shown, and leaves the guesser's source
     guesser = "203.0.113.1"
     fail_times(5, "ann", guesser)
     for i in 0..5 { fail_times(3, "ann", "198.51.100.{i}") }
-    path = path_of(ask("ann", home))
+    path = restriction_path(ask("ann", home))
 
     shown = sam().get(path)
     expect shown.int_at("lifting.tries") == 20 and shown.int_at("lifting.reopens.size") == 5
@@ -169,7 +161,7 @@ test "a lift doesn't forgive attempts in flight" {
 test "a recognized device's restriction can be lifted" {
   with_server(() => {
     sign_in_from(laptop, "ann")
-    for _ in 0..5 { _ = report(ask_from(laptop, "ann", home), "failure") }
+    fail_from(laptop, "ann", 5)
     fail_times(5, "ann", home)
     lifted = lift_as_shown(look_at(ask_from(laptop, "ann", home)))
     expect lifted.int_at("effect.reopens.size") == 1
@@ -195,7 +187,7 @@ test "a lift needs a reason, and is recorded once when two people make it" {
 test "a lift has to quote a preview of that restriction" {
   with_server(() => {
     for account in ["ann", "bo"] { fail_times(5, account, home) }
-    path = "{path_of(ask("ann", home))}/lift"
+    path = "{restriction_path(ask("ann", home))}/lift"
     other = look_at(ask("bo", home)).text_at("lifting.preview")
     expect sam().post(path, `{"reason":"a call"}`).status() == 400
     own = look_at(ask("ann", home)).text_at("lifting.preview")
@@ -203,7 +195,7 @@ test "a lift has to quote a preview of that restriction" {
     mistyped = own[..middle] + (if own[middle] == '0' { "1" } else { "0" }) + own[middle + 1..]
     for preview in ["", other, own[1..], mistyped, "0".repeat(32), "€".repeat(20)] {
       body = json.object().put("reason", "a call").put("preview", preview).finish()
-      expect is_refused(sam().post(path, body), "isn't a preview of this restriction")
+      expect is_stale(sam().post(path, body), "isn't a preview of this restriction")
     }
 
     expect not is_allowed(ask("ann", home))
@@ -334,7 +326,7 @@ test "a guess between the look and the lift stays counted, and doesn't hold it u
     expect lifted.status() == 200 and lifted.int_at("effect.tries") == 4
     fail_times(4, "ann", guesser)
     expect 707_000 < ask("ann", guesser).int_at("wait_ms") <= 708_000  // until 24:48 from the start
-    expect is_refused(lift_as_shown(shown), "has been lifted since")
+    expect is_stale(lift_as_shown(shown), "has been lifted since")
   })
 }
 
@@ -378,7 +370,7 @@ test "an account isn't lifted with a preview from before one of its sources was"
     expect lift_as_shown(look_at(ask("ann", "198.51.100.2"))).status() == 200
 
     rows = stored_rows()
-    expect is_refused(lift_as_shown(shown), "was shown as staying closed")
+    expect is_stale(lift_as_shown(shown), "was shown as staying closed")
     expect stored_rows() == rows
     lifted = lift_as_shown(look_at(ask("ann", home)))
     expect lifted.int_at("effect.reopens.size") == 1
@@ -388,8 +380,7 @@ test "an account isn't lifted with a preview from before one of its sources was"
 }
 
 fn lifted_kinds(query: Str) -> List<Text> {
-  list = sam().get("/lifts{query}")
-  List.filled_by(list.int_at("lifts.size"), i => list.text_at("lifts.{i}.restriction.kind"))
+  column(sam().get("/lifts{query}"), "lifts", "restriction.kind")
 }
 
 test "staff find the lifts that name an account, newest first and a page at a time" {
@@ -407,7 +398,7 @@ test "staff find the lifts that name an account, newest first and a page at a ti
     expect lifted_kinds("") == ["source", "account_and_source", "account_and_source"]
 
     sign_in_from(laptop, "Ann")
-    for _ in 0..5 { _ = report(ask_from(laptop, "Ann", home), "failure") }
+    fail_from(laptop, "Ann", 5)
     expect lift_as_shown(look_at(ask_from(laptop, "Ann", home))).status() == 200
     expect lifted_kinds("?account=ann&limit=1") == ["device"]
     next = sam().get("/lifts?account=ann&limit=1").text_at("next")
