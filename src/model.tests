@@ -108,7 +108,7 @@ type Step =
   | lift_as_seen(u8, u8?)
   | steady_guessing(Person, Attack, Ending, u8)
   | forget(Person)
-  | pass(u8)
+  | elapse(u8)
   | tidy
 
 type Steps = List<Step> where it.size <= 30
@@ -136,12 +136,12 @@ fn Both.take_step(edit self, step: Step) {
     :steady_guessing(person, attack, ending, pause) => {
       @take_step(:burst(person, attack, ending))
       if not @look(person.who(), true) { return }
-      @take_step(:pass(pause))
+      @take_step(:elapse(pause))
       @take_step(:burst(person, attack, ending))
       @lift(0, 0)
     }
     :forget(person) => @forget(person.who())
-    :pass(n) => @ms += Int(n) * n * 61  // from 61 ms to over an hour
+    :elapse(n) => @ms += Int(n) * n * 61  // from 61 ms to over an hour
     :tidy => @tidy()
   }
 }

@@ -131,7 +131,7 @@ fn Both.lift(edit self, choice: u8, meanwhile: Meanwhile) {
       if @model.tries[position].is_in_flight(looked_at) { @report(position, is_success) }
     }
     :retry => @take_step(:retry(false))
-    :pass(pause) => move_clock(pause.length)
+    :elapse(pause) => move_clock(pause.length)
     :guessing(pause) => {
       move_clock(pause.length)
       for who in @model.behind(door, looked_at) { @attempt(who, :failure) }
@@ -206,7 +206,7 @@ type Meanwhile =
   | nothing
   | reports(Bool)
   | retry
-  | pass(Pause)
+  | elapse(Pause)
   | guessing(Pause)
   | other_lift
   | restart(Stop)
@@ -228,7 +228,7 @@ type Step =
   | with_code(Few, Person, Ending)
   | again_with_code(Few, Ending)
   | revoke(Few)
-  | pass(Pause)
+  | elapse(Pause)
   | tidy
   | restart(Stop)
 
@@ -266,7 +266,7 @@ fn Both.take_step(edit self, step: Step) {
     :with_code(back, person, ending) => @attempt(person.who(), ending, newest - back)
     :again_with_code(back, ending) => for _ in 0..6 { @attempt(last, ending, newest - back) }
     :revoke(back) => @revoke(newest - back)
-    :pass(pause) => move_clock(pause.length)
+    :elapse(pause) => move_clock(pause.length)
     :tidy => wait(3s)
     :restart(stop) => restart(stop)
   }
@@ -307,14 +307,14 @@ test "the server agrees with it on two spellings, a late report and one forgotte
     :report(0, true),
     :once(phone, :failure),
     :burst(laptop, :one_pair, :silence),
-    :pass(:too_late),
+    :elapse(:too_late),
     :restart(stop),
     :report(0, true),
     :retry(true),
     :retry(false),
-    :pass(:most_of_it),
+    :elapse(:most_of_it),
     :burst(shouted, :many_accounts, :failure),
-    :pass(:too_late),
+    :elapse(:too_late),
     :tidy,
   ])
 }
@@ -327,8 +327,8 @@ test "the server agrees with it on a lift, whatever comes between that and the l
     :reports(true),
     :reports(false),
     :retry,
-    :pass(:minute),
-    :pass(:too_late),
+    :elapse(:minute),
+    :elapse(:too_late),
     :guessing(:after_burst),
     :other_lift,
     :restart(:power_loss),
@@ -351,8 +351,8 @@ test "the server agrees with it on a pass, whatever comes between an attempt and
     :issue(tablet, 1),
     :forget(phone),
     :forget(Person { ..tablet, device: 0 }),
-    :pass(:minute),
-    :pass(:too_late),
+    :elapse(:minute),
+    :elapse(:too_late),
     :restart(:power_loss),
     :with_code(0, Person { ..phone, account: 1 }, :silence),
   )
@@ -379,8 +379,8 @@ test "the server agrees with it on a fresh start, whatever comes before the succ
     :issue(laptop, 1),
     :forget(laptop),
     :lift(0, :nothing),
-    :pass(:in_time),
-    :pass(:too_late),
+    :elapse(:in_time),
+    :elapse(:too_late),
     :restart(:power_loss),
   )
 
@@ -407,8 +407,8 @@ test "the server agrees with it on forgetting a new device, whatever comes after
     :report(0, false),
     :forget(phone),
     :forget(Person { ..phone, is_shouted: true }),
-    :pass(:in_time),
-    :pass(:too_late),
+    :elapse(:in_time),
+    :elapse(:too_late),
     :restart(:power_loss),
   )
 

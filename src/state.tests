@@ -15,19 +15,16 @@ fn after_attempts(count: Int) -> State {
   state
 }
 
-fn passes(before: State, change: fn(edit State), role: Int = 0, now: Moment = start) -> Bool {
+// Returns the name of the first rule that a change breaks, or "" if there's none.
+fn broken_by(before: State, change: fn(edit State), role: Int = 0, now: Moment = start) -> Text {
   var after = copy before, tx = saved_state.fake_tx("sam", now, role)
   change(edit after)
   saved_state.run_rules(before, after, edit tx)
-  tx.broken_rule is none
+  "{(tx.broken_rule else return "").text()}"
 }
 
-// Returns the name of the first rule that a change breaks.
-fn broken_by(before: State, change: fn(edit State), now: Moment = start) -> Text {
-  var after = copy before, tx = saved_state.fake_tx("sam", now)
-  change(edit after)
-  saved_state.run_rules(before, after, edit tx)
-  "{(tx.broken_rule else return "").text()}"
+fn keeps_rules(before: State, change: fn(edit State), role: Int = 0, now: Moment = start) -> Bool {
+  broken_by(before, change, role, now) == ""
 }
 
 fn add_mark(edit state: State, scope: Scope, id: Str, at: Moment = start) {
@@ -58,9 +55,9 @@ fn set_outcome(edit state: State, is_success: Bool) {
 }
 
 test "a score only takes an attempt that it has room for" {
-  expect passes(after_attempts(4), state => force_attempts(edit state, 1))
-  expect not passes(after_attempts(4), state => force_attempts(edit state, 2))
-  expect not passes(after_attempts(5), state => force_attempts(edit state, 1))
+  expect keeps_rules(after_attempts(4), state => force_attempts(edit state, 1))
+  expect not keeps_rules(after_attempts(4), state => force_attempts(edit state, 2))
+  expect not keeps_rules(after_attempts(5), state => force_attempts(edit state, 1))
 }
 
 fn after_failures(count: Int) -> State {
@@ -83,20 +80,20 @@ fn record_lift(edit state: State, before: State) {
 test "a failure counts until it fades" {
   before = if each(true, false) { after_failures(2) } else { after_attempts(2) }
   scope = before.scopes_for(ann())[0]
-  expect passes(before, state => drop_mark(edit state), now: start + 1h)
-  expect not passes(before, state => drop_mark(edit state), now: start + 1h - 1ms)
-  expect not passes(before, state => state.scores.remove(scope), staff_role)
-  expect not passes(before, state => {
+  expect keeps_rules(before, state => drop_mark(edit state), now: start + 1h)
+  expect not keeps_rules(before, state => drop_mark(edit state), now: start + 1h - 1ms)
+  expect not keeps_rules(before, state => state.scores.remove(scope), staff_role)
+  expect not keeps_rules(before, state => {
     _ = state.scores.update(scope, score => { score.marks[0].at = start - 1h })
   })
 }
 
 test "a success only takes back its own attempt" {
-  expect passes(
+  expect keeps_rules(
     after_attempts(2),
     state => lockout.report(edit state, "shop", "1", :success, start),
   )
-  expect not passes(after_attempts(2), state => {
+  expect not keeps_rules(after_attempts(2), state => {
     drop_mark(edit state)
     lockout.report(edit state, "shop", "1", :success, start)
   })
@@ -106,14 +103,14 @@ test "failures are only forgiven by a new lift of that very score, and not while
   is_in_flight = each(true, false)
   position = each(0..3)
   var before = if is_in_flight { after_attempts(5) } else { after_failures(5) }
-  is_passed = passes(before, role: staff_role, change: state => {
+  is_kept = keeps_rules(before, role: staff_role, change: state => {
     record_lift(edit state, before)
     drop_mark(edit state, position)
   })
 
-  expect is_passed == (position == 0 and not is_in_flight)
+  expect is_kept == (position == 0 and not is_in_flight)
   record_lift(edit before, copy before)
-  expect not passes(before, state => drop_mark(edit state), staff_role)
+  expect not keeps_rules(before, state => drop_mark(edit state), staff_role)
 }
 
 // Returns a state in which Ann's laptop is recognized, and has failed once since.
@@ -126,8 +123,8 @@ fn with_laptop() -> State {
 }
 
 test "a device's failures only go if the device does" {
-  expect passes(with_laptop(), state => devices.forget(edit state, "ann", none))
-  expect not passes(with_laptop(), state => drop_mark(edit state))
+  expect keeps_rules(with_laptop(), state => devices.forget(edit state, "ann", none))
+  expect not keeps_rules(with_laptop(), state => drop_mark(edit state))
 }
 
 type Removal = device_stays | strangers_failure | in_flight
@@ -207,8 +204,8 @@ test "an attempt isn't forged" {
 
 test "an attempt isn't removed early" {
   before = after_failures(1)
-  expect passes(before, state => lockout.expire(edit state, "0", start + 1h), now: start + 1h)
-  expect not passes(before, state => state.attempts.remove("0"), now: start + 1h - 1ms)
+  expect keeps_rules(before, state => lockout.expire(edit state, "0", start + 1h), now: start + 1h)
+  expect not keeps_rules(before, state => state.attempts.remove("0"), now: start + 1h - 1ms)
 }
 
 test "a success is only removed early once it has 1,000 newer ones" {
@@ -217,8 +214,8 @@ test "a success is only removed early once it has 1,000 newer ones" {
   set_outcome(edit before, is_success)
   for scope in before.scopes_for(ann()) { before.scores.remove(scope) }
   before.successes = each(1000, 1001)
-  is_passed = passes(before, state => state.attempts.remove("0"))
-  expect is_passed == (is_success and before.successes == 1001)
+  is_kept = keeps_rules(before, state => state.attempts.remove("0"))
+  expect is_kept == (is_success and before.successes == 1001)
 }
 
 type Slip = old_one_kept | not_numbered | not_counted | counted_twice
@@ -228,11 +225,11 @@ test "a success takes the place of an old one" {
   lockout.report(edit before, "shop", "0", :success, start)
   oldest = before.attempts.get("0") else panic("it's kept")
   before.successes = 1000
-  expect passes(before, state => lockout.report(edit state, "shop", "1", :success, start))
-  expect not passes(before, state => state.successes += 1)
+  expect keeps_rules(before, state => lockout.report(edit state, "shop", "1", :success, start))
+  expect not keeps_rules(before, state => state.successes += 1)
 
   slip = each(Slip.all)
-  expect not passes(before, state => {
+  expect not keeps_rules(before, state => {
     lockout.report(edit state, "shop", "1", :success, start)
     match slip {
       :old_one_kept => state.attempts.put("0", oldest)
@@ -259,8 +256,8 @@ test "an attempt that succeeds or is removed leaves no mark" {
 }
 
 test "a new attempt is counted" {
-  expect passes(State {}, state => expect lockout.ask(edit state, "shop", "0", ann(), start))
-  expect not passes(State {}, state => {
+  expect keeps_rules(State {}, state => expect lockout.ask(edit state, "shop", "0", ann(), start))
+  expect not keeps_rules(State {}, state => {
     expect lockout.ask(edit state, "shop", "0", ann(), start)
     state.scores.remove(state.scopes_for(ann())[each(0..3)])
   })
@@ -268,8 +265,8 @@ test "a new attempt is counted" {
 
 test "an attempt is reported once, and in time" {
   var before = after_attempts(1)
-  expect passes(before, state => set_outcome(edit state, true), now: start + 5m)
-  expect not passes(before, state => set_outcome(edit state, true), now: start + 5m + 1ms)
+  expect keeps_rules(before, state => set_outcome(edit state, true), now: start + 5m)
+  expect not keeps_rules(before, state => set_outcome(edit state, true), now: start + 5m + 1ms)
   set_outcome(edit before, false)
   expect broken_by(before, state => set_outcome(edit state, true)).contains("reported once")
 }
@@ -279,12 +276,12 @@ test "only its own success makes a device recognized" {
   is_success = each(true, false)
   is_same_device = each(true, false)
   id = if is_same_device { ann().device else panic("she has one") } else { "other" }
-  is_passed = passes(after_attempts(1), state => {
+  is_kept = keeps_rules(after_attempts(1), state => {
     set_outcome(edit state, is_success)
     state.devices.put((account, id), Device { recognized_at: start, last_success_at: start })
   })
 
-  expect is_passed == (account == "ann" and is_success and is_same_device)
+  expect is_kept == (account == "ann" and is_success and is_same_device)
 }
 
 const device_lost = "a device stays until"
@@ -367,14 +364,22 @@ test "a lift is recorded by staff, in their own name, for good" {
   var before = after_attempts(5)
   found = restriction.against(before, ann(), start)[0]
   lift = Lift { by: "sam", at: start, reason: "a call", restriction: found }
-  expect passes(before, state => state.lifts.put("1", lift), staff_role)
-  expect not passes(before, state => state.lifts.put("1", lift))
-  expect not passes(before, state => state.lifts.put("1", Lift { ..lift, by: "kim" }), staff_role)
-  expect not passes(before, state => state.lifts.put("1", lift), staff_role, start + 1m)
+  expect keeps_rules(before, state => state.lifts.put("1", lift), staff_role)
+  expect not keeps_rules(before, state => state.lifts.put("1", lift))
+  expect not keeps_rules(
+    before,
+    state => state.lifts.put("1", Lift { ..lift, by: "kim" }),
+    staff_role,
+  )
+  expect not keeps_rules(before, state => state.lifts.put("1", lift), staff_role, start + 1m)
 
   before.lifts.put("1", lift)
-  expect not passes(before, state => state.lifts.remove("1"), staff_role)
-  expect not passes(before, state => state.lifts.put("1", Lift { ..lift, reason: "x" }), staff_role)
+  expect not keeps_rules(before, state => state.lifts.remove("1"), staff_role)
+  expect not keeps_rules(
+    before,
+    state => state.lifts.put("1", Lift { ..lift, reason: "x" }),
+    staff_role,
+  )
 }
 
 const code = "0123ABCDWXYZ"
@@ -395,8 +400,8 @@ test "a pass is issued and revoked by staff, in their own name" {
   by = each("sam", "kim")
   at = each(start, start + 1m)
   is_right = role == staff_role and by == "sam" and at == start
-  expect passes(State {}, state => issue_pass(edit state, by, at), role) == is_right
-  expect passes(with_pass(), state => revoke(edit state, "p", by, at), role) == is_right
+  expect keeps_rules(State {}, state => issue_pass(edit state, by, at), role) == is_right
+  expect keeps_rules(with_pass(), state => revoke(edit state, "p", by, at), role) == is_right
 }
 
 type Tampering = removed | account | code | extended | unrevoked | revoked_again | made_newest
@@ -441,10 +446,14 @@ fn force_try(edit state: State, sign_in: SignIn, at: Moment = start) {
 
 test "a pass only allows an attempt on its own account, while it's live" {
   var before = after_tries(4)
-  expect passes(before, state => force_try(edit state, ann()))
-  expect not passes(before, state => force_try(edit state, SignIn("bo", :v4(1))))
-  expect not passes(before, state => force_try(edit state, ann(), start + 15m), now: start + 15m)
-  expect not passes(after_tries(5), state => force_try(edit state, ann()))
+  expect keeps_rules(before, state => force_try(edit state, ann()))
+  expect not keeps_rules(before, state => force_try(edit state, SignIn("bo", :v4(1))))
+  expect not keeps_rules(
+    before,
+    state => force_try(edit state, ann(), start + 15m),
+    now: start + 15m,
+  )
+  expect not keeps_rules(after_tries(5), state => force_try(edit state, ann()))
 
   if each(true, false) {
     revoke(edit before, "p", "sam", start)
@@ -452,16 +461,16 @@ test "a pass only allows an attempt on its own account, while it's live" {
     lockout.report(edit before, "shop", "0", :success, start)
   }
 
-  expect not passes(before, state => force_try(edit state, ann()))
+  expect not keeps_rules(before, state => force_try(edit state, ann()))
 }
 
 test "an attempt by a pass takes a try, and counts in no score" {
-  expect not passes(with_pass(), state => {
+  expect not keeps_rules(with_pass(), state => {
     force_try(edit state, ann())
     _ = state.passes.update("p", it => it.tries.clear())
   })
 
-  expect not passes(with_pass(), state => {
+  expect not keeps_rules(with_pass(), state => {
     force_try(edit state, ann())
     add_mark(edit state, Scope { name: "ann" }, "new")
   })
@@ -494,7 +503,7 @@ test "a success ends its pass" {
 }
 
 test "a revoked pass makes no device recognized" {
-  expect passes(after_tries(2), state => revoke(edit state, "p", "sam", start), staff_role)
+  expect keeps_rules(after_tries(2), state => revoke(edit state, "p", "sam", start), staff_role)
   broken = broken_by(after_tries(2), state => {
     revoke(edit state, "p", "sam", start)
     _ = state.attempts.update(each("0", "1"), it => { it.is_device_forgotten = false })
@@ -513,7 +522,7 @@ fn with_laptop_and_pass() -> State {
 
 test "a success with a pass leaves its device no failures" {
   before = with_laptop_and_pass()
-  expect passes(before, state => lockout.report(edit state, "shop", "2", :success, start))
+  expect keeps_rules(before, state => lockout.report(edit state, "shop", "2", :success, start))
   broken = broken_by(before, state => {
     lockout.report(edit state, "shop", "2", :success, start)
     add_mark(edit state, before.scopes_for(ann())[0], "1")

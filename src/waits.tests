@@ -78,7 +78,7 @@ type Step =
   | burst(Visitor, Ending)
   | with_new_pass(Visitor, Ending)
   | report(u8, Bool)
-  | pass(u8)
+  | elapse(u8)
 
 type Steps = List<Step> where it.size <= 30
 
@@ -88,7 +88,7 @@ fn Story.take_step(edit self, step: Step) {
     :burst(visitor, ending) => for _ in 0..6 { @attempt(visitor.sign_in(), ending) }
     :with_new_pass(visitor, ending) => @attempt_with_new_pass(visitor.sign_in(), ending)
     :report(n, is_success) => if @attempts > 0 { @report(Int(n) % @attempts, is_success) }
-    :pass(seconds) => @now += 1s * seconds
+    :elapse(seconds) => @now += 1s * seconds
   }
 }
 
