@@ -4,8 +4,8 @@ import server/scenarios {
   Reply, anonymous, checkpoint, move_clock, power_loss, start, stored_rows, wait,
 }
 import ./scenes {
-  ask, ask_from, client, fail_times, home, is_allowed, is_recognized, laptop, noon, question,
-  report, sam, shop, sign_in_from, stop_clock_at, time_at, with_server,
+  ask, ask_from, client, column, fail_times, home, is_allowed, is_recognized, laptop, noon,
+  question, report, sam, shop, sign_in_from, stop_clock_at, time_at, with_server,
 }
 
 with scenarios
@@ -154,6 +154,32 @@ test "a home's IPv6 /56 is one source" {
 
     for i in 0..50 { fail_times(1, "user{i}", "2001:db8:0:3{i.hex(2)}::1") }
     expect time_at(ask("bo", "2001:db8:0:3ff::1"), "retry_at") == noon + 72s
+  })
+}
+
+test "behind a NAT64 prefix for local use, IPv4 addresses share one source" {
+  with_server(() => {
+    stop_clock_at(noon)
+    for host in 1..=5 { fail_times(1, "ann", "64:ff9b:1::198.51.100.{host}") }
+    refusal = ask("ann", "64:ff9b:1::203.0.113.9")
+    expect not is_allowed(refusal) and time_at(refusal, "retry_at") == noon + 12m
+    expect column(refusal, "restrictions", "kind") == ["account_and_source"]
+    expect refusal.text_at("restrictions.0.source") == "64:ff9b:1::/56"
+    for source in ["198.51.100.1", "64:ff9b::198.51.100.1"] {
+      expect is_allowed(ask("ann", source))
+    }
+  })
+}
+
+test "weiß and weiss are one account, but case isn't folded as in Turkish" {
+  with_server(() => {
+    stop_clock_at(noon)
+    for account in ["weiß", "YILDIZ"] { fail_times(5, account, home) }
+    refusal = ask("weiss", home)
+    expect not is_allowed(refusal) and time_at(refusal, "retry_at") == noon + 12m
+    expect column(refusal, "restrictions", "kind") == ["account_and_source"]
+    expect refusal.text_at("restrictions.0.account") == "weiss"
+    expect not is_allowed(ask("yildiz", home)) and is_allowed(ask("yıldız", home))
   })
 }
 

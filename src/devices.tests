@@ -201,6 +201,28 @@ test "a password reset forgets the devices of every spelling, in flight or not" 
   })
 }
 
+test "a request to forget devices that repeats an idempotency key forgets no more" with scenarios {
+  with_server(() => {
+    app = shop().with_header("idempotency-key", "reset-fay")
+    expect app.delete("/devices?account=fay").status() == 204
+    sign_in_from(laptop, "fay")
+    expect app.delete("/devices?account=fay").status() == 204 and spellings("fay") == ["fay"]
+
+    again = shop().with_header("idempotency-key", "another").delete("/devices?account=fay")
+    expect again.status() == 204 and spellings("fay").is_empty()
+  })
+}
+
+test "a + in an account has to be escaped, or its devices aren't forgotten" with scenarios {
+  with_server(() => {
+    sign_in_from(laptop, "ivy+shop")
+    expect shop().delete("/devices?account=ivy+shop").status() == 204
+    expect spellings("ivy%2Bshop") == ["ivy+shop"]
+    expect shop().delete("/devices?account=ivy%2Bshop").status() == 204
+    expect spellings("ivy%2Bshop").is_empty()
+  })
+}
+
 test "a device is listed and forgotten under the name that restrictions show" with scenarios {
   with_server(() => {
     sign_in_from(laptop, "Bo")

@@ -6,7 +6,7 @@ import server/scenarios {
 }
 import ./scenes {
   ask, ask_from, ask_with, client, column, fail_from, fail_times, home, is_accepted, is_allowed,
-  is_recognized, issue_for, laptop, pass_path, phone, report, restriction_path, sam, shop,
+  is_recognized, issue_for, laptop, noon, pass_path, phone, report, restriction_path, sam, shop,
   sign_in_from, stop_clock_at, tablet, time_at, with_server,
 }
 
@@ -289,6 +289,29 @@ test "an attempt in flight makes no device recognized once its pass is revoked" 
 
     for _ in 0..2 { _ = issue_for("ann") }
     expect statuses("?account=ANN") == ["live", "revoked", "revoked"]
+  })
+}
+
+// Returns when Ann's one device became recognized, and when it last succeeded.
+fn device_times() -> (Moment, Moment) {
+  listed = sam().get("/devices?account=ann")
+  (time_at(listed, "devices.0.recognized_at"), time_at(listed, "devices.0.last_success_at"))
+}
+
+test "a success with a revoked pass isn't its device's last success" {
+  with_server(() => {
+    stop_clock_at(noon)
+    sign_in_from(laptop, "ann")
+    stop_clock_at(noon + 1m)
+    issued = issue_for("ann")
+    in_flight = ask_with(issued.text_at("code"), laptop)
+    expect is_accepted(in_flight) and sam().delete(pass_path(issued)).status() == 204
+    expect report(in_flight, "success").status() == 204
+    expect device_times() == (noon, noon)
+
+    stop_clock_at(noon + 2m)
+    sign_in_from(laptop, "ann")
+    expect device_times() == (noon, noon + 2m)
   })
 }
 

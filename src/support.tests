@@ -3,8 +3,9 @@ import json
 import tasks
 import server/scenarios { Reply, anonymous, move_clock, stored_rows }
 import ./scenes {
-  ask, ask_from, column, fail_from, fail_times, home, is_allowed, laptop, lift_as_shown, look_at,
-  question, report, restriction_path, sam, shop, sign_in_from, with_server,
+  ask, ask_from, column, fail_from, fail_times, home, is_allowed, issue_for, laptop, lift_as_shown,
+  look_at, noon, question, report, restriction_path, sam, shop, sign_in_from, stop_clock_at,
+  time_at, with_server,
 }
 
 with scenarios
@@ -145,6 +146,23 @@ test "lifting an account reopens what was shown, and leaves the guesser's source
     expect refusal.text_at("restrictions.0.id") == shown.text_at("lifting.stays_closed.0.by.0")
     for i in 0..20 { expect is_allowed(ask("ann", "192.0.2.{i}")) }
     expect not is_allowed(ask("ann", home))
+  })
+}
+
+test "three lifts let one source close an account" {
+  with_server(() => {
+    stop_clock_at(noon)
+    for _ in 0..3 {
+      fail_times(5, "ann", home)
+      shown = look_at(ask("ann", home))
+      expect shown.text_at("restriction.kind") == "account_and_source"
+      expect lift_as_shown(shown).status() == 200
+    }
+
+    fail_times(5, "ann", home)
+    refusal = ask("ann", "192.0.2.9")
+    expect not is_allowed(refusal) and time_at(refusal, "retry_at") == noon + 3m
+    expect column(refusal, "restrictions", "kind") == ["account"]
   })
 }
 
@@ -403,5 +421,21 @@ test "staff find the lifts that name an account, newest first and a page at a ti
     expect lifted_kinds("?account=ann&limit=1") == ["device"]
     next = sam().get("/lifts?account=ann&limit=1").text_at("next")
     expect lifted_kinds("?account=Ann&from={next}") == ["account_and_source"]
+  })
+}
+
+test "a page has 50 items, or as many as are asked for, from 1 to 200" {
+  with_server(() => {
+    for i in 1..=51 { expect issue_for("u{i}").status() == 201 }
+    first = sam().get("/passes")
+    expect column(first, "passes", "account") == List.filled_by(50, i => "u{51 - i}")
+    last = sam().get("/passes?from={first.text_at("next")}")
+    expect column(last, "passes", "account") == ["u1"] and not last.body.contains("next")
+
+    for path in ["/passes", "/lifts", "/restrictions"] {
+      for (limit, status) in [(0, 400), (1, 200), (200, 200), (201, 400)] {
+        expect sam().get("{path}?limit={limit}").status() == status
+      }
+    }
   })
 }
