@@ -214,6 +214,7 @@ fn is_over_a_batch(state: State, account: Account) -> Bool {
 fn forget_a_batch(edit state: State, account: Account) {
   claim only_named_devices_differ(state, old state, account, none)
   claim are_attempts_at_most_forgotten(state, old state, account)
+  claim state.times_forgotten > (old state).times_forgotten
 
   name = name_of(account)
   keys = state.devices.all_with_key(it => it.other_spelling_of, name).limit(batch).keys()
