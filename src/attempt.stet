@@ -1,4 +1,5 @@
 // An attempt that was allowed, and what became of it.
+import server/store
 import ./scope { Scope, SignIn }
 import ./score { fade_time }
 
@@ -10,16 +11,21 @@ pub const successes_kept = 1000
 
 pub type Outcome = success | failure
 
+// An attempt is disowned once its device is forgotten or its pass is revoked. It can still be
+// reported, but its success then makes no device recognized and forgives nothing.
 pub data Attempt {
   app: Text,
   sign_in: SignIn,
   was_recognized: Bool,  // when it was allowed
   allowed_at: Moment,
   outcome: Outcome? = none,
-  is_device_forgotten: Bool = false,  // or its pass revoked. Then a success does nothing for it.
-  success_number: Int? = none,        // Successes are counted in the order that they're reported.
-  pass: Text? = none,                 // the id of the pass that allowed it
+  is_disowned: Bool = false,
+  success_number: Int? = none,  // Successes are counted in the order that they're reported.
+  pass: Text? = none,           // the id of the pass that allowed it
 }
+
+// This is the name that the field was first saved under.
+pub Attempt is store.Row { is_disowned as "is_device_forgotten" }
 
 // Returns the scopes that it was counted toward.
 pub fn Attempt.scopes(self) -> List<Scope> {
@@ -43,13 +49,13 @@ pub fn Attempt.is_awaited(self, now: Moment) -> Bool { @outcome is none and now 
 
 // Returns whether its success would make this device recognized for this account.
 pub fn Attempt.recognizes(self, account: Str, device: Str) -> Bool {
-  @sign_in.account == account and @sign_in.device == some(device) and not @is_device_forgotten
+  @sign_in.account == account and @sign_in.device == some(device) and not @is_disowned
 }
 
 // Returns whether its success would forgive the failures in this scope.
 pub fn Attempt.forgives(self, scope: Scope) -> Bool {
   device = @sign_in.device else return false
-  @pass is not none and not @is_device_forgotten and scope == Scope { name: @sign_in.name, device }
+  @pass is not none and not @is_disowned and scope == Scope { name: @sign_in.name, device }
 }
 
 // A success has no marks, so it's only kept in case its report is repeated.
@@ -67,9 +73,13 @@ pub fn Attempt.is_crowded_out(self, successes: Int) -> Bool {
     and number <= successes - successes_kept
 }
 
-// Returns whether this is the same attempt, apart from being reported or its device forgotten
-// since.
+// Returns whether this is the same attempt, apart from being reported or disowned since.
 pub fn Attempt.is_later_form_of(self, was: Attempt) -> Bool {
-  is_device_forgotten = was.is_device_forgotten or @is_device_forgotten
-  self == Attempt { ..was, outcome: @outcome, success_number: @success_number, is_device_forgotten }
+  is_disowned = was.is_disowned or @is_disowned
+  self == Attempt { ..was, outcome: @outcome, success_number: @success_number, is_disowned }
+}
+
+// The attempt is as it was, except that it may have been disowned.
+pub spec fn is_at_most_disowned(attempt: Attempt?, was: Attempt?) -> Bool {
+  attempt == was or (was is some(it) and attempt == Attempt { ..it, is_disowned: true })
 }

@@ -4,7 +4,7 @@ import json { Json }
 import unicode
 import server/http { Request, Response, SignedIn, Staff }
 import server/verbs { Verbs }
-import ./attempt { Attempt }
+import ./attempt { Attempt, is_at_most_disowned }
 import ./scope { Account, Scope, name_of }
 import ./state { Device, State, database, max_devices }
 
@@ -51,13 +51,9 @@ spec fn only_lost_failures_differ(state: State, was: State, account: Text) -> Bo
   }
 }
 
-pub spec fn is_at_most_forgotten(attempt: Attempt?, was: Attempt?) -> Bool {
-  attempt == was or (was is some(it) and attempt == Attempt { ..it, is_device_forgotten: true })
-}
-
-spec fn are_attempts_at_most_forgotten(state: State, was: State, account: Text) -> Bool {
+spec fn attempts_are_disowned_or_go_with_devices(state: State, was: State, account: Text) -> Bool {
   state.attempts.has_same_origin(was.attempts) and every id: Text {
-    is_at_most_forgotten(state.attempts.row(id), was.attempts.row(id))
+    is_at_most_disowned(state.attempts.row(id), was.attempts.row(id))
       or failure_went_with_device(state, was, account, id)
   }
 }
@@ -81,7 +77,7 @@ spec fn only_named_devices_differ(state: State, was: State, account: Text, id: T
 
 spec fn brings_none_back(attempt: Attempt?, account: Text, id: Text?) -> Bool {
   if attempt is some(it) and it.outcome is none and it.sign_in.device is some(device) {
-    it.is_device_forgotten or not is_named((it.sign_in.account, device), account, id)
+    it.is_disowned or not is_named((it.sign_in.account, device), account, id)
   }
 }
 
@@ -135,11 +131,11 @@ fn named(state: State, account: Account, id: Text?) -> List<(Text, Text)> {
   (plain + others).filter(key => id is none or id == some(key.1))
 }
 
-// Forgets one of an account's devices, or all of them if `id` is none. That goes for attempts in
-// flight too, or one made with the old password could be reported afterward and undo it.
+// Forgets one of an account's devices, or all of them if `id` is none. It disowns their attempts
+// in flight too, or one made with the old password could be reported afterward and undo it.
 pub fn forget(edit state: State, account: Account, id: Text?) {
   claim only_named_devices_differ(state, old state, account, id)
-  claim are_attempts_at_most_forgotten(state, old state, account)
+  claim attempts_are_disowned_or_go_with_devices(state, old state, account)
   claim state.times_forgotten > (old state).times_forgotten
 
   // The devices that were named are gone.
@@ -213,7 +209,7 @@ fn is_over_a_batch(state: State, account: Account) -> Bool {
 
 fn forget_a_batch(edit state: State, account: Account) {
   claim only_named_devices_differ(state, old state, account, none)
-  claim are_attempts_at_most_forgotten(state, old state, account)
+  claim attempts_are_disowned_or_go_with_devices(state, old state, account)
   claim state.times_forgotten > (old state).times_forgotten
 
   name = name_of(account)
@@ -230,18 +226,18 @@ pub fn forget_these(edit state: State, account: Account, keys: [(Text, Text)], u
   }
 
   claim only_lost_devices_differ(state, was, account)
-  claim are_attempts_at_most_forgotten(state, was, account)
+  claim attempts_are_disowned_or_go_with_devices(state, was, account)
   claim every key: (Text, Text) {
     state.devices.row(key) == if keys.has(key) { none } else { was.devices.row(key) }
   }
 
-  claim every id in unreported { state.attempts.row(id)?.is_device_forgotten != some(false) }
+  claim every id in unreported { state.attempts.row(id)?.is_disowned != some(false) }
   claim state.times_forgotten > was.times_forgotten
 
   state.times_forgotten += 1
   for key in keys { remove(edit state, account, key) }
   for id in unreported {
-    _ = state.attempts.update(id, attempt => { attempt.is_device_forgotten = true })
+    _ = state.attempts.update(id, attempt => { attempt.is_disowned = true })
   }
 }
 

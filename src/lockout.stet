@@ -147,7 +147,7 @@ pub fn report(edit state: State, app: Str, id: Str, outcome: Outcome, now: Momen
   }
 
   claim if succeeds and outcome is :success and asked is some(it) and it.outcome is none {
-    if it.sign_in.device is some(device) and not it.is_device_forgotten {
+    if it.sign_in.device is some(device) and not it.is_disowned {
       is_only_gain(state, was, it.sign_in.account, device)
     } else {
       identical(state.devices, was.devices)
@@ -192,7 +192,7 @@ pub fn report(edit state: State, app: Str, id: Str, outcome: Outcome, now: Momen
       state.score(scope).exact_level(now) <= was.score(scope).exact_level(now)
     }
 
-    if attempt.sign_in.device is some(device) and not attempt.is_device_forgotten {
+    if attempt.sign_in.device is some(device) and not attempt.is_disowned {
       own = Scope { name: attempt.sign_in.name, device }
       if attempt.pass is not none { forgive_failures(edit state, own, now) }
       devices.recognize(edit state, attempt.sign_in.account, device, now)

@@ -1,8 +1,7 @@
 // Issuing, using and revoking passes, and their record.
 import json { Json }
 import unicode
-import ./attempt { Attempt }
-import ./devices { is_at_most_forgotten }
+import ./attempt { Attempt, is_at_most_disowned }
 import ./lifting { Reason }
 import ./pass { Code, Minutes, Pass, Revocation, Status, Try, hash_of }
 import ./scope { Account, SignIn, name_of }
@@ -52,21 +51,20 @@ pub fn issue(edit state: State, id: Str, by: Str, wanted: Wanted, code: Code, no
   pass
 }
 
-// Revokes a pass of any status, so that its attempts in flight make no device recognized and
-// forgive nothing. Repeating that does nothing.
+// Revokes a pass of any status, and disowns its attempts. Repeating that does nothing.
 pub fn revoke(edit state: State, id: Str, by: Str, now: Moment) {
   spec was = old state
   claim state.attempts.has_same_origin(was.attempts)
     and state.passes.differs_only_at(was.passes, id)
   claim every key: Text {
-    is_at_most_forgotten(state.attempts.row(key), was.attempts.row(key))
+    is_at_most_disowned(state.attempts.row(key), was.attempts.row(key))
   }
 
   claim if was.passes.row(id)?.revoked is not none { identical(state, was) }
   claim if was.passes.row(id) is some(it) and it.revoked is none {
     state.passes.row(id) == Pass { ..it, revoked: Revocation { by, at: now } }
       and every tried in it.tries {
-        state.attempts.row(tried.attempt)?.is_device_forgotten != some(false)
+        state.attempts.row(tried.attempt)?.is_disowned != some(false)
       }
   }
 
@@ -75,7 +73,7 @@ pub fn revoke(edit state: State, id: Str, by: Str, now: Moment) {
   pass.revoked = Revocation { by, at: now }
   state.passes.put(id, pass)
   for tried in pass.tries {
-    _ = state.attempts.update(tried.attempt, attempt => { attempt.is_device_forgotten = true })
+    _ = state.attempts.update(tried.attempt, attempt => { attempt.is_disowned = true })
   }
 }
 

@@ -66,7 +66,7 @@ pub AttemptIndexes is store.Indexes<Text, Attempt> {
       @success_number.add_unique(number)
     }
 
-    if attempt.outcome is not none or attempt.is_device_forgotten { return }
+    if attempt.outcome is not none or attempt.is_disowned { return }
     device = attempt.sign_in.device else return
     @unreported_for.add(unicode.name_key(attempt.sign_in.account))
     @unreported_from.add(device)

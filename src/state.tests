@@ -180,7 +180,7 @@ test "a mark isn't added twice, or dated later than its attempt" {
   expect broken.contains(not_its_own)
 }
 
-type Forgery = account | application | time | unforgotten | new_success | new_recognized
+type Forgery = account | application | time | owned_again | new_success | new_recognized
 
 test "an attempt isn't forged" {
   var before = after_attempts(1)
@@ -193,7 +193,7 @@ test "an attempt isn't forged" {
       :account => it.sign_in.account = "bo"
       :application => it.app = "mail"
       :time => it.allowed_at = start + 1m
-      :unforgotten => it.is_device_forgotten = false
+      :owned_again => it.is_disowned = false
       :new_success => it.outcome = :success
       :new_recognized => it.was_recognized = true
     })
@@ -506,7 +506,7 @@ test "a revoked pass makes no device recognized" {
   expect keeps_rules(after_tries(2), state => revoke(edit state, "p", "sam", start), staff_role)
   broken = broken_by(after_tries(2), state => {
     revoke(edit state, "p", "sam", start)
-    _ = state.attempts.update(each("0", "1"), it => { it.is_device_forgotten = false })
+    _ = state.attempts.update(each("0", "1"), it => { it.is_disowned = false })
   })
 
   expect broken.contains("a revoked pass makes no device recognized")

@@ -71,7 +71,7 @@ fn successes_end_passes(before: State, after: State) -> Bool {
 // Rule 13. This doesn't call `forgives`, so that a slip there would break a rule.
 fn passes_give_a_fresh_start(before: State, after: State, now: Moment) -> Bool {
   all_new_successes(before, after, attempt => {
-    if attempt.pass is none or attempt.is_device_forgotten { return true }
+    if attempt.pass is none or attempt.is_disowned { return true }
     device = attempt.sign_in.device else return true
     after.score(Scope { name: attempt.sign_in.name, device }).marks
       .all(mark => before.attempts.get(mark.attempt) is some(it) and it.is_awaited(now))
@@ -83,7 +83,7 @@ fn revoked_passes_recognize_nothing(before: State, after: State) -> Bool {
   after.passes.all_changes(before.passes, (_, old_pass, new_pass) => {
     pass = new_pass else return true
     if pass.revoked is none or old_pass?.revoked is not none { return true }
-    pass.tries.all(it => after.attempts.get(it.attempt)?.is_device_forgotten != some(false))
+    pass.tries.all(it => after.attempts.get(it.attempt)?.is_disowned != some(false))
   })
 }
 
