@@ -1,8 +1,9 @@
 // Decides sign-in attempts. These functions take a plain State and the time, and use no ports.
 import ./attempt { Attempt, Outcome, successes_kept }
-import ./devices { failure_went_with_device, is_only_gain, went_with_device }
+import ./devices { failure_went_with_device, score_went_with_device }
 import ./pass { Code }
 import ./passes
+import ./recognizing { is_only_gain }
 import ./scope { Scope, SignIn }
 import ./score { Mark, Score, filtering_leaves_a_part }
 import ./state { State }
@@ -142,7 +143,7 @@ pub fn report(edit state: State, app: Str, id: Str, outcome: Outcome, now: Momen
         state.score(scope).marks == left
       }
 
-      is_right or went_with_device(state, was, it.sign_in.account, scope)
+      is_right or score_went_with_device(state, was, it.sign_in.account, scope)
     }
   }
 
@@ -195,7 +196,7 @@ pub fn report(edit state: State, app: Str, id: Str, outcome: Outcome, now: Momen
     if attempt.sign_in.device is some(device) and not attempt.is_disowned {
       own = Scope { name: attempt.sign_in.name, device }
       if attempt.pass is not none { forgive_failures(edit state, own, now) }
-      devices.recognize(edit state, attempt.sign_in.account, device, now)
+      recognizing.recognize(edit state, attempt.sign_in.account, device, now)
     }
 
     if attempt.pass is some(pass) { passes.note_success(edit state, pass, id) }

@@ -9,14 +9,15 @@ import server/http
 import server/saved_state
 import ./attempts
 import ./callers
-import ./devices
+import ./forgetting
 import ./health { Health, LastSave }
 import ./narrowness
+import ./routes/devices
 import ./state { database }
 import ./support
 
 // Only a request to forget devices can do that.
-claim never uses devices.forget_these except [devices.delete_all, devices.delete_one]
+claim never uses forgetting.forget_these except [devices.delete_all, devices.delete_one]
 
 fn add_routes(edit router: http.Router<Text>) {
   attempts.add_routes(edit router)

@@ -1,6 +1,6 @@
 // Compares the functions that decide with the plain model.
 import ./attempt { Outcome }
-import ./devices
+import ./forgetting
 import ./lifting { BadLift, Order }
 import ./lockout
 import ./plain { Attack, Ending, Look, Model, Person, Who }
@@ -87,7 +87,7 @@ fn Both.lift(edit self, lifted: u8, quoted: u8) {
 }
 
 fn Both.forget(edit self, whose: Who) {
-  devices.forget(edit @state, whose.spelling(), sign_in_of(whose).device)
+  forgetting.forget(edit @state, whose.spelling(), sign_in_of(whose).device)
   @model.forget(whose)
 }
 

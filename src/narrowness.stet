@@ -1,7 +1,7 @@
 // Proves that one source alone can't close an account, nor one account a source, however long the
 // guessing goes on. Nothing calls this: it's here for its claim.
 import ./attempt { Outcome }
-import ./devices
+import ./forgetting
 import ./lockout
 import ./pass { Code }
 import ./passes { Wanted }
@@ -86,7 +86,7 @@ fn apply(edit state: State, pair: Pair, event: Event, now: Moment) {
       prove have_same_marks(state, pair)
     }
     :expire(id) => lockout.expire(edit state, id, now)
-    :forget(account, device) => devices.forget(edit state, account, device)
+    :forget(account, device) => forgetting.forget(edit state, account, device)
     :issue(id, staff, wanted, code) => _ = passes.issue(edit state, id, staff, wanted, code, now)
     :revoke(id, staff) => passes.revoke(edit state, id, staff, now)
     :use_pass(app, id, sign_in, code) =>

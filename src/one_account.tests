@@ -1,7 +1,7 @@
 // Plays a drawn pattern of sign-ins to one account over and over, and looks at all that it leaves
 // in the store. However it's spelled, and whatever becomes of its devices, that can't keep growing.
 import ./attempt { Outcome }
-import ./devices
+import ./forgetting
 import ./lockout
 import ./plain { Few }
 import ./scope { SignIn }
@@ -59,9 +59,9 @@ fn Story.take_step(edit self, step: Step) {
     :burst(visit) => for _ in 0..5 { @visit(visit) }
     :forget_device(age) => {
       device = @sign_in(age).device
-      devices.forget(edit @state, "MAL", device)
+      forgetting.forget(edit @state, "MAL", device)
     }
-    :forget_all => devices.forget(edit @state, "MAL", none)
+    :forget_all => forgetting.forget(edit @state, "MAL", none)
   }
 }
 

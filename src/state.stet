@@ -183,6 +183,7 @@ pub spec fn State.may_recognize(self, sign_in: SignIn, now: Moment) -> Bool {
   }
 }
 
+// This is for a sign-in's wait, so only its exact spelling counts, and only while it's unknown.
 pub fn State.is_recognition_in_flight(self, sign_in: SignIn, now: Moment) -> Bool {
   claim result == @may_recognize(sign_in, now)
 

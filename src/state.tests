@@ -1,5 +1,6 @@
 // Each test breaks a rule on purpose, so that it's noticed if the rule is weakened or removed.
-import ./devices
+import ./forgetting
+import ./recognizing
 import ./lockout
 import ./passes { Wanted, issue, revoke, take_try }
 import ./restriction
@@ -123,7 +124,7 @@ fn with_laptop() -> State {
 }
 
 test "a device's failures only go if the device does" {
-  expect keeps_rules(with_laptop(), state => devices.forget(edit state, "ann", none))
+  expect keeps_rules(with_laptop(), state => forgetting.forget(edit state, "ann", none))
   expect not keeps_rules(with_laptop(), state => drop_mark(edit state))
 }
 
@@ -136,7 +137,7 @@ test "an attempt only goes with its device if it's a failure that counted just t
   lockout.report(edit before, "shop", "3", :failure, start)
   removal = each(Removal.all)
   broken = broken_by(before, state => {
-    if removal is not :device_stays { devices.forget(edit state, "ann", none) }
+    if removal is not :device_stays { forgetting.forget(edit state, "ann", none) }
     state.attempts.remove(match removal {
       :device_stays => "1"
       :in_flight => "2"
@@ -184,7 +185,7 @@ type Forgery = account | application | time | owned_again | new_success | new_re
 
 test "an attempt isn't forged" {
   var before = after_attempts(1)
-  devices.forget(edit before, "ann", none)
+  forgetting.forget(edit before, "ann", none)
   forgery = each(Forgery.all)
   broken = broken_by(before, state => {
     id = if forgery is :new_success | :new_recognized { "new 0" } else { "0" }
@@ -292,10 +293,10 @@ fn remove_laptop(edit state: State) {
 
 test "an attempt that's in flight when its device is forgotten doesn't make it recognized" {
   var before = after_attempts(1)
-  devices.forget(edit before, "ann", none)
+  forgetting.forget(edit before, "ann", none)
   broken = broken_by(before, state => {
     lockout.report(edit state, "shop", "0", :success, start)
-    devices.recognize(edit state, "ann", ann().device else panic("she has one"), start)
+    recognizing.recognize(edit state, "ann", ann().device else panic("she has one"), start)
   })
 
   expect broken.contains("only its own success")

@@ -2,7 +2,7 @@
 // reported and whichever other device signs in, with a pass or without. The account is at or near
 // its quota of devices.
 import ./attempt { Outcome }
-import ./devices
+import ./recognizing
 import ./lockout
 import ./passes { Wanted }
 import ./plain { Ending, Few }
@@ -26,7 +26,7 @@ data Story {
 }
 
 fn Story.recognize(edit self, id: Str) {
-  devices.recognize(edit @state, "ann", id, @now)
+  recognizing.recognize(edit @state, "ann", id, @now)
   @now += 1s
 }
 

@@ -4,14 +4,15 @@ import server/scenarios {
   anonymous, checkpoint, count_writes_containing, move_clock, power_loss, set_disk_fault, start,
   stored_rows, wait,
 }
-import ./lockout
-import ./scope { SignIn }
-import ./scenes {
+import ../scope { SignIn }
+import ../scenes {
   ask, ask_from, column, fail_from, fail_times, home, is_allowed, is_recognized, laptop, phone,
   report, sam, shop, sign_in_from, tablet, with_server,
 }
 
-test "a recognized device gets in when its account and its source are closed" with scenarios {
+with scenarios
+
+test "a recognized device gets in when its account and its source are closed" {
   with_server(() => {
     sign_in_from(laptop, "ann")
     fail_times(5, "ann", home)
@@ -26,7 +27,7 @@ test "a recognized device gets in when its account and its source are closed" wi
   })
 }
 
-test "a recognized device's failures close that device alone, wherever it goes" with scenarios {
+test "a recognized device's failures close that device alone, wherever it goes" {
   with_server(() => {
     sign_in_from(laptop, "ann")
     sign_in_from(phone, "ann")
@@ -39,7 +40,7 @@ test "a recognized device's failures close that device alone, wherever it goes" 
   })
 }
 
-test "only a success on that very account makes a device recognized" with scenarios {
+test "only a success on that very account makes a device recognized" {
   with_server(() => {
     _ = report(ask_from(laptop, "ann", home), "failure")
     _ = ask_from(laptop, "ann", home)
@@ -51,7 +52,7 @@ test "only a success on that very account makes a device recognized" with scenar
   })
 }
 
-test "a wait isn't called exact while the device may yet be recognized" with scenarios {
+test "a wait isn't called exact while the device may yet be recognized" {
   with_server(() => {
     fail_times(5, "ann", home)
     elsewhere = ask_from(phone, "ann", "198.51.100.1")
@@ -63,7 +64,7 @@ test "a wait isn't called exact while the device may yet be recognized" with sce
   })
 }
 
-test "the owner gets in while strangers race for the last tries" with scenarios {
+test "the owner gets in while strangers race for the last tries" {
   with_server(() => {
     sign_in_from(laptop, "ann")
     fail_times(3, "ann", home)
@@ -78,7 +79,7 @@ test "the owner gets in while strangers race for the last tries" with scenarios 
   })
 }
 
-test "a device's secret has to be long, and is neither stored nor logged" with scenarios {
+test "a device's secret has to be long, and is neither stored nor logged" {
   with_server(() => {
     since = checkpoint()
     expect ask_from("short", "ann", home).status() == 400
@@ -88,35 +89,7 @@ test "a device's secret has to be long, and is neither stored nor logged" with s
   })
 }
 
-test "a device over the quota replaces the one that has gone unused longest" {
-  var state = State {}
-  for i in 0..100 { recognize(edit state, "ann", "d{i}", Moment.from_seconds(i)) }
-  recognize(edit state, "ann", "d0", Moment.from_seconds(100))
-  recognize(edit state, "bo", "d1", Moment.from_seconds(101))
-  recognize(edit state, "ann", "new", Moment.from_seconds(102))
-
-  expect state.devices.count_under("ann") == 100 and not state.devices.has(("ann", "d1"))
-  expect state.devices.has(("ann", "d0")) and state.devices.has(("bo", "d1"))
-}
-
-test "a restricted device is only replaced if all of the account's are restricted" {
-  restricted = each(1, 99, 100)
-  var state = State {}
-  for i in 0..100 { recognize(edit state, "ann", "d{i}", Moment.from_seconds(i)) }
-  now = Moment.from_seconds(100)
-  for i in 0..restricted {
-    sign_in = SignIn { ..SignIn("ann", :v4(1)), device: "d{i}" }
-    for n in 0..5 {
-      expect lockout.ask(edit state, "shop", "{i} {n}", sign_in, now)
-    }
-  }
-
-  recognize(edit state, "ann", "new", now)
-  expect state.devices.count_under("ann") == 100 and state.devices.has(("ann", "new"))
-  expect not state.devices.has(("ann", if restricted < 100 { "d{restricted}" } else { "d0" }))
-}
-
-test "a new device's success doesn't change the wait of an old one" with scenarios {
+test "a new device's success doesn't change the wait of an old one" {
   with_server(() => {
     sign_in_from(laptop, "ann")
     for i in 0..99 { sign_in_from("private window number {i}", "ann") }
@@ -133,7 +106,7 @@ test "a new device's success doesn't change the wait of an old one" with scenari
   })
 }
 
-test "staff can forget one device, and its restriction goes with it" with scenarios {
+test "staff can forget one device, and its restriction goes with it" {
   with_server(() => {
     sign_in_from(laptop, "ann")
     id = sam().get("/devices?account=ann").text_at("devices.0.id")
@@ -150,7 +123,7 @@ test "staff can forget one device, and its restriction goes with it" with scenar
   })
 }
 
-test "a new device stays forgotten, whether its success comes just before or after" with scenarios {
+test "a new device stays forgotten, whether its success comes just before or after" {
   with_server(() => {
     in_flight = ask_from(phone, "Ann", home)
     id = SignIn("Ann", :v4(1), phone).device else panic("it has a secret")
@@ -162,7 +135,7 @@ test "a new device stays forgotten, whether its success comes just before or aft
   })
 }
 
-test "after a password reset, a sign-in that was in flight recognizes nothing" with scenarios {
+test "after a password reset, a sign-in that was in flight recognizes nothing" {
   with_server(() => {
     sign_in_from(laptop, "ann")
     sign_in_from(laptop, "anna")
@@ -182,7 +155,7 @@ fn spellings(account: Str) -> List<Text> {
   column(sam().get("/devices?account={account}"), "devices", "account").sorted()
 }
 
-test "a password reset forgets the devices of every spelling, in flight or not" with scenarios {
+test "a password reset forgets the devices of every spelling, in flight or not" {
   with_server(() => {
     thief = "thief-secret-0123456789"
     sign_in_from(laptop, "ann")
@@ -201,7 +174,7 @@ test "a password reset forgets the devices of every spelling, in flight or not" 
   })
 }
 
-test "a request to forget devices that repeats an idempotency key forgets no more" with scenarios {
+test "a request to forget devices that repeats an idempotency key forgets no more" {
   with_server(() => {
     app = shop().with_header("idempotency-key", "reset-fay")
     expect app.delete("/devices?account=fay").status() == 204
@@ -213,7 +186,7 @@ test "a request to forget devices that repeats an idempotency key forgets no mor
   })
 }
 
-test "a + in an account has to be escaped, or its devices aren't forgotten" with scenarios {
+test "a + in an account has to be escaped, or its devices aren't forgotten" {
   with_server(() => {
     sign_in_from(laptop, "ivy+shop")
     expect shop().delete("/devices?account=ivy+shop").status() == 204
@@ -223,7 +196,7 @@ test "a + in an account has to be escaped, or its devices aren't forgotten" with
   })
 }
 
-test "a device is listed and forgotten under the name that restrictions show" with scenarios {
+test "a device is listed and forgotten under the name that restrictions show" {
   with_server(() => {
     sign_in_from(laptop, "Bo")
     expect not is_recognized(ask_from(laptop, "bo", home))
@@ -238,7 +211,7 @@ test "a device is listed and forgotten under the name that restrictions show" wi
   })
 }
 
-test "an account keeps 100 devices over all its spellings" with scenarios {
+test "an account keeps 100 devices over all its spellings" {
   set_time_limit(120s)
   with_server(() => {
     sign_in_from(laptop, "mal")
@@ -263,7 +236,7 @@ test "an account keeps 100 devices over all its spellings" with scenarios {
 }
 
 // slow/one_account.py has enough of them to fill the memory.
-test "a device's failures go with it, whether they're reported before or after" with scenarios {
+test "a device's failures go with it, whether they're reported before or after" {
   set_time_limit(120s)
   with_server(() => {
     stranger = ask_from(laptop, "mal", home)
@@ -290,7 +263,7 @@ test "a device's failures go with it, whether they're reported before or after" 
 }
 
 // test/serve.py has so many attempts that one change couldn't forget them.
-test "a reset of over a batch forgets them all, even as their successes arrive" with scenarios {
+test "a reset of over a batch forgets them all, even as their successes arrive" {
   set_time_limit(120s)
   with_server(() => {
     sign_in_from(laptop, "anna")
@@ -316,7 +289,7 @@ test "a reset of over a batch forgets them all, even as their successes arrive" 
   })
 }
 
-test "only staff list devices, and no stranger forgets them" with scenarios {
+test "only staff list devices, and no stranger forgets them" {
   with_server(() => {
     expect shop().get("/devices?account=ann").status() == 403
     expect anonymous().delete(each("/devices?account=ann", "/devices/1?account=ann")).status()
@@ -325,7 +298,7 @@ test "only staff list devices, and no stranger forgets them" with scenarios {
   })
 }
 
-test "no device is allowed an attempt that can't be saved" with scenarios {
+test "no device is allowed an attempt that can't be saved" {
   with_server(() => {
     sign_in_from(laptop, "ann")
     set_disk_fault(:full)
@@ -337,7 +310,7 @@ test "no device is allowed an attempt that can't be saved" with scenarios {
 }
 
 // This is past even the recognized devices' share. slow/full_memory.py tests that they have one.
-test "with no memory left, nobody gains a try, and reports and tidying go on" with scenarios {
+test "with no memory left, nobody gains a try, and reports and tidying go on" {
   with_server(() => {
     sign_in_from(laptop, "ann")
     fail_times(5, "ann", home)
