@@ -9,9 +9,10 @@ import server/rules
 import server/verbs { Verbs }
 import ./attempt { Outcome, report_window }
 import ./callers { Application }
-import ./lockout { BadReport, are_open, is_allowed_at_best }
+import ./lockout { are_open, is_allowed_at_best }
 import ./pass { Code }
 import ./passes { Verdict, lets_in }
+import ./reporting { BadReport }
 import ./restriction { Restriction, is_open_or_listed }
 import ./scope { Account, DeviceSecret, SignIn }
 import ./state { State, database }
@@ -185,7 +186,7 @@ fn record_result(app: Application, request: Request, id: Str, report: Report) ->
   database.write(request, rules.caller(app.caller).ignore_idempotency_key(), (state, tx) => {
     tx.allow_when_full()  // A success that can't be saved would stay a failure.
     now = state.clock.refresh(tx.now)
-    lockout.report(edit state, tx.user_id, id, report.result, now) catch BadReport(problem) {
+    reporting.report(edit state, tx.user_id, id, report.result, now) catch BadReport(problem) {
       fail match problem {
         :unknown_attempt => error.not_found()
         :already_reported => error.conflict("It has another result.", code: "already_reported")

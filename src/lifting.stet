@@ -17,7 +17,7 @@ pub data Order { by: Text, reason: Reason, preview: Text }
 pub data Lifted is Json { lift: Lift, effect: Effect }
 
 // This score has lost just those of the failures that aren't in flight, and no other has changed.
-spec fn is_forgiven(state: State, was: State, scope: Scope, failures: [Text], now: Moment) -> Bool {
+spec fn is_lifted(state: State, was: State, scope: Scope, failures: [Text], now: Moment) -> Bool {
   left = was.score(scope).marks
     .filter(mark => not failures.has(mark.attempt) or was.may_succeed(mark, now))
   state.score(scope).marks == left
@@ -29,7 +29,7 @@ spec fn is_forgiven(state: State, was: State, scope: Scope, failures: [Text], no
 // source closed. One that was never reported is in flight again if the clock is set back, and then
 // it stays, or a lift would let more attempts run at once.
 fn forgive(edit state: State, scope: Scope, failures: [Text], now: Moment) {
-  claim is_forgiven(state, old state, scope, failures, now)
+  claim is_lifted(state, old state, scope, failures, now)
 
   was = state.score(scope)
   left = Score {
@@ -87,7 +87,7 @@ pub fn lift(edit state: State, id: Str, scope: Scope, order: Order, now: Moment)
   // It forgives just what was shown, lets in nobody who was to stay closed, and gives as many tries
   // as it says.
   claim if succeeds and preview.read(order.preview) is some(seen) {
-    is_forgiven(state, was, scope, seen.failures, now)
+    is_lifted(state, was, scope, seen.failures, now)
       and keeps_promises(state, scope, seen, now)
       and has_tries(state.score(scope).marks, scope, now, result.effect.tries)
   }

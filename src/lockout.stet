@@ -1,11 +1,8 @@
-// Decides sign-in attempts. These functions take a plain State and the time, and use no ports.
-import ./attempt { Attempt, Outcome, successes_kept }
-import ./devices { failure_went_with_device, score_went_with_device }
-import ./pass { Code }
-import ./passes
-import ./recognizing { is_only_gain }
+// Decides sign-in attempts and their waits, and removes attempts whose time is up. These functions
+// take a plain State and the time, and use no ports.
+import ./attempt { Attempt }
 import ./scope { Scope, SignIn }
-import ./score { Mark, Score, filtering_leaves_a_part }
+import ./score { Mark, filtering_leaves_a_part }
 import ./state { State }
 
 pub spec fn are_open(state: State, scopes: [Scope], time: Moment) -> Bool {
@@ -92,154 +89,6 @@ pub fn ask(edit state: State, app: Str, id: Str, sign_in: SignIn, now: Moment) -
   true
 }
 
-pub type BadReport = unknown_attempt | already_reported | too_late
-
-// Records how an attempt ended. A failure was counted when it was allowed, so it changes no score.
-// A success without a pass takes back its own marks and no others, or the owner's sign-in would
-// give a guesser more tries. Repeating a report does nothing.
-pub fn report(edit state: State, app: Str, id: Str, outcome: Outcome, now: Moment) {
-  spec was = old state
-  spec asked = was.attempts.row(id)
-  claim succeeds
-    == (asked is some(it)
-      and it.app == app
-      and (it.outcome == some(outcome) or (it.outcome is none and now <= it.allowed_at + 5m)))
-  claim if succeeds and asked is some(it) {
-    if outcome is :failure and it.outcome is none and was.has_lost_score(id, it) {
-      state.attempts.row(id) is none
-    } else {
-      state.attempts.row(id) is some(reported)
-        and reported == Attempt { ..it, outcome, success_number: reported.success_number }
-    }
-  }
-
-  // No other attempt changes, except that a success may push out one that has 1,000 newer ones, and
-  // the failures of a device that it replaces.
-  claim every other: Text {
-    if other != id and state.attempts.row(other) != was.attempts.row(other) {
-      outcome is :success
-        and asked is some(reported)
-        and state.attempts.row(other) is none
-        and was.attempts.row(other) is some(it)
-        and (it.is_crowded_out(state.successes)
-          or failure_went_with_device(state, was, reported.sign_in.account, other))
-    }
-  }
-
-  claim if asked?.outcome is not none { identical(state, was) }
-  claim if outcome is :failure or fails {
-    identical(state.scores, (old state).scores) and identical(state.devices, (old state).devices)
-  }
-
-  // A success takes back its own marks, or with a pass, those of its device that aren't in flight.
-  // The only other score to change is a replaced device's.
-  claim if succeeds and outcome is :success and asked is some(it) and it.outcome is none {
-    every scope: Scope {
-      marks = was.score(scope).marks
-      left = if it.scopes().has(scope) { marks.filter(mark => mark.attempt != id) } else { marks }
-      is_right = if it.forgives(scope) {
-        is_forgiven(state, was, scope, now)
-      } else {
-        state.score(scope).marks == left
-      }
-
-      is_right or score_went_with_device(state, was, it.sign_in.account, scope)
-    }
-  }
-
-  claim if succeeds and outcome is :success and asked is some(it) and it.outcome is none {
-    if it.sign_in.device is some(device) and not it.is_disowned {
-      is_only_gain(state, was, it.sign_in.account, device)
-    } else {
-      identical(state.devices, was.devices)
-    }
-  }
-
-  // A pass only changes when one of its own attempts succeeds.
-  claim if succeeds
-      and outcome is :success
-      and asked?.outcome is none
-      and asked?.pass is some(pass) {
-    passes.is_noted(state, was, pass, id)
-  } else {
-    identical(state.passes, was.passes)
-  }
-
-  // No report makes a score fuller.
-  claim every scope: Scope {
-    state.scores.row(scope) == was.scores.row(scope)
-      or state.score(scope).is_part_of(was.score(scope))
-  }
-
-  claim every scope: Scope {
-    state.score(scope).exact_level(now) <= was.score(scope).exact_level(now)
-  }
-
-  var attempt = state.attempts.get(id) else fail BadReport.unknown_attempt
-  if attempt.app != app { fail BadReport.unknown_attempt }
-  if attempt.outcome == some(outcome) { return }
-  if attempt.outcome is not none { fail BadReport.already_reported }
-  if not attempt.is_awaited(now) { fail BadReport.too_late }
-
-  // Its device was replaced or forgotten while it was in flight, and took its other failures along.
-  if outcome is :failure and state.has_lost_score(id, attempt) {
-    state.attempts.remove(id)
-    return
-  }
-
-  if outcome is :success {
-    remove_marks(edit state, attempt, mark => mark.attempt == id)
-    prove every scope: Scope {
-      state.score(scope).exact_level(now) <= was.score(scope).exact_level(now)
-    }
-
-    if attempt.sign_in.device is some(device) and not attempt.is_disowned {
-      own = Scope { name: attempt.sign_in.name, device }
-      if attempt.pass is not none { forgive_failures(edit state, own, now) }
-      recognizing.recognize(edit state, attempt.sign_in.account, device, now)
-    }
-
-    if attempt.pass is some(pass) { passes.note_success(edit state, pass, id) }
-    attempt.success_number = count_success(edit state)
-  }
-
-  attempt.outcome = outcome
-  state.attempts.put(id, attempt)
-}
-
-// This score has lost its failures, and kept just its attempts in flight.
-spec fn is_forgiven(state: State, was: State, scope: Scope, now: Moment) -> Bool {
-  left = state.score(scope)
-  left.is_part_of(was.score(scope))
-    and (every mark in left.marks { was.may_succeed(mark, now) })
-    and every mark in was.score(scope).marks {
-      left.marks.has(mark) or not was.may_succeed(mark, now)
-    }
-}
-
-// Attempts in flight stay counted, so that a pass doesn't let more of them run at once.
-fn forgive_failures(edit state: State, scope: Scope, now: Moment) {
-  spec was = old state
-  claim is_forgiven(state, was, scope, now)
-  claim state.score(scope).exact_level(now) <= was.score(scope).exact_level(now)
-  claim state.scores.differs_only_at(was.scores, scope)
-
-  left = Score { marks: state.score(scope).marks.filter(mark => state.is_in_flight(mark, now)) }
-  proof filtering_leaves_a_part(state.score(scope), left, mark => state.may_succeed(mark, now))
-  state.set_score(scope, left)
-}
-
-// Returns the number for a new success, and drops the old one that it takes the place of.
-fn count_success(edit state: State) -> Int {
-  state.successes += 1
-  if state.attempts.find(it => it.success_number, state.successes - successes_kept)
-      is some((id, _)) {
-    state.attempts.remove(id)
-  }
-
-  state.successes
-}
-
 // Removes an attempt whose time is up, and the marks in its scores that have faded, as its own
 // have.
 pub fn expire(edit state: State, id: Str, now: Moment) {
@@ -306,7 +155,8 @@ proof fn tidying_keeps_the_level(
   filter_sum(marks, mark => not was.may_succeed(mark, asked_at), mark => mark.weight(time))
 }
 
-fn remove_marks(edit state: State, attempt: Attempt, is_removed: fn(Mark) -> Bool) {
+// Takes the marks that match out of each score that an attempt counted toward.
+pub fn remove_marks(edit state: State, attempt: Attempt, is_removed: fn(Mark) -> Bool) {
   claim every scope: Scope {
     if attempt.scopes().has(scope) {
       state.score(scope).marks
@@ -327,73 +177,4 @@ fn remove_marks(edit state: State, attempt: Attempt, is_removed: fn(Mark) -> Boo
     proof filtering_leaves_a_part(state.score(scope), score, mark => not is_removed(mark))
     state.set_score(scope, score)
   }
-}
-
-// Whatever is stored, an unknown device's attempt and its failure change nothing for a recognized
-// device, then or at any other time. Nothing calls this: it's here for its claim.
-pub fn strangers_change_nothing(
-  edit state: State,
-  owner: SignIn,
-  stranger: SignIn,
-  app: Str,
-  id: Str,
-  asked_at: Moment,
-  reported_at: Moment,
-  time: Moment,
-) -> Bool {
-  require state.recognizes(owner) and not state.recognizes(stranger)
-  claim if succeeds { result }
-
-  was_allowed = allows(state, owner, time)
-  if ask(edit state, app, id, stranger, asked_at) and allows(state, owner, time) == was_allowed {
-    report(edit state, app, id, :failure, reported_at)
-  }
-
-  state.recognizes(owner) and allows(state, owner, time) == was_allowed
-}
-
-// Whatever is stored, a recognized device that signs in with a pass is then allowed without one, if
-// it has no other attempt in flight. Nothing calls this: it's here for its claim.
-pub fn a_pass_lets_me_back_in(
-  edit state: State,
-  owner: SignIn,
-  code: Code,
-  id: Str,
-  asked_at: Moment,
-  reported_at: Moment,
-  time: Moment,
-) -> Bool {
-  require state.recognizes(owner)
-  claim if succeeds { result }
-
-  if not passes.take_try(edit state, "shop", id, owner, code, asked_at) { return true }
-  own = state.scopes_for(owner)[0]
-  if state.score(own).marks.any(mark => state.is_in_flight(mark, reported_at)) { return true }
-  spec asked = state
-  prove state.attempts.row(id) is some(it) and it.outcome is none and it.forgives(own)
-  report(edit state, "shop", id, :success, reported_at)
-  prove every mark in state.score(own).marks {
-    asked.score(own).marks.has(mark) and asked.may_succeed(mark, reported_at)
-  }
-
-  prove state.score(own).marks.first() is none
-  allows(state, owner, time)
-}
-
-// Whatever is stored, the success of an attempt by a pass that's been revoked changes no score.
-// Nothing calls this either.
-pub fn a_revoked_pass_forgives_nothing(
-  edit state: State,
-  thief: SignIn,
-  code: Code,
-  id: Str,
-  asked_at: Moment,
-  reported_at: Moment,
-) {
-  claim every scope: Scope { state.score(scope).marks == (old state).score(scope).marks }
-
-  if not passes.take_try(edit state, "shop", id, thief, code, asked_at) { return }
-  pass = state.attempts.get(id)?.pass else panic("it took a try")
-  passes.revoke(edit state, pass, "sam", reported_at)
-  report(edit state, "shop", id, :success, reported_at)
 }

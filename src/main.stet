@@ -9,9 +9,10 @@ import server/http
 import server/saved_state
 import ./attempts
 import ./callers
+import ./claims/narrowness
+import ./claims/sequences
 import ./forgetting
 import ./health { Health, LastSave }
-import ./narrowness
 import ./routes/devices
 import ./state { database }
 import ./support

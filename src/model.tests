@@ -4,6 +4,7 @@ import ./forgetting
 import ./lifting { BadLift, Order }
 import ./lockout
 import ./plain { Attack, Ending, Look, Model, Person, Who }
+import ./reporting
 import ./restriction
 import ./scope { Scope, SignIn }
 import ./state { State }
@@ -42,7 +43,7 @@ fn Both.report(edit self, position: Int, is_success: Bool) {
   now = @now()
   var is_taken = true
   outcome = if is_success { Outcome.success } else { :failure }
-  lockout.report(edit @state, "shop", "{position}", outcome, now) catch _ { is_taken = false }
+  reporting.report(edit @state, "shop", "{position}", outcome, now) catch _ { is_taken = false }
   if @state.attempts.has("{position}") {
     expect is_taken == @model.takes_report(position, is_success, @ms)
   }

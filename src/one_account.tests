@@ -4,6 +4,7 @@ import ./attempt { Outcome }
 import ./forgetting
 import ./lockout
 import ./plain { Few }
+import ./reporting
 import ./scope { SignIn }
 import ./state { State }
 
@@ -39,7 +40,7 @@ fn Story.sign_in(self, age: Lag) -> SignIn {
 fn Story.send_reports(edit self) {
   now = @now()
   for it in @reports.filter(it => it.round <= @round) {
-    lockout.report(edit @state, "shop", it.id, it.outcome, now)
+    reporting.report(edit @state, "shop", it.id, it.outcome, now)
   }
 
   @reports = @reports.filter(it => it.round > @round)

@@ -3,6 +3,7 @@ import ./forgetting
 import ./recognizing
 import ./lockout
 import ./passes { Wanted, issue, revoke, take_try }
+import ./reporting
 import ./restriction
 
 const start = Moment.epoch()
@@ -63,7 +64,7 @@ test "a score only takes an attempt that it has room for" {
 
 fn after_failures(count: Int) -> State {
   var state = after_attempts(count)
-  for i in 0..count { lockout.report(edit state, "shop", "{i}", :failure, start) }
+  for i in 0..count { reporting.report(edit state, "shop", "{i}", :failure, start) }
   state
 }
 
@@ -92,11 +93,11 @@ test "a failure counts until it fades" {
 test "a success only takes back its own attempt" {
   expect keeps_rules(
     after_attempts(2),
-    state => lockout.report(edit state, "shop", "1", :success, start),
+    state => reporting.report(edit state, "shop", "1", :success, start),
   )
   expect not keeps_rules(after_attempts(2), state => {
     drop_mark(edit state)
-    lockout.report(edit state, "shop", "1", :success, start)
+    reporting.report(edit state, "shop", "1", :success, start)
   })
 }
 
@@ -117,9 +118,9 @@ test "failures are only forgiven by a new lift of that very score, and not while
 // Returns a state in which Ann's laptop is recognized, and has failed once since.
 fn with_laptop() -> State {
   var state = after_attempts(1)
-  lockout.report(edit state, "shop", "0", :success, start)
+  reporting.report(edit state, "shop", "0", :success, start)
   expect lockout.ask(edit state, "shop", "1", ann(), start)
-  lockout.report(edit state, "shop", "1", :failure, start)
+  reporting.report(edit state, "shop", "1", :failure, start)
   state
 }
 
@@ -134,7 +135,7 @@ test "an attempt only goes with its device if it's a failure that counted just t
   var before = with_laptop()
   expect lockout.ask(edit before, "shop", "2", ann(), start)
   expect lockout.ask(edit before, "shop", "3", SignIn("ann", :v4(2)), start)
-  lockout.report(edit before, "shop", "3", :failure, start)
+  reporting.report(edit before, "shop", "3", :failure, start)
   removal = each(Removal.all)
   broken = broken_by(before, state => {
     if removal is not :device_stays { forgetting.forget(edit state, "ann", none) }
@@ -223,15 +224,15 @@ type Slip = old_one_kept | not_numbered | not_counted | counted_twice
 
 test "a success takes the place of an old one" {
   var before = after_attempts(2)
-  lockout.report(edit before, "shop", "0", :success, start)
+  reporting.report(edit before, "shop", "0", :success, start)
   oldest = before.attempts.get("0") else panic("it's kept")
   before.successes = 1000
-  expect keeps_rules(before, state => lockout.report(edit state, "shop", "1", :success, start))
+  expect keeps_rules(before, state => reporting.report(edit state, "shop", "1", :success, start))
   expect not keeps_rules(before, state => state.successes += 1)
 
   slip = each(Slip.all)
   expect not keeps_rules(before, state => {
-    lockout.report(edit state, "shop", "1", :success, start)
+    reporting.report(edit state, "shop", "1", :success, start)
     match slip {
       :old_one_kept => state.attempts.put("0", oldest)
       :not_numbered => _ = state.attempts.update("1", it => { it.success_number = none })
@@ -295,7 +296,7 @@ test "an attempt that's in flight when its device is forgotten doesn't make it r
   var before = after_attempts(1)
   forgetting.forget(edit before, "ann", none)
   broken = broken_by(before, state => {
-    lockout.report(edit state, "shop", "0", :success, start)
+    reporting.report(edit state, "shop", "0", :success, start)
     recognizing.recognize(edit state, "ann", ann().device else panic("she has one"), start)
   })
 
@@ -314,7 +315,7 @@ test "a stranger's attempt removes no device, whether it's refused, allowed or r
     match step {
       :refused => {}
       :allowed => expect lockout.ask(edit state, "shop", "3", stranger, start)
-      :failure => lockout.report(edit state, "shop", "2", :failure, start)
+      :failure => reporting.report(edit state, "shop", "2", :failure, start)
     }
 
     if is_called_forgetting { state.times_forgotten += 1 }
@@ -338,7 +339,7 @@ test "a success only replaces a device of its own account, and only if that has 
   phone = SignIn(account, :v4(2), "phone-secret-0123456789")
   expect lockout.ask(edit before, "shop", "2", phone, start)
   broken = broken_by(before, state => {
-    lockout.report(edit state, "shop", "2", :success, start)
+    reporting.report(edit state, "shop", "2", :success, start)
     remove_laptop(edit state)
   })
 
@@ -459,7 +460,7 @@ test "a pass only allows an attempt on its own account, while it's live" {
   if each(true, false) {
     revoke(edit before, "p", "sam", start)
   } else {
-    lockout.report(edit before, "shop", "0", :success, start)
+    reporting.report(edit before, "shop", "0", :success, start)
   }
 
   expect not keeps_rules(before, state => force_try(edit state, ann()))
@@ -496,7 +497,7 @@ test "only its own attempts use up a pass, for good" {
 
 test "a success ends its pass" {
   broken = broken_by(after_tries(1), state => {
-    lockout.report(edit state, "shop", "0", :success, start)
+    reporting.report(edit state, "shop", "0", :success, start)
     _ = state.passes.update("p", it => { it.tries[0].succeeded = false })
   })
 
@@ -523,9 +524,9 @@ fn with_laptop_and_pass() -> State {
 
 test "a success with a pass leaves its device no failures" {
   before = with_laptop_and_pass()
-  expect keeps_rules(before, state => lockout.report(edit state, "shop", "2", :success, start))
+  expect keeps_rules(before, state => reporting.report(edit state, "shop", "2", :success, start))
   broken = broken_by(before, state => {
-    lockout.report(edit state, "shop", "2", :success, start)
+    reporting.report(edit state, "shop", "2", :success, start)
     add_mark(edit state, before.scopes_for(ann())[0], "1")
   })
 
@@ -539,19 +540,19 @@ test "a pass only forgives its device's failures, as it succeeds, and not once i
   overreach = each(Overreach.all)
   stranger = SignIn("ann", :v4(2))
   if overreach is :revoked { revoke(edit before, "p", "sam", start) }
-  if overreach is :repeated { lockout.report(edit before, "shop", "2", :success, start) }
+  if overreach is :repeated { reporting.report(edit before, "shop", "2", :success, start) }
   sign_in = if overreach is :other_score { stranger } else { ann() }
   expect lockout.ask(edit before, "shop", "3", sign_in, start)
   if overreach is not :no_pass | :in_flight {
-    lockout.report(edit before, "shop", "3", :failure, start)
+    reporting.report(edit before, "shop", "3", :failure, start)
   }
 
   broken = broken_by(before, state => {
     match overreach {
       :unreported => {}
-      :failed => lockout.report(edit state, "shop", "2", :failure, start)
-      :no_pass => lockout.report(edit state, "shop", "3", :success, start)
-      else => lockout.report(edit state, "shop", "2", :success, start)
+      :failed => reporting.report(edit state, "shop", "2", :failure, start)
+      :no_pass => reporting.report(edit state, "shop", "3", :success, start)
+      else => reporting.report(edit state, "shop", "2", :success, start)
     }
 
     state.scores.remove(before.scopes_for(sign_in)[0])

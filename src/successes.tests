@@ -1,6 +1,7 @@
 // Plays a drawn pattern of sign-ins over and over, and looks at all that it leaves in the store.
 import ./lockout
 import ./plain { Ending, Few }
+import ./reporting
 import ./scope { SignIn }
 import ./state { State }
 
@@ -23,8 +24,8 @@ data Story { state: State = State {}, successes: List<Text> = [], others: List<T
 
 fn Story.end(edit self, id: Str, ending: Ending) {
   match ending {
-    :success => lockout.report(edit @state, "shop", id, :success, now)
-    :failure => lockout.report(edit @state, "shop", id, :failure, now)
+    :success => reporting.report(edit @state, "shop", id, :success, now)
+    :failure => reporting.report(edit @state, "shop", id, :failure, now)
     :silence => {}
   }
 

@@ -6,6 +6,7 @@ import ./recognizing
 import ./lockout
 import ./passes { Wanted }
 import ./plain { Ending, Few }
+import ./reporting
 import ./scope { SignIn }
 import ./state { State }
 
@@ -45,7 +46,7 @@ fn Story.report(edit self, position: Int, is_success: Bool) {
   outcome = if is_success { Outcome.success } else { :failure }
 
   // It may be late, or contradict an earlier one.
-  lockout.report(edit @state, "shop", "{position}", outcome, @now) catch lockout.BadReport(_) {}
+  reporting.report(edit @state, "shop", "{position}", outcome, @now) catch reporting.BadReport(_) {}
 }
 
 fn Story.attempt(edit self, sign_in: SignIn, ending: Ending) {

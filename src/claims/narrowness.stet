@@ -1,13 +1,14 @@
 // Proves that one source alone can't close an account, nor one account a source, however long the
 // guessing goes on. Nothing calls this: it's here for its claim.
-import ./attempt { Outcome }
-import ./forgetting
-import ./lockout
-import ./pass { Code }
-import ./passes { Wanted }
-import ./scope { Account, Name, Scope, SignIn, Source }
-import ./score { full_weight, never_rises }
-import ./state { State }
+import ../attempt { Outcome }
+import ../forgetting
+import ../lockout
+import ../pass { Code }
+import ../passes { Wanted }
+import ../reporting
+import ../scope { Account, Name, Scope, SignIn, Source }
+import ../score { full_weight, never_rises }
+import ../state { State }
 
 // Everything that can change a score or an attempt, apart from a lift.
 pub type Event =
@@ -82,7 +83,7 @@ fn apply(edit state: State, pair: Pair, event: Event, now: Moment) {
       prove have_same_marks(state, pair)
     }
     :report(app, id, outcome) => {
-      lockout.report(edit state, app, id, outcome, now) catch _ {}
+      reporting.report(edit state, app, id, outcome, now) catch _ {}
       prove have_same_marks(state, pair)
     }
     :expire(id) => lockout.expire(edit state, id, now)
