@@ -7,15 +7,15 @@ import system
 import server/config
 import server/http
 import server/saved_state
-import ./attempts
-import ./callers
+import ./routes/attempts
+import ./routes/callers
 import ./claims/narrowness
 import ./claims/sequences
-import ./forgetting
-import ./health { Health, LastSave }
+import ./logic/forgetting
+import ./routes/health { Health, LastSave }
 import ./routes/devices
 import ./state { database }
-import ./support
+import ./routes/support
 
 // Only a request to forget devices can do that.
 claim never uses forgetting.forget_these except [devices.delete_all, devices.delete_one]

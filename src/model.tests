@@ -1,12 +1,12 @@
 // Compares the functions that decide with the plain model.
-import ./attempt { Outcome }
-import ./forgetting
-import ./lifting { BadLift, Order }
-import ./lockout
+import ./types/attempt { Outcome }
+import ./logic/forgetting
+import ./logic/lifting { BadLift, Order }
+import ./logic/lockout
 import ./plain { Attack, Ending, Look, Model, Person, Who }
-import ./reporting
-import ./restriction
-import ./scope { Scope, SignIn }
+import ./logic/reporting
+import ./logic/restriction
+import ./types/scope { Scope, SignIn }
 import ./state { State }
 
 data Seen { look: Look, scope: Scope, preview: Text }

@@ -1,11 +1,11 @@
 // Plays a drawn pattern of sign-ins to one account over and over, and looks at all that it leaves
 // in the store. However it's spelled, and whatever becomes of its devices, that can't keep growing.
-import ./attempt { Outcome }
-import ./forgetting
-import ./lockout
+import ./types/attempt { Outcome }
+import ./logic/forgetting
+import ./logic/lockout
 import ./plain { Few }
-import ./reporting
-import ./scope { SignIn }
+import ./logic/reporting
+import ./types/scope { SignIn }
 import ./state { State }
 
 // An attempt is from the device that was new this many rounds ago, and is reported that many later.

@@ -5,12 +5,12 @@ part rules/all, rules/attempts, rules/devices, rules/lifts, rules/passes, rules/
 import unicode
 import server/saved_state { Tx }
 import server/store
-import ./attempt { Attempt, successes_kept }
-import ./callers { staff_role }
-import ./lifting { Lift }
-import ./pass { Pass, Revocation, Try }
-import ./scope { Scope, SignIn, source_today }
-import ./score { Mark, Score, full_weight }
+import ./types/attempt { Attempt, successes_kept }
+import ./routes/callers { staff_role }
+import ./logic/lifting { Lift }
+import ./types/pass { Pass, Revocation, Try }
+import ./types/scope { Scope, SignIn, source_today }
+import ./types/score { Mark, Score, full_weight }
 import ./wall_clock { Reading }
 
 // Each sign-in from a private window adds a device, so an account keeps only those used last.

@@ -1,10 +1,10 @@
 // Each test breaks a rule on purpose, so that it's noticed if the rule is weakened or removed.
-import ./forgetting
-import ./recognizing
-import ./lockout
-import ./passes { Wanted, issue, revoke, take_try }
-import ./reporting
-import ./restriction
+import ./logic/forgetting
+import ./logic/recognizing
+import ./logic/lockout
+import ./logic/passes { Wanted, issue, revoke, take_try }
+import ./logic/reporting
+import ./logic/restriction
 
 const start = Moment.epoch()
 

@@ -1,8 +1,8 @@
 // Plays a drawn pattern of sign-ins over and over, and looks at all that it leaves in the store.
-import ./lockout
+import ./logic/lockout
 import ./plain { Ending, Few }
-import ./reporting
-import ./scope { SignIn }
+import ./logic/reporting
+import ./types/scope { SignIn }
 import ./state { State }
 
 // The sign-in is on the same account each time round, or on a new one. A slow one is only reported

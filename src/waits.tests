@@ -1,13 +1,13 @@
 // Holds the service to its word: a wait that's called exact stays as it was stated, whatever is
 // reported and whichever other device signs in, with a pass or without. The account is at or near
 // its quota of devices.
-import ./attempt { Outcome }
-import ./recognizing
-import ./lockout
-import ./passes { Wanted }
+import ./types/attempt { Outcome }
+import ./logic/recognizing
+import ./logic/lockout
+import ./logic/passes { Wanted }
 import ./plain { Ending, Few }
-import ./reporting
-import ./scope { SignIn }
+import ./logic/reporting
+import ./types/scope { SignIn }
 import ./state { State }
 
 // The old devices are the first to have been recognized, and the new ones start out unknown.

@@ -1,10 +1,10 @@
 // Proves what a short sequence of calls comes to. Nothing calls these: they're here for their
 // claims.
-import ../lockout
-import ../pass { Code }
-import ../passes
-import ../reporting
-import ../scope { Scope, SignIn }
+import ../logic/lockout
+import ../types/pass { Code }
+import ../logic/passes
+import ../logic/reporting
+import ../types/scope { Scope, SignIn }
 import ../state { State }
 
 // Whatever is stored, an unknown device's attempt and its failure change nothing for a recognized

@@ -3,9 +3,9 @@ import error
 import json { Json }
 import server/http { Request, Response, SignedIn, Staff }
 import server/verbs { Verbs }
-import ../devices
-import ../forgetting
-import ../scope { Account }
+import ../logic/devices
+import ../logic/forgetting
+import ../types/scope { Account }
 import ../state { database }
 
 // Applications may forget devices as well as staff, as when a password is reset.

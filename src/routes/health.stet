@@ -4,7 +4,7 @@ import error
 import tasks
 import server/http
 import server/rules
-import ./state { database }
+import ../state { database }
 
 // Together these are under the 30 seconds in which /healthz has to follow the disk.
 const pause = 10s

@@ -1,10 +1,10 @@
 // A restriction is a score that has no room. It isn't stored, but worked out from the score, so it
 // can't disagree with what applications are told.
 import json { Json }
-import ./attempt { Attempt }
-import ./scope { Kind, Scope, SignIn }
-import ./score { full_weight }
-import ./state { State }
+import ../types/attempt { Attempt }
+import ../types/scope { Kind, Scope, SignIn }
+import ../types/score { full_weight }
+import ../state { State }
 
 pub data Restriction is Json {
   id: Text,

@@ -4,13 +4,14 @@ import json { Json }
 import server/http { Request, Response, Staff }
 import server/store
 import server/verbs { Verbs }
-import ./lifting { BadLift, Effect, Lift, Order, Reason }
-import ./pass { new_code }
-import ./passes { Record, Wanted }
-import ./restriction { Restriction, Why }
-import ./scope { Account, Scope, Source, name_of, parse_source }
-import ./state { database }
-import ./wall_clock
+import ../logic/lifting { BadLift, Effect, Lift, Order }
+import ../types/pass { new_code }
+import ../logic/passes { Record, Wanted }
+import ../logic/restriction { Restriction, Why }
+import ../types/scope { Account, Scope, Source, name_of, parse_source }
+import ../state { database }
+import ../wall_clock
+import ../types/reason
 
 pub fn add_routes(edit router: http.Router<Text>) {
   claim before http.Router.adds(_, route, _) { route.entry is :staff }
@@ -79,7 +80,7 @@ fn explain(_: Staff<Text>, request: Request, id: Str) -> Explanation {
   })
 }
 
-data LiftRequest is Json { reason: Reason, preview: Text }
+data LiftRequest is Json { reason: reason.Reason, preview: Text }
 
 fn lift(staff: Staff<Text>, request: Request, id: Str, wanted: LiftRequest) -> Response {
   database.write(request, staff, (state, tx) => {

@@ -1,19 +1,18 @@
 // Lifting a restriction, and showing beforehand what that would reopen.
 import json { Json }
 import ./lockout { are_open }
-import ./preview { Preview, Promise }
+import ../types/preview { Preview, Promise }
 import ./restriction { Restriction }
-import ./scope { Account, Scope, SignIn, Source, source_today }
-import ./score { Mark, Score, filtering_leaves_a_part, full_weight }
-import ./state { State }
-
-pub type Reason = Text where not it.is_blank() and it.size <= 1000, "must be 1 to 1000 bytes"
+import ../types/scope { Account, Scope, SignIn, Source, source_today }
+import ../types/score { Mark, Score, filtering_leaves_a_part, full_weight }
+import ../state { State }
+import ../types/reason
 
 // The record of a lift, with the restriction as it stood.
-pub data Lift is Json { by: Text, at: Moment, reason: Reason, restriction: Restriction }
+pub data Lift is Json { by: Text, at: Moment, reason: reason.Reason, restriction: Restriction }
 
 // What a member of staff asked for, and the `Effect.preview` that they had been shown.
-pub data Order { by: Text, reason: Reason, preview: Text }
+pub data Order { by: Text, reason: reason.Reason, preview: Text }
 pub data Lifted is Json { lift: Lift, effect: Effect }
 
 // This score has lost just those of the failures that aren't in flight, and no other has changed.

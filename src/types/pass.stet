@@ -1,8 +1,9 @@
 // A pass, by which support lets one person past the restrictions on an account.
 import clock
 import ./attempt { Attempt }
-import ./lifting { Reason }
+import ../logic/lifting
 import ./scope { Account, DeviceId, SignIn, Source, digest }
+import ./reason
 
 pub type Minutes = Int where 1 <= it <= 60
 
@@ -45,7 +46,7 @@ pub data Pass {
   code_hash: Text,
   by: Text,
   at: Moment,
-  reason: Reason,
+  reason: reason.Reason,
   expires_at: Moment,
   is_newest: Bool = true,  // of its account's passes
   revoked: Revocation? = none,

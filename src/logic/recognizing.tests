@@ -1,5 +1,5 @@
 import ./lockout
-import ./scope { SignIn }
+import ../types/scope { SignIn }
 
 test "a device over the quota replaces the one that has gone unused longest" {
   var state = State {}

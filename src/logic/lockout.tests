@@ -1,4 +1,4 @@
-import ./scope { Account }
+import ../types/scope { Account }
 
 fn at(elapsed: Duration) -> Moment { Moment.from_seconds(1_800_000_000) + elapsed }
 

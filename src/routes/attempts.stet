@@ -7,15 +7,15 @@ import server/http { Request, Response }
 import server/jobs
 import server/rules
 import server/verbs { Verbs }
-import ./attempt { Outcome, report_window }
+import ../types/attempt { Outcome, report_window }
 import ./callers { Application }
-import ./lockout { are_open, is_allowed_at_best }
-import ./pass { Code }
-import ./passes { Verdict, lets_in }
-import ./reporting { BadReport }
-import ./restriction { Restriction, is_open_or_listed }
-import ./scope { Account, DeviceSecret, SignIn }
-import ./state { State, database }
+import ../logic/lockout { are_open, is_allowed_at_best }
+import ../types/pass { Code }
+import ../logic/passes { Verdict, lets_in }
+import ../logic/reporting { BadReport }
+import ../logic/restriction { Restriction, is_open_or_listed }
+import ../types/scope { Account, DeviceSecret, SignIn }
+import ../state { State, database }
 
 pub fn add_routes(edit router: http.Router<Text>) {
   router.write("POST /attempts", answer)
