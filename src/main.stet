@@ -7,15 +7,15 @@ import system
 import server/config
 import server/http
 import server/saved_state
-import ./routes/attempts
-import ./routes/callers
 import ./claims/narrowness
 import ./claims/sequences
 import ./logic/forgetting
-import ./routes/health { Health, LastSave }
+import ./routes/attempts
+import ./routes/callers
 import ./routes/devices
-import ./state { database }
+import ./routes/health { Health, LastSave }
 import ./routes/support
+import ./state { database }
 
 // Only a request to forget devices can do that.
 claim never uses forgetting.forget_these except [devices.delete_all, devices.delete_one]

@@ -1,13 +1,13 @@
 // Compares the functions that decide with the plain model.
-import ./types/attempt { Outcome }
 import ./logic/forgetting
 import ./logic/lifting { BadLift, Order }
 import ./logic/lockout
-import ./plain { Attack, Ending, Look, Model, Person, Who }
 import ./logic/reporting
-import ./logic/restriction
-import ./types/scope { Scope, SignIn }
+import ./logic/restrictions
+import ./plain { Attack, Ending, Look, Model, Person, Who }
 import ./state { State }
+import ./types/attempt { Outcome }
+import ./types/scope { Scope, SignIn }
 
 data Seen { look: Look, scope: Scope, preview: Text }
 
@@ -32,7 +32,7 @@ fn Both.ask(edit self, who: Who) -> Bool {
   opens = lockout.opens_at(@state, sign_in, now).ms()
   expect opens == @model.opens_at(closed, @ms)
   expect @model.closed(who, opens).is_empty() and not @model.closed(who, opens - 1).is_empty()
-  expect restriction.against(@state, sign_in, now).size == closed.size
+  expect restrictions.against(@state, sign_in, now).size == closed.size
 
   is_exact = lockout.soonest_opens_at(@state, sign_in, now).ms() == opens
   expect is_exact == @model.is_wait_exact(who, @ms)
@@ -57,8 +57,8 @@ fn Both.look(edit self, who: Who, is_widest: Bool) -> Bool {
   if closed.is_empty() { return false }
   position = if is_widest { closed.size - 1 } else { 0 }
   now = @now()
-  id = restriction.against(@state, sign_in_of(who), now)[position].id
-  scope = restriction.scope_of(@state, id) else panic("it can't be found by its id")
+  id = restrictions.against(@state, sign_in_of(who), now)[position].id
+  scope = restrictions.scope_of(@state, id) else panic("it can't be found by its id")
   preview = lifting.effect(@state, scope, now).preview
   @looks.insert(0, Seen { look: @model.look(closed[position], @ms), scope, preview })
   true

@@ -6,8 +6,8 @@ import ./replies {
   Answer, Effect, Explanation, Record, Restriction, address, answer_to, closed_doors, effect_of,
   explanation_of, record_of, restriction_on,
 }
-import ./types/scope { SignIn }
 import ./scenes { ask_with, issue_for, lift_as_shown, pass_path, report, sam, shop, with_server }
+import ./types/scope { SignIn }
 
 with scenarios
 

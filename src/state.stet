@@ -5,9 +5,9 @@ part rules/all, rules/attempts, rules/devices, rules/lifts, rules/passes, rules/
 import unicode
 import server/saved_state { Tx }
 import server/store
-import ./types/attempt { Attempt, successes_kept }
 import ./routes/callers { staff_role }
-import ./logic/lifting { Lift }
+import ./types/attempt { Attempt, successes_kept }
+import ./types/lift { Lift }
 import ./types/pass { Pass, Revocation, Try }
 import ./types/scope { Scope, SignIn, source_today }
 import ./types/score { Mark, Score, full_weight }

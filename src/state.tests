@@ -1,10 +1,11 @@
 // Each test breaks a rule on purpose, so that it's noticed if the rule is weakened or removed.
 import ./logic/forgetting
-import ./logic/recognizing
 import ./logic/lockout
 import ./logic/passes { Wanted, issue, revoke, take_try }
+import ./logic/recognizing
 import ./logic/reporting
-import ./logic/restriction
+import ./logic/restrictions
+import ./types/lift { Lift }
 
 const start = Moment.epoch()
 
@@ -75,7 +76,7 @@ fn drop_mark(edit state: State, position: Int = 0) {
 }
 
 fn record_lift(edit state: State, before: State) {
-  found = restriction.against(before, ann(), start)[0]
+  found = restrictions.against(before, ann(), start)[0]
   state.lifts.put("1", Lift { by: "sam", at: start, reason: "a call", restriction: found })
 }
 
@@ -364,7 +365,7 @@ test "an account doesn't grow past 100 devices, however they're spelled" {
 
 test "a lift is recorded by staff, in their own name, for good" {
   var before = after_attempts(5)
-  found = restriction.against(before, ann(), start)[0]
+  found = restrictions.against(before, ann(), start)[0]
   lift = Lift { by: "sam", at: start, reason: "a call", restriction: found }
   expect keeps_rules(before, state => state.lifts.put("1", lift), staff_role)
   expect not keeps_rules(before, state => state.lifts.put("1", lift))

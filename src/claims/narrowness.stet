@@ -1,14 +1,14 @@
 // Proves that one source alone can't close an account, nor one account a source, however long the
 // guessing goes on. Nothing calls this: it's here for its claim.
-import ../types/attempt { Outcome }
 import ../logic/forgetting
 import ../logic/lockout
-import ../types/pass { Code }
 import ../logic/passes { Wanted }
 import ../logic/reporting
+import ../state { State }
+import ../types/attempt { Outcome }
+import ../types/pass { Code }
 import ../types/scope { Account, Name, Scope, SignIn, Source }
 import ../types/score { full_weight, never_rises }
-import ../state { State }
 
 // Everything that can change a score or an attempt, apart from a lift.
 pub type Event =

@@ -1,11 +1,11 @@
 // Proves what a short sequence of calls comes to. Nothing calls these: they're here for their
 // claims.
 import ../logic/lockout
-import ../types/pass { Code }
 import ../logic/passes
 import ../logic/reporting
-import ../types/scope { Scope, SignIn }
 import ../state { State }
+import ../types/pass { Code }
+import ../types/scope { Scope, SignIn }
 
 // Whatever is stored, an unknown device's attempt and its failure change nothing for a recognized
 // device, then or at any other time.

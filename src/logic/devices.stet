@@ -1,7 +1,7 @@
 // What recognizing and forgetting both need: finding an account's devices, and removing one.
 import unicode
-import ../types/scope { Account, Scope, name_of }
 import ../state { Device, State }
+import ../types/scope { Account, Scope, name_of }
 
 // An account as it was spelled, and a device's id.
 pub type DeviceKey = (Text, Text)

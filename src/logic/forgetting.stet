@@ -1,9 +1,9 @@
 // Forgetting an account's devices, on request: all of them, or one, or a batch at a time.
 import unicode
-import ../types/attempt { Attempt, is_at_most_disowned }
-import ./devices { DeviceKey, failure_went_with_device, is_named, scores_only_go_with_devices }
-import ../types/scope { Account, name_of }
 import ../state { State }
+import ../types/attempt { Attempt, is_at_most_disowned }
+import ../types/scope { Account, name_of }
+import ./devices { DeviceKey, failure_went_with_device, is_named, scores_only_go_with_devices }
 
 // Forgets one of an account's devices, or all of them if `id` is none. It disowns their attempts
 // in flight too, or one made with the old password could be reported afterward and undo it.

@@ -1,18 +1,16 @@
 // Lifting a restriction, and showing beforehand what that would reopen.
 import json { Json }
-import ./lockout { are_open }
+import ../state { State }
+import ../types/lift { Lift }
 import ../types/preview { Preview, Promise }
-import ./restriction { Restriction }
+import ../types/reason { Reason }
 import ../types/scope { Account, Scope, SignIn, Source, source_today }
 import ../types/score { Mark, Score, filtering_leaves_a_part, full_weight }
-import ../state { State }
-import ../types/reason
-
-// The record of a lift, with the restriction as it stood.
-pub data Lift is Json { by: Text, at: Moment, reason: reason.Reason, restriction: Restriction }
+import ./lockout { are_open }
+import ./restrictions
 
 // What a member of staff asked for, and the `Effect.preview` that they had been shown.
-pub data Order { by: Text, reason: reason.Reason, preview: Text }
+pub data Order { by: Text, reason: Reason, preview: Text }
 pub data Lifted is Json { lift: Lift, effect: Effect }
 
 // This score has lost just those of the failures that aren't in flight, and no other has changed.
@@ -99,7 +97,7 @@ pub fn lift(edit state: State, id: Str, scope: Scope, order: Order, now: Moment)
       and result.lift.restriction.scope() == scope
   }
 
-  found = restriction.on(state, scope, now) else fail BadLift.not_in_force
+  found = restrictions.on(state, scope, now) else fail BadLift.not_in_force
   seen = preview.read(order.preview) else fail BadLift.wrong_preview
   if seen.restriction != scope.id() { fail BadLift.wrong_preview }
   if seen.times_lifted != state.times_lifted(scope) { fail BadLift.lifted_since }
@@ -179,7 +177,7 @@ fn compare(state: State, lifted: State, scope: Scope, now: Moment) -> Effect {
       reopens.push(Reopened { account, source })
     } else {
       until = lockout.opens_at(lifted, sign_in, now)
-      by = restriction.against(lifted, sign_in, now).map(other => other.id)
+      by = restrictions.against(lifted, sign_in, now).map(other => other.id)
       stays_closed.push(StillClosed { account, source, until, by })
     }
   }

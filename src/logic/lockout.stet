@@ -1,9 +1,9 @@
 // Decides sign-in attempts and their waits, and removes attempts whose time is up. These functions
 // take a plain State and the time, and use no ports.
+import ../state { State }
 import ../types/attempt { Attempt }
 import ../types/scope { Scope, SignIn }
 import ../types/score { Mark, filtering_leaves_a_part }
-import ../state { State }
 
 pub spec fn are_open(state: State, scopes: [Scope], time: Moment) -> Bool {
   every scope in scopes { state.score(scope).is_open(scope.limit(), time) }

@@ -1,15 +1,14 @@
 // Issuing, using and revoking passes, and their record.
 import json { Json }
 import unicode
-import ../types/attempt { Attempt, is_at_most_disowned }
-import ./lifting
-import ../types/pass { Code, Minutes, Pass, Revocation, Status, Try, hash_of }
-import ../types/scope { Account, SignIn, name_of }
 import ../state { State }
-import ../types/reason
+import ../types/attempt { Attempt, is_at_most_disowned }
+import ../types/pass { Code, Minutes, Pass, Revocation, Status, Try, hash_of }
+import ../types/reason { Reason }
+import ../types/scope { Account, SignIn, name_of }
 
 // What a member of staff asked for.
-pub data Wanted is Json { account: Account, reason: reason.Reason, minutes: Minutes? = none }
+pub data Wanted is Json { account: Account, reason: Reason, minutes: Minutes? = none }
 
 const usual_minutes = 15
 

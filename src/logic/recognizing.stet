@@ -1,8 +1,8 @@
 // Recognizing a device that has signed in, and replacing another if its account has no room.
 import unicode
-import ./devices { DeviceKey, attempts_only_go_with_devices, is_named, scores_only_go_with_devices }
-import ../types/scope { Account, Scope, name_of }
 import ../state { Device, State, max_devices }
+import ../types/scope { Account, Scope, name_of }
+import ./devices { DeviceKey, attempts_only_go_with_devices, is_named, scores_only_go_with_devices }
 
 // Notes a successful sign-in from a device.
 pub fn recognize(edit state: State, account: Account, id: Str, now: Moment) {

@@ -1,5 +1,5 @@
-import ./lockout
 import ../types/scope { SignIn }
+import ./lockout
 
 test "a device over the quota replaces the one that has gone unused longest" {
   var state = State {}

@@ -1,12 +1,12 @@
 // Records how an attempt ended.
+import ../state { State }
 import ../types/attempt { Attempt, Outcome, successes_kept }
+import ../types/scope { Scope }
+import ../types/score { Score, filtering_leaves_a_part }
 import ./devices { failure_went_with_device, score_went_with_device }
 import ./lockout
 import ./passes
 import ./recognizing { is_only_gain }
-import ../types/scope { Scope }
-import ../types/score { Score, filtering_leaves_a_part }
-import ../state { State }
 
 pub type BadReport = unknown_attempt | already_reported | too_late
 

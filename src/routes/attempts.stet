@@ -7,15 +7,16 @@ import server/http { Request, Response }
 import server/jobs
 import server/rules
 import server/verbs { Verbs }
-import ../types/attempt { Outcome, report_window }
-import ./callers { Application }
 import ../logic/lockout { are_open, is_allowed_at_best }
-import ../types/pass { Code }
 import ../logic/passes { Verdict, lets_in }
 import ../logic/reporting { BadReport }
-import ../logic/restriction { Restriction, is_open_or_listed }
-import ../types/scope { Account, DeviceSecret, SignIn }
+import ../logic/restrictions { is_open_or_listed }
 import ../state { State, database }
+import ../types/attempt { Outcome, report_window }
+import ../types/pass { Code }
+import ../types/restriction { Restriction }
+import ../types/scope { Account, DeviceSecret, SignIn }
+import ./callers { Application }
 
 pub fn add_routes(edit router: http.Router<Text>) {
   router.write("POST /attempts", answer)
@@ -162,7 +163,7 @@ fn refusal(state: State, sign_in: SignIn, pass: Verdict?, now: Moment) -> Refuse
 
   // It lists each of the sign-in's scores that's closed, and nothing else.
   claim every found in result.restrictions {
-    scopes.has(found.scope()) and found.is_true(state, now)
+    scopes.has(found.scope()) and restrictions.is_true(found, state, now)
   }
 
   claim every scope in scopes { is_open_or_listed(state, scope, now, result.restrictions) }
@@ -174,7 +175,7 @@ fn refusal(state: State, sign_in: SignIn, pass: Verdict?, now: Moment) -> Refuse
     retry_at,
     wait_ms: retry_at.ms() - now.ms(),
     exact: soonest >= retry_at,
-    restrictions: restriction.against(state, sign_in, now),
+    restrictions: restrictions.against(state, sign_in, now),
     pass,
   }
 }

@@ -5,8 +5,8 @@ import server/http { Request, Response, SignedIn, Staff }
 import server/verbs { Verbs }
 import ../logic/devices
 import ../logic/forgetting
-import ../types/scope { Account }
 import ../state { database }
+import ../types/scope { Account }
 
 // Applications may forget devices as well as staff, as when a password is reset.
 pub fn add_routes(edit router: http.Router<Text>) {

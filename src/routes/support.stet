@@ -4,14 +4,16 @@ import json { Json }
 import server/http { Request, Response, Staff }
 import server/store
 import server/verbs { Verbs }
-import ../logic/lifting { BadLift, Effect, Lift, Order }
-import ../types/pass { new_code }
+import ../logic/lifting { BadLift, Effect, Order }
 import ../logic/passes { Record, Wanted }
-import ../logic/restriction { Restriction, Why }
-import ../types/scope { Account, Scope, Source, name_of, parse_source }
+import ../logic/restrictions { Why }
 import ../state { database }
+import ../types/lift { Lift }
+import ../types/pass { new_code }
+import ../types/reason { Reason }
+import ../types/restriction { Restriction }
+import ../types/scope { Account, Scope, Source, name_of, parse_source }
 import ../wall_clock
-import ../types/reason
 
 pub fn add_routes(edit router: http.Router<Text>) {
   claim before http.Router.adds(_, route, _) { route.entry is :staff }
@@ -61,7 +63,7 @@ fn list_restrictions(_: Staff<Text>, request: Request, search: Search) -> Restri
 
   database.read(request, state => {
     scores = state.scores.all_with_key(it => it.found_by, filter)
-    page = scores.page(search.from, search.limit, (scope, _) => restriction.on(state, scope, now))
+    page = scores.page(search.from, search.limit, (scope, _) => restrictions.on(state, scope, now))
     Restrictions { restrictions: page.items, next: page.next }
   })
 }
@@ -71,20 +73,20 @@ data Explanation is Json { restriction: Restriction, why: Why, lifting: Effect }
 fn explain(_: Staff<Text>, request: Request, id: Str) -> Explanation {
   now = wall_clock.now()
   database.read(request, state => {
-    scope = error.found(restriction.scope_of(state, id))
+    scope = error.found(restrictions.scope_of(state, id))
     Explanation {
-      restriction: error.found(restriction.on(state, scope, now)),
-      why: restriction.why(state, scope, now),
+      restriction: error.found(restrictions.on(state, scope, now)),
+      why: restrictions.why(state, scope, now),
       lifting: lifting.effect(state, scope, now),
     }
   })
 }
 
-data LiftRequest is Json { reason: reason.Reason, preview: Text }
+data LiftRequest is Json { reason: Reason, preview: Text }
 
 fn lift(staff: Staff<Text>, request: Request, id: Str, wanted: LiftRequest) -> Response {
   database.write(request, staff, (state, tx) => {
-    scope = error.found(restriction.scope_of(state, id))
+    scope = error.found(restrictions.scope_of(state, id))
     order = Order { by: tx.user_id, reason: wanted.reason, preview: wanted.preview }
     now = state.clock.refresh(tx.now)
     lifted = lifting.lift(edit state, tx.new_id(), scope, order, now) catch BadLift(problem) {

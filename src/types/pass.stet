@@ -1,9 +1,8 @@
 // A pass, by which support lets one person past the restrictions on an account.
 import clock
 import ./attempt { Attempt }
-import ../logic/lifting
+import ./reason { Reason }
 import ./scope { Account, DeviceId, SignIn, Source, digest }
-import ./reason
 
 pub type Minutes = Int where 1 <= it <= 60
 
@@ -46,7 +45,7 @@ pub data Pass {
   code_hash: Text,
   by: Text,
   at: Moment,
-  reason: reason.Reason,
+  reason: Reason,
   expires_at: Moment,
   is_newest: Bool = true,  // of its account's passes
   revoked: Revocation? = none,
@@ -57,7 +56,8 @@ const max_tries = 5
 
 pub type Status = revoked | used | spent | expired | live
 
-// This has the ticket's own number, so that a slip in `status` would break its claim.
+// This has its own 5, from rule 11 of NOTES.md, so that a slip in `max_tries` would break the claim
+// on `status`.
 pub spec fn Pass.is_live(self, now: Moment) -> Bool {
   @revoked is none
     and @tries.size < 5

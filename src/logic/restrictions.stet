@@ -1,46 +1,32 @@
 // A restriction is a score that has no room. It isn't stored, but worked out from the score, so it
 // can't disagree with what applications are told.
 import json { Json }
+import ../state { State }
 import ../types/attempt { Attempt }
+import ../types/restriction { Restriction }
 import ../types/scope { Kind, Scope, SignIn }
 import ../types/score { full_weight }
-import ../state { State }
-
-pub data Restriction is Json {
-  id: Text,
-  kind: Kind,
-  account: Text?,
-  source: Text?,
-  device: Text?,
-  began_at: Moment,
-  ends_at: Moment,
-  exact: Bool,  // false if attempts in flight may succeed and end it sooner
-}
-
-pub fn Restriction.scope(self) -> Scope {
-  Scope { name: @account else "", source: @source else "", device: @device else "" }
-}
 
 // It's closed until `ends_at` and open from then on, and `exact` if no success could end it sooner.
-pub spec fn Restriction.is_true(self, state: State, now: Moment) -> Bool {
-  scope = @scope()
+pub spec fn is_true(found: Restriction, state: State, now: Moment) -> Bool {
+  scope = found.scope()
   ends_then = every time: Moment {
     if time >= now {
-      state.score(scope).is_open(scope.limit(), time) == (time >= @ends_at)
+      state.score(scope).is_open(scope.limit(), time) == (time >= found.ends_at)
     }
   }
 
   may_end_sooner = any time: Moment {
-    now <= time < @ends_at and state.is_open_at_best(scope, now, time)
+    now <= time < found.ends_at and state.is_open_at_best(scope, now, time)
   }
 
-  @ends_at > now and ends_then and @exact == not may_end_sooner
+  found.ends_at > now and ends_then and found.exact == not may_end_sooner
 }
 
 // Returns the restriction that's in force on a scope, if there's one.
 pub fn on(state: State, scope: Scope, now: Moment) -> Restriction? {
   claim (result is none) == state.score(scope).is_open(scope.limit(), now)
-  claim if result is some(found) { found.scope() == scope and found.is_true(state, now) }
+  claim if result is some(found) { found.scope() == scope and is_true(found, state, now) }
 
   score = state.score(scope)
   if score.has_room(scope.limit(), now) { return none }
@@ -78,7 +64,7 @@ pub spec fn is_open_or_listed(
 // Returns the restrictions that refuse a sign-in, with the narrowest first.
 pub fn against(state: State, sign_in: SignIn, now: Moment) -> List<Restriction> {
   claim every found in result {
-    state.scopes_for(sign_in).has(found.scope()) and found.is_true(state, now)
+    state.scopes_for(sign_in).has(found.scope()) and is_true(found, state, now)
   }
 
   claim every scope in state.scopes_for(sign_in) { is_open_or_listed(state, scope, now, result) }
