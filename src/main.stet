@@ -14,7 +14,8 @@ import ./routes/attempts
 import ./routes/callers
 import ./routes/devices
 import ./routes/health { Health, LastSave }
-import ./routes/support
+import ./routes/passes
+import ./routes/restrictions
 import ./state { database }
 
 // Only a request to forget devices can do that.
@@ -23,7 +24,8 @@ claim never uses forgetting.forget_these except [devices.delete_all, devices.del
 fn add_routes(edit router: http.Router<Text>) {
   attempts.add_routes(edit router)
   devices.add_routes(edit router)
-  support.add_routes(edit router)
+  restrictions.add_routes(edit router)
+  passes.add_routes(edit router)
   health.add_routes(edit router)
 }
 

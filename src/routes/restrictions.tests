@@ -3,9 +3,9 @@ import json
 import tasks
 import server/scenarios { Reply, anonymous, move_clock, stored_rows }
 import ../scenes {
-  ask, ask_from, column, fail_from, fail_times, home, is_allowed, issue_for, laptop, lift_as_shown,
-  look_at, noon, question, report, restriction_path, sam, shop, sign_in_from, stop_clock_at,
-  time_at, with_server,
+  ask, ask_from, column, fail_from, fail_times, home, is_allowed, laptop, lift_as_shown, look_at,
+  noon, question, report, restriction_path, sam, shop, sign_in_from, stop_clock_at, time_at,
+  with_server,
 }
 
 with scenarios
@@ -421,21 +421,5 @@ test "staff find the lifts that name an account, newest first and a page at a ti
     expect lifted_kinds("?account=ann&limit=1") == ["device"]
     next = sam().get("/lifts?account=ann&limit=1").text_at("next")
     expect lifted_kinds("?account=Ann&from={next}") == ["account_and_source"]
-  })
-}
-
-test "a page has 50 items, or as many as are asked for, from 1 to 200" {
-  with_server(() => {
-    for i in 1..=51 { expect issue_for("u{i}").status() == 201 }
-    first = sam().get("/passes")
-    expect column(first, "passes", "account") == List.filled_by(50, i => "u{51 - i}")
-    last = sam().get("/passes?from={first.text_at("next")}")
-    expect column(last, "passes", "account") == ["u1"] and not last.body.contains("next")
-
-    for path in ["/passes", "/lifts", "/restrictions"] {
-      for (limit, status) in [(0, 400), (1, 200), (200, 200), (201, 400)] {
-        expect sam().get("{path}?limit={limit}").status() == status
-      }
-    }
   })
 }
