@@ -1,5 +1,5 @@
 import server/scenarios { start_command }
-import ./scenes { with_server }
+import ./tests/scenes { with_server }
 
 // test/serve.py tests that it leaves the data alone.
 test "a token in both settings stops it from starting, and isn't printed" with scenarios {

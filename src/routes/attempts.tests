@@ -3,7 +3,7 @@ import time
 import server/scenarios {
   Reply, anonymous, checkpoint, move_clock, power_loss, start, stored_rows, wait,
 }
-import ../scenes {
+import ../tests/scenes {
   ask, ask_from, client, column, fail_times, home, is_allowed, is_recognized, laptop, noon,
   question, report, sam, shop, sign_in_from, stop_clock_at, time_at, with_server,
 }

@@ -4,7 +4,7 @@ import server/scenarios {
   anonymous, checkpoint, count_writes_containing, move_clock, power_loss, set_disk_fault, start,
   stored_rows, wait,
 }
-import ../scenes {
+import ../tests/scenes {
   ask, ask_from, column, fail_from, fail_times, home, is_allowed, is_recognized, laptop, phone,
   report, sam, shop, sign_in_from, tablet, with_server,
 }

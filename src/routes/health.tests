@@ -1,6 +1,6 @@
 import runtime
 import server/scenarios { DiskFault, anonymous, set_disk_fault, start, stored_rows, wait }
-import ../scenes { ask, ask_from, home, is_allowed, laptop, sign_in_from, with_server }
+import ../tests/scenes { ask, ask_from, home, is_allowed, laptop, sign_in_from, with_server }
 
 with scenarios
 

@@ -1,5 +1,5 @@
 import server/scenarios
-import ../scenes { column, issue_for, sam, with_server }
+import ../tests/scenes { column, issue_for, sam, with_server }
 
 with scenarios
 

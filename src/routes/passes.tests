@@ -4,7 +4,7 @@ import server/scenarios {
   Reply, anonymous, checkpoint, count_writes_containing, kill, move_clock, power_loss, start,
   stored_rows, wait,
 }
-import ../scenes {
+import ../tests/scenes {
   ask, ask_from, ask_with, client, column, fail_from, fail_times, home, is_accepted, is_allowed,
   is_recognized, issue_for, laptop, noon, pass_path, phone, report, restriction_path, sam, shop,
   sign_in_from, stop_clock_at, tablet, time_at, with_server,

@@ -2,7 +2,7 @@ import addr
 import json
 import tasks
 import server/scenarios { Reply, anonymous, move_clock, stored_rows }
-import ../scenes {
+import ../tests/scenes {
   ask, ask_from, column, fail_from, fail_times, home, is_allowed, laptop, lift_as_shown, look_at,
   noon, question, report, restriction_path, sam, shop, sign_in_from, stop_clock_at, time_at,
   with_server,

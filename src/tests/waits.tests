@@ -1,14 +1,14 @@
 // Holds the service to its word: a wait that's called exact stays as it was stated, whatever is
 // reported and whichever other device signs in, with a pass or without. The account is at or near
 // its quota of devices.
-import ./logic/lockout
-import ./logic/passes { Wanted }
-import ./logic/recognizing
-import ./logic/reporting
+import ../logic/lockout
+import ../logic/passes { Wanted }
+import ../logic/recognizing
+import ../logic/reporting
+import ../state { State }
+import ../types/attempt { Outcome }
+import ../types/scope { SignIn }
 import ./plain { Ending, Few }
-import ./state { State }
-import ./types/attempt { Outcome }
-import ./types/scope { SignIn }
 
 // The old devices are the first to have been recognized, and the new ones start out unknown.
 data Visitor { is_old: Bool, device: Few, source: Few }

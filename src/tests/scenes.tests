@@ -2,7 +2,7 @@
 import json
 import time
 import server/scenarios { Reply, TestClient, as_user, checkpoint, main_host, move_clock }
-import ./main
+import ../main
 
 pub const home = "192.0.2.1"
 

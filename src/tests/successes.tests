@@ -1,9 +1,9 @@
 // Plays a drawn pattern of sign-ins over and over, and looks at all that it leaves in the store.
-import ./logic/lockout
-import ./logic/reporting
+import ../logic/lockout
+import ../logic/reporting
+import ../state { State }
+import ../types/scope { SignIn }
 import ./plain { Ending, Few }
-import ./state { State }
-import ./types/scope { SignIn }
 
 // The sign-in is on the same account each time round, or on a new one. A slow one is only reported
 // once all the rest have been.

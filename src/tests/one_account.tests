@@ -1,12 +1,12 @@
 // Plays a drawn pattern of sign-ins to one account over and over, and looks at all that it leaves
 // in the store. However it's spelled, and whatever becomes of its devices, that can't keep growing.
-import ./logic/forgetting
-import ./logic/lockout
-import ./logic/reporting
+import ../logic/forgetting
+import ../logic/lockout
+import ../logic/reporting
+import ../state { State }
+import ../types/attempt { Outcome }
+import ../types/scope { SignIn }
 import ./plain { Few }
-import ./state { State }
-import ./types/attempt { Outcome }
-import ./types/scope { SignIn }
 
 // An attempt is from the device that was new this many rounds ago, and is reported that many later.
 table Lag | rounds: Int {

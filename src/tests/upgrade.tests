@@ -5,16 +5,16 @@ import server/rules
 import server/saved_state { Tx }
 import server/scenarios { start }
 import server/store
-import ./main
+import ../main
+import ../state { Device }
+import ../types/attempt { Attempt }
+import ../types/preview { Preview, Promise }
+import ../types/scope { Scope, SignIn, Source }
+import ../types/score { Mark, Score }
 import ./scenes {
   ask, ask_from, home, is_allowed, is_recognized, laptop, lift_as_shown, noon, phone, report, sam,
   shop, sign_in_from, stop_clock_at, time_at, tokens,
 }
-import ./state { Device }
-import ./types/attempt { Attempt }
-import ./types/preview { Preview, Promise }
-import ./types/scope { Scope, SignIn, Source }
-import ./types/score { Mark, Score }
 
 with scenarios
 

@@ -1,13 +1,13 @@
 // Compares the real server's replies with the plain model, through restarts.
 import json { Json }
 import server/scenarios { Reply, checkpoint, kill, move_clock, power_loss, start, wait }
+import ../types/scope { SignIn }
 import ./plain { Attack, Door, Ending, Few, Model, Person, Who, time_to_report }
 import ./replies {
   Answer, Effect, Explanation, Record, Restriction, address, answer_to, closed_doors, effect_of,
   explanation_of, record_of, restriction_on,
 }
 import ./scenes { ask_with, issue_for, lift_as_shown, pass_path, report, sam, shop, with_server }
-import ./types/scope { SignIn }
 
 with scenarios
 

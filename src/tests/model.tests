@@ -1,13 +1,13 @@
 // Compares the functions that decide with the plain model.
-import ./logic/forgetting
-import ./logic/lifting { BadLift, Order }
-import ./logic/lockout
-import ./logic/reporting
-import ./logic/restrictions
+import ../logic/forgetting
+import ../logic/lifting { BadLift, Order }
+import ../logic/lockout
+import ../logic/reporting
+import ../logic/restrictions
+import ../state { State }
+import ../types/attempt { Outcome }
+import ../types/scope { Scope, SignIn }
 import ./plain { Attack, Ending, Look, Model, Person, Who }
-import ./state { State }
-import ./types/attempt { Outcome }
-import ./types/scope { Scope, SignIn }
 
 data Seen { look: Look, scope: Scope, preview: Text }
 
