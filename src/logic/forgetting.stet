@@ -26,6 +26,7 @@ pub fn forget(edit state: State, account: Account, id: Text?) {
     none => state.attempts.all_with_key(it => it.unreported_for, name_of(account)).keys()
   }
 
+  // The indexes leave out only attempts that could bring none of these devices back.
   prove every key: Text {
     unreported.has(key) or brings_none_back(state.attempts.row(key), account, id)
   }
